@@ -1,0 +1,62 @@
+// Turns a keyboard's events into presses.
+import ./press { Ms, Press, Repeat, typed }
+
+pub type Recorder {
+  pub readonly presses: List<Press> = [],
+  // For each key that is down now, the position of its press.
+  held: Map<Text, Size> = Map(),
+}
+  claim every _, at in @held { at < @presses.size }
+
+pub fn Recorder.new() -> Recorder { Recorder {} }
+
+pub fn Recorder.is_down(self, code: Str) -> Bool { @held.has(code) }
+
+pub fn Recorder.key_down(edit self, code: Str, letter: Char, now: Ms) {
+  claim typed(@presses) == typed(old @presses) + [letter]
+
+  // If the key seems to be down already, its release was never reported.
+  @key_up(code, now)
+  @held[code] = @presses.size
+  @presses.push(Press { code, letter, down_ms: now, hold_ms: 0 })
+}
+
+// A key that went down before the recording began types nothing.
+pub fn Recorder.key_repeat(edit self, code: Str, letter: Char, now: Ms) {
+  claim if old @is_down(code) { typed(@presses) == typed(old @presses) + [letter] }
+  claim if not old @is_down(code) { @presses == old @presses }
+
+  at = @held.get(code) else return
+  if at == @presses.size - 1 {
+    @presses[at] = with_repeat(@presses[at], letter, now)
+  } else {
+    // Another key has come between, so only a new press keeps the letters in order.
+    @key_down(code, letter, now)
+  }
+}
+
+pub fn Recorder.key_up(edit self, code: Str, now: Ms) {
+  claim typed(@presses) == typed(old @presses)
+
+  at = @held.swap_remove(code) else return
+  @presses[at] = held_until(@presses[at], now)
+}
+
+pub fn Recorder.release_all(edit self, now: Ms) {
+  claim typed(@presses) == typed(old @presses)
+
+  for code in @held.keys() {
+    invariant typed(@presses) == typed(old @presses)
+
+    @key_up(code, now)
+  }
+}
+
+fn held_until(press: Press, now: Ms) -> Press {
+  Press { ..press, hold_ms: max(press.hold_ms, now - press.down_ms) }
+}
+
+fn with_repeat(press: Press, letter: Char, now: Ms) -> Press {
+  held = held_until(press, now)
+  Press { ..held, repeats: held.repeats + [Repeat { letter, after_ms: held.hold_ms }] }
+}
