@@ -1,8 +1,8 @@
+import ./keyboard { code_of }
 import ./press { Ms, Press, Repeat }
 
 pub fn tap(letter: Char, down_ms: Ms, hold_ms: Ms = 100) -> Press {
-  code = if letter == ' ' { "Space" } else { "Key{letter.upper_ascii()}" }
-  Press { code, letter, down_ms, hold_ms }
+  Press { code: code_of(letter), letter, down_ms, hold_ms }
 }
 
 // A key that's down for 600 ms, and repeats at each of these times.

@@ -38,3 +38,9 @@ pub fn text_of(letters: [Char]) -> Text {
   for letter in letters { text.push_char(letter) }
   text
 }
+
+pub fn chars_of(text: Str) -> List<Char> {
+  var letters = List<Char>()
+  for letter in text.chars { letters.push(letter) }
+  letters
+}
