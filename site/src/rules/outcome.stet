@@ -1,0 +1,61 @@
+// What one filter would have left a person to fix.
+import ./common { count_in_common, most_in_common }
+import ./filter { Filter, Stroke, no_filter, output, replay }
+import ./press { typed }
+import ./sample { Sample }
+
+pub type Outcome {
+  pub readonly filter: Filter,
+  pub readonly strokes: List<Stroke>,
+  // The intended letters that the filter blocks.
+  pub readonly swallowed: List<Stroke>,
+  pub readonly to_delete: Int,
+  pub readonly to_retype: Int,
+}
+
+pub fn Outcome.fixes(self) -> Int { @to_delete + @to_retype }
+
+// The fixes are counted on the text, and not on the labels. If a letter is swallowed and its bounce
+// gets through, the text is right and there's nothing to fix, though the letter is still listed.
+pub fn Outcome.new(sample: Sample, filter: Filter) -> Outcome {
+  claim result.filter == filter and result.strokes == replay(sample.presses, filter)
+  claim if filter == no_filter { output(result.strokes) == typed(sample.presses) }
+
+  // Every intended letter either reaches the screen or is listed as swallowed.
+  claim result.swallowed == result.strokes.filter(it => sample.intends(it) and not it.passes())
+
+  // The fixes are the fewest that turn what reaches the screen into what was meant.
+  claim result.fixes() == distance(output(result.strokes), meant(sample, result.strokes))
+
+  // Nobody has to retype more letters than they were warned of.
+  claim 0 <= result.to_retype <= result.swallowed.size
+
+  strokes = replay(sample.presses, filter)
+  (shown, wanted) = (output(strokes), meant(sample, strokes))
+  right = count_in_common(shown, wanted)
+  swallowed = strokes.filter(it => sample.intends(it) and not it.passes())
+  proof kept_letters_pair_off(sample, strokes)
+  Outcome {
+    filter,
+    strokes,
+    swallowed,
+    to_delete: shown.size - right,
+    to_retype: wanted.size - right,
+  }
+}
+
+fn meant(sample: Sample, strokes: [Stroke]) -> List<Char> {
+  strokes.filter(stroke => sample.intends(stroke)).map(stroke => stroke.letter)
+}
+
+spec fn distance(a: [Char], b: [Char]) -> Int { a.size + b.size - 2 * most_in_common(a, b) }
+
+// Each intended letter that gets through is in both texts.
+proof fn kept_letters_pair_off(sample: Sample, strokes: [Stroke]) {
+  spec shown = strokes.filter(it => it.passes()).map(it => it.letter)
+  spec wanted = strokes.filter(it => sample.intends(it)).map(it => it.letter)
+  spec swallowed = strokes.filter(it => sample.intends(it) and not it.passes())
+  claim most_in_common(shown, wanted) >= wanted.size - swallowed.size
+
+  if strokes.size > 0 { kept_letters_pair_off(sample, strokes[..strokes.size - 1]) }
+}

@@ -1,0 +1,33 @@
+// A recording that has been lined up with its passage and labeled.
+import ./align { align, is_same_letter }
+import ./filter { Stroke }
+import ./label { Label, guess_labels, is_intended }
+import ./press { Press, chars_of }
+
+pub type Sample {
+  pub readonly passage: List<Char>,
+  pub readonly presses: List<Press>,
+  pub readonly places: List<Size?>,
+  pub readonly labels: List<Label>,
+}
+  claim @places.size == @presses.size and @labels.size == @presses.size
+
+// `corrections` has the labels that the person chose, by the position of the press.
+pub fn Sample.new(text: Str, presses: [Press], corrections: Map<Size, Label> = Map()) -> Sample {
+  claim result.presses == presses
+
+  // The person's word always wins over the page's guess.
+  claim every at, label in corrections {
+    if at < presses.size { result.labels[at] == label }
+  }
+
+  passage = chars_of(text)
+  places = align(passage, presses)
+  guesses = guess_labels(passage, presses, places)
+  labels = List.filled_by(presses.size, at => corrections.get(at) else guesses[at])
+  Sample { passage, presses, places, labels }
+}
+
+pub fn Sample.intends(self, stroke: Stroke) -> Bool {
+  @labels.get(stroke.at) is some(label) and is_intended(label, stroke.is_repeat)
+}
