@@ -29,6 +29,7 @@ pub fn output(strokes: [Stroke]) -> List<Char> {
 pub fn replay(presses: [Press], filter: Filter) -> List<Stroke> {
   // With every filter off, the replay is exactly what was typed.
   claim if filter == no_filter { output(result) == typed(presses) }
+  claim if filter == no_filter { result.all(stroke => stroke.passes()) }
 
   // No filter adds, changes or reorders a letter, or loses one without a trace.
   claim result.map(stroke => stroke.letter) == typed(presses)

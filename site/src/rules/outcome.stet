@@ -20,6 +20,7 @@ pub fn Outcome.fixes(self) -> Int { @to_delete + @to_retype }
 pub fn Outcome.new(sample: Sample, filter: Filter) -> Outcome {
   claim result.filter == filter and result.strokes == replay(sample.presses, filter)
   claim if filter == no_filter { output(result.strokes) == typed(sample.presses) }
+  claim if filter == no_filter { result.swallowed.is_empty() }
 
   // Every intended letter either reaches the screen or is listed as swallowed.
   claim result.swallowed == result.strokes.filter(it => sample.intends(it) and not it.passes())

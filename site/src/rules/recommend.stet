@@ -1,0 +1,45 @@
+// Chooses the filter that leaves the least to fix.
+import ./filter { Filter, no_filter }
+import ./outcome { Outcome }
+import ./press { Ms }
+import ./sample { Sample }
+
+pub const hold_choices: List<Ms> = [0, 30, 50, 70, 100, 150, 200, 300]
+pub const delay_choices: List<Ms> = [0, 50, 100, 150, 200, 300, 500]
+
+// Every filter that the page tries. The gentler ones come first, so that they win a tie.
+pub const all_filters =
+  pairs(hold_choices, delay_choices) + pairs(hold_choices, delay_choices, stops_repeats: true)
+
+pub fn pairs(holds: [Ms], delays: [Ms], stops_repeats: Bool = false) -> List<Filter> {
+  holds.flat_map(hold_ms => delays.map(delay_ms => Filter { hold_ms, delay_ms, stops_repeats }))
+}
+
+pub fn recommend(sample: Sample, filters: [Filter]) -> Outcome {
+  // Its figures and its swallowed letters are those of its own filter, on this sample.
+  claim result == Outcome(sample, result.filter)
+  claim result.filter == no_filter or filters.has(result.filter)
+
+  // It's never worse than no filtering, and nobody is told to change a setting for nothing.
+  claim result.fixes() <= Outcome(sample, no_filter).fixes()
+  claim result.filter == no_filter or result.fixes() < Outcome(sample, no_filter).fixes()
+
+  // No other filter leaves less to fix, or as little while swallowing fewer letters.
+  claim every filter in filters {
+    other = Outcome(sample, filter)
+    result.fixes() < other.fixes()
+      or (result.fixes() == other.fixes() and result.swallowed.size <= other.swallowed.size)
+  }
+
+  var best = Outcome(sample, no_filter)
+  for filter in filters {
+    outcome = Outcome(sample, filter)
+    if is_better(outcome, best) { best = outcome }
+  }
+
+  best
+}
+
+fn is_better(a: Outcome, b: Outcome) -> Bool {
+  (a.fixes(), a.swallowed.size) < (b.fixes(), b.swallowed.size)
+}

@@ -1,0 +1,60 @@
+import ./filter { output }
+import ./helpers { long_press, tap }
+import ./label { Label }
+import ./press { Press, text_of }
+import ./script { perform }
+
+fn advice(passage: Str, script: Str) -> Filter {
+  recommend(Sample(passage, perform(script)), all_filters).filter
+}
+
+expect advice("good tea", "") == no_filter
+expect advice("good tea", "good tea") == no_filter
+expect advice("good tea", "g+o+od+ t+ea+") == Filter { delay_ms: 100 }
+expect advice("good tea", "g[h]o[p]od[s] t[r]ea[s]") == Filter { hold_ms: 50 }
+expect advice("good tea", "good te*a") == Filter { stops_repeats: true }
+
+test "bounces are left alone when the double letters are quicker still" {
+  presses = [tap('o', 0), tap('o', 130), tap('h', 500), tap('h', 680)]
+  expect recommend(Sample("ooh", presses), all_filters).filter == no_filter
+}
+
+test "one light letter is given up for several brushes, and it's listed" {
+  presses = [
+    tap('t', 0), tap('r', 50, hold_ms: 40), tap('e', 400, hold_ms: 35),
+    tap('a', 800), tap('s', 850, hold_ms: 40),
+  ]
+  best = recommend(Sample("tea", presses), all_filters)
+  expect best.filter == Filter { hold_ms: 50 }
+  expect text_of(output(best.strokes)) == "ta"
+  expect best.swallowed.map(stroke => stroke.letter) == ['e']
+}
+
+type Key = a | s | d
+data Touch { finger: Key, wait: u8, hold: u8, is_long: Bool, label: Label }
+
+test "the advice never leaves more fixes than there were stray letters" (touches: List<Touch>) {
+  var presses = List<Press>(), labels = Map<Size, Label>(), now = 0, strays = 0
+  for at, touch in touches {
+    now += touch.wait
+    letter = Char(touch.finger.name[0])
+    press = if touch.is_long {
+      long_press(letter, now, [500, 550])
+    } else {
+      tap(letter, now, hold_ms: touch.hold)
+    }
+
+    strays += match touch.label {
+      :meant => 0
+      :held => press.repeats.size
+      else => press.repeats.size + 1
+    }
+
+    presses.push(press)
+    labels[at] = touch.label
+  }
+
+  sample = Sample("sad", presses, labels)
+  expect Outcome(sample, no_filter).fixes() == strays
+  expect recommend(sample, all_filters).fixes() <= strays
+}
