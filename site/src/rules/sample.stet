@@ -31,3 +31,8 @@ pub fn Sample.new(text: Str, presses: [Press], corrections: Map<Size, Label> = M
 pub fn Sample.intends(self, stroke: Stroke) -> Bool {
   @labels.get(stroke.at) is some(label) and is_intended(label, stroke.is_repeat)
 }
+
+// How many of the passage's letters the typing has got past.
+pub fn Sample.reached(self) -> Size {
+  @places.filter_map(place => place).last().map(place => place + 1) else 0
+}

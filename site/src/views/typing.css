@@ -1,0 +1,17 @@
+.welcome { display: flex; flex-wrap: wrap; align-items: center; justify-content: space-between; gap: 1rem 2rem }
+
+.passage { font: clamp(1.4rem, 3.2vw, 2rem)/1.45 var(--font-heading) }
+.copied { color: var(--muted-foreground) }
+
+mark {
+  padding: 0;
+  border-radius: 0.15em 0.15em 0 0;
+  background: var(--selected);
+  box-shadow: 0 4px 0 var(--primary-text);
+  color: inherit;
+  white-space: pre-wrap;
+}
+
+@media (any-pointer: fine), (pointer: none) {
+  .touch-only { display: none }
+}

@@ -1,0 +1,103 @@
+// The first step: copying the passage.
+import icons { Icon }
+import widgets/dialog
+import ../rules/press { letters_of, text_of }
+import ../state/keys
+import ../state/session
+import ./button { Button }
+import ./typed_box { TypedBox }
+
+// The whole page listens, so that a stray click outside the box doesn't lose what's typed next.
+pub fn hear_key(event: KeyEvent) {
+  session.key_down(event)
+  if keys.letter_of(event) is none { return }
+  event.prevent_default()
+  Window.focus("typed")
+}
+
+pub view Typing() {
+  <div class="step">
+    <header class="welcome">
+      <div>
+        <h2>"Help your keyboard tell what you meant"</h2>
+        <p class="lead">
+          "If your hands shake, your computer can ignore the stray presses. "
+          "Copy one sentence, and find the settings that do it best while sparing your double letters."
+        </p>
+      </div>
+    </header>
+    <Copybook/>
+    <div class="actions">
+      if session.sample.presses.is_empty() {
+        <Button
+          on.press={
+            session.change_passage()
+            Window.focus("typed")
+          }
+        >
+          <Icon name={icons.shuffle}/>"Another sentence"
+        </Button>
+      } else {
+        <StartOver/>
+      }
+    </div>
+  </div>
+}
+
+view Copybook() {
+  live letters = session.sample.passage
+  live reached = session.sample.reached()
+  live after_next = min(@reached + 1, @letters.size)
+
+  <section class="sheet">
+    <p class="caption">"Copy this at your own pace, and leave the mistakes in"</p>
+    <p class="passage" id="passage">
+      <span class="copied">{text_of(@letters[..@reached])}</span>
+      <mark>{text_of(@letters[@reached..@after_next])}</mark>
+      {text_of(@letters[@after_next..])}
+    </p>
+    <TypedBox
+      id="typed"
+      aria-label="Your typing"
+      aria-describedby="passage"
+      autofocus
+      text={text_of(letters_of(session.sample.presses))}
+      hint="Just start typing."
+    />
+    <p class="alert touch-only">"This needs a keyboard with real keys."</p>
+    <p class="muted" role="status">
+      if @reached == @letters.size {
+        "That’s the whole sentence. Thank you."
+      } else if session.tried_to_erase {
+        "Backspace is off here, because the mistakes are what we learn from. Just carry on."
+      } else {
+        "There’s no timer, and capitals don’t matter."
+      }
+    </p>
+  </section>
+}
+
+view StartOver() {
+  var is_asking = false
+
+  <Button on.press={@is_asking = true}><Icon name={icons.rotate_ccw}/>"Start over"</Button>
+  if @is_asking {
+    <dialog.AlertDialog aria-label="Start over?" on.close={@is_asking = false}>
+      <div class="step">
+        <h3>"Erase your typing and start over?"</h3>
+        <div class="actions">
+          <Button autofocus on.press={@is_asking = false}>"Keep it"</Button>
+          <Button
+            class="danger"
+            on.press={
+              session.start_over()
+              Window.focus("typed")
+            }
+          >
+            "Erase it"
+          </Button>
+        </div>
+      </div>
+    </dialog.AlertDialog>
+  }
+}

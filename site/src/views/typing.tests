@@ -1,0 +1,56 @@
+import test_tabs { css, open_tab, role, wait }
+import ../hands { choose, read_all, type_steadily }
+
+with test_tabs
+
+test "the box shows every letter, and the passage keeps its place through the strays" {
+  tab = open_tab("/")
+  expect tab.is_focused("Your typing")
+  type_steadily(tab, "aalll wq")
+  tab.key_down("e")
+  tab.key_repeat("e")
+  tab.key_repeat("e")
+  tab.key_up("e")
+  type_steadily(tab, "k ")
+  expect read_all(tab, ".typed-text") == ["aalll wqeeek"]
+  expect read_all(tab, ".copied") == ["all week"]
+  expect read_all(tab, "mark") == ["t"]
+}
+
+test "Backspace and shortcuts change nothing, and Backspace is explained" {
+  tab = open_tab("/")
+  type_steadily(tab, "ak")
+  for key in ["backspace", "ctrl+a", "enter", "left"] { tab.press(key) }
+  expect read_all(tab, ".typed-text") == ["ak"]
+  expect tab.has_text(role(:status), "Backspace is off here")
+}
+
+test "typing goes on after a stray click or a brushed Tab" {
+  tab = open_tab("/")
+  type_steadily(tab, "all")
+  tab.click(css("h1"))
+  type_steadily(tab, " w")
+  tab.press("tab")
+  type_steadily(tab, "eek t")
+  expect read_all(tab, ".typed-text") == ["all week t"]
+}
+
+test "a shaky double click changes the sentence just once" {
+  tab = open_tab("/")
+  tab.double_click("Another sentence")
+  expect tab.has_text(css(".passage"), "yellow ferries")
+  wait(1s)
+  tab.press_in("Another sentence", "space")
+  expect tab.has_text(css(".passage"), "little butter")
+}
+
+test "starting over asks first" {
+  tab = open_tab("/")
+  type_steadily(tab, "all")
+  choose(tab, "Start over")
+  choose(tab, "Keep it")
+  expect read_all(tab, ".typed-text") == ["all"]
+  choose(tab, "Start over")
+  choose(tab, "Erase it")
+  expect tab.is_visible("Just start typing.") and tab.is_focused("Your typing")
+}
