@@ -1,12 +1,27 @@
+import widgets/tabs
 import ./state/session
+import ./views/checking { Checking }
+import ./views/steps { Steps }
 import ./views/typing { Typing }
 
 view Page() {
-  <div class="page" on.keydown={typing.hear_key(event)} on.keyup={session.key_up(event)}>
+  <div
+    class="page"
+    on.keydown={if session.step == :typing { typing.hear_key(event) }}
+    on.keyup={session.key_up(event)}
+  >
     <header class="masthead">
       <h1><img src="/icon.svg" alt=""/>"Meant and Typed"</h1>
+      <Steps/>
     </header>
-    <main><Typing/></main>
+    <main>
+      <tabs.Panel id="steps">
+        match session.step {
+          :typing => <Typing/>
+          :checking => <Checking sample={session.sample}/>
+        }
+      </tabs.Panel>
+    </main>
     <footer class="muted">"Your typing stays in this browser. Nothing is sent anywhere."</footer>
   </div>
 }

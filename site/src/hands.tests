@@ -21,3 +21,21 @@ pub fn type_steadily(tab: BrowserTab, text: Str) {
 }
 
 pub fn read_all(tab: BrowserTab, selector: Str) -> List<Text> { tab.texts(css(selector)) }
+
+// Types "all week the" as "aall wqeek theee". There's a bounce 40 ms after the a, a q that's
+// brushed for 35 ms, and a last e that repeats twice. The double letters are each 250 ms apart.
+pub fn type_shakily(tab: BrowserTab) {
+  strike(tab, "a")
+  strike(tab, "a", after: 40ms, hold: 80ms)
+  type_steadily(tab, "ll w")
+  strike(tab, "q", after: 10ms, hold: 35ms)
+  type_steadily(tab, "eek th")
+  wait(250ms)
+  tab.key_down("e")
+  wait(500ms)
+  tab.key_repeat("e")
+  wait(60ms)
+  tab.key_repeat("e")
+  wait(40ms)
+  tab.key_up("e")
+}

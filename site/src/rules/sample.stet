@@ -36,3 +36,20 @@ pub fn Sample.intends(self, stroke: Stroke) -> Bool {
 pub fn Sample.reached(self) -> Size {
   @places.filter_map(place => place).last().map(place => place + 1) else 0
 }
+
+// The positions of the presses, word by word. Each word ends with its intended space.
+pub fn Sample.words(self) -> List<List<Size>> {
+  var words = List<List<Size>>(), word = List<Size>()
+  for at, press in @presses {
+    word.push(at)
+    is_word_end = press.letter == ' ' and is_intended(@labels[at], false)
+    if is_word_end or at == @presses.size - 1 { words.push(replace(edit word, [])) }
+  }
+
+  words
+}
+
+// The positions of the presses that have any label but "meant".
+pub fn Sample.flagged(self) -> List<Size> {
+  List.filled_by(@labels.size, at => Size(at)).filter(at => @labels[at] != :meant)
+}

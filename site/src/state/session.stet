@@ -1,14 +1,36 @@
 // The recording that the person is working on.
+import ../rules/label { Label }
 import ../rules/passages { Passage }
 import ../rules/recorder { Recorder }
 import ../rules/sample { Sample }
 import ./keys
 
+pub table Step | title: Str {
+  typing       | "Type"
+  checking     | "Check"
+}
+
+pub var step = Step.typing
 pub var passage = Passage.garden
 var recorder = Recorder()
+var corrections = Map<Size, Label>()
 pub var tried_to_erase = false
 
-pub live sample = Sample(@passage.text, @recorder.presses)
+pub live sample = Sample(@passage.text, @recorder.presses, @corrections)
+
+pub fn show(next: Step) {
+  @recorder.release_all(keys.now())
+  @step = next
+}
+
+// Shows a step, and takes the reader to the top of it.
+pub fn go_to(next: Step) {
+  show(next)
+  Window.focus(if next == :typing { "typed" } else { "heading" })
+  Window.scroll("html", 0, 0)
+}
+
+pub fn relabel(at: Size, label: Label) { @corrections[at] = label }
 
 pub fn key_down(event: KeyEvent) {
   if event.key is "Backspace" | "Delete" { @tried_to_erase = true }
@@ -19,7 +41,9 @@ pub fn key_up(event: KeyEvent) { keys.record_up(edit @recorder, event) }
 
 pub fn start_over() {
   @recorder = Recorder()
+  @corrections = Map()
   @tried_to_erase = false
+  go_to(:typing)
 }
 
 pub fn change_passage() {

@@ -25,22 +25,36 @@ pub view Typing() {
           "Copy one sentence, and find the settings that do it best while sparing your double letters."
         </p>
       </div>
+      <Emblem/>
     </header>
     <Copybook/>
     <div class="actions">
       if session.sample.presses.is_empty() {
-        <Button
-          on.press={
-            session.change_passage()
-            Window.focus("typed")
-          }
-        >
+        <Button on.press={session.change_passage()}>
           <Icon name={icons.shuffle}/>"Another sentence"
         </Button>
       } else {
+        <Button class="primary" on.press={session.go_to(:checking)}>
+          "I’m done typing"<Icon name={icons.arrow_right}/>
+        </Button>
         <StartOver/>
       }
     </div>
+  </div>
+}
+
+view Emblem() {
+  <div
+    class="emblem"
+    role="img"
+    aria-label="The word “good”, typed with a brushed f and a third o that bounced"
+  >
+    <span class="keycap label-meant">"g"</span>
+    <span class="keycap label-brush">"f"<small>"brush"</small></span>
+    <span class="keycap label-meant">"o"</span>
+    <span class="keycap label-meant">"o"</span>
+    <span class="keycap label-bounce">"o"<small>"bounce"</small></span>
+    <span class="keycap label-meant">"d"</span>
   </div>
 }
 
@@ -87,15 +101,7 @@ view StartOver() {
         <h3>"Erase your typing and start over?"</h3>
         <div class="actions">
           <Button autofocus on.press={@is_asking = false}>"Keep it"</Button>
-          <Button
-            class="danger"
-            on.press={
-              session.start_over()
-              Window.focus("typed")
-            }
-          >
-            "Erase it"
-          </Button>
+          <Button class="danger" on.press={session.start_over()}>"Erase it"</Button>
         </div>
       </div>
     </dialog.AlertDialog>

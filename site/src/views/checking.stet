@@ -1,0 +1,73 @@
+// The second step: correcting the labels.
+import ../rules/label { Label }
+import ../rules/sample { Sample }
+import ../state/session
+import ./button { Button }
+import ./inspector { Inspector }
+import ./words { glyph, label_title, letter_name }
+
+pub view Checking(sample: Sample) {
+  var chosen: Size = sample.flagged().first() else 0
+
+  <div class="step">
+    <header>
+      <h2 id="heading" tabindex="-1">"Did we read you right?"</h2>
+      <p class="lead">
+        "Here’s every press you made. If one has the wrong label, pick it and say what it was."
+      </p>
+    </header>
+    <div class="workbench">
+      <Inspector sample={sample} at={edit @chosen}/>
+      <section class="sheet presses" aria-label="Your presses">
+        <Tally labels={sample.labels}/>
+        <div class="words">
+          for number, word in sample.words() key number {
+            <div class="word">
+              for at in word {
+                <PressKey
+                  sample={sample}
+                  at={at}
+                  is_chosen={at == @chosen}
+                  on.press={
+                    @chosen = at
+                    Window.scroll_into_view("inspector")
+                  }
+                />
+              }
+            </div>
+          }
+        </div>
+      </section>
+    </div>
+  </div>
+}
+
+view Tally(labels: [Label]) {
+  <ul class="tally">
+    for label in Label.all {
+      <li class="label-{label.name}">
+        "{label_title(label)} "<b>{labels.count(it => it == label)}</b>
+      </li>
+    }
+  </ul>
+}
+
+// Tab skips these, since there are over a hundred. The inspector's buttons reach every one.
+view PressKey(sample: Sample, at: Size, is_chosen: Bool, on.press) {
+  (press, label) = (sample.presses[at], sample.labels[at])
+
+  <Button
+    class="keycap label-{label.name}"
+    tabindex="-1"
+    aria-label="Press {at + 1}, {letter_name(press.letter)}, {label_title(label)}"
+    aria-current={is_chosen}
+    on.press={on.press()}
+  >
+    <span>
+      {glyph(press.letter)} if not press.repeats.is_empty() {
+        <sup>"×{press.repeats.size + 1}"</sup>
+      }
+    </span>
+    if label != :meant { <small>{label.name}</small> }
+  </Button>
+}

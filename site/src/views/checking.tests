@@ -1,0 +1,63 @@
+import test_tabs { BrowserTab, css, open_tab, wait }
+import ../hands { choose, read_all, type_shakily, type_steadily }
+
+with test_tabs
+
+fn open_checking() -> BrowserTab {
+  tab = open_tab("/")
+  type_shakily(tab)
+  choose(tab, "I’m done typing")
+  tab
+}
+
+fn chosen(tab: BrowserTab) -> Text { read_all(tab, ".inspector h3, .evidence").join(" ") }
+
+test "each kind of stray is labeled, with its timing" {
+  tab = open_checking()
+  expect read_all(tab, ".tally li")
+    == ["Meant 11", "Bounce 1", "Brushed neighbor 1", "Held too long 1", "Other slip 0"]
+  expect read_all(tab, ".word .keycap > span").join("") == "aall␣wqeek␣the×3"
+  expect chosen(tab) == "Press 2 of 14: “a” Down for 80 ms, 40 ms after the same key came up."
+  choose(tab, "Next stray")
+  expect chosen(tab) == "Press 7 of 14: “q” Down for 35 ms, along with its neighbor, “w”."
+  choose(tab, "Next stray")
+  expect chosen(tab) == "Press 14 of 14: “e” Down for 600 ms."
+  expect tab.is_disabled("Next stray") and tab.is_disabled("Next press")
+  choose(tab, "Previous stray")
+  choose(tab, "Previous press")
+  expect chosen(tab).starts_with("Press 6 of 14: “w”")
+}
+
+test "the timeline draws the chosen press to scale, among its neighbors" {
+  tab = open_checking()
+  choose(tab, "Press 14, “e”, Held too long")
+
+  // The picture is 400 wide and spans 2,000 ms, of which the press is the middle 600.
+  expect tab.attribute(css(".chosen rect"), "x") == "140"
+  expect tab.attribute(css(".chosen rect"), "width") == "120"
+  expect tab.count(css(".chosen circle")) == 2
+  expect read_all(tab, ".timeline text") == ["t", "h", "e"]
+}
+
+test "a correction changes one label, and outlasts more typing" {
+  tab = open_checking()
+  choose(tab, "Press 7, “q”, Brushed neighbor")
+  choose(tab, "Other slip")
+  expect tab.attribute("Other slip", "aria-pressed") == "true"
+  choose(tab, "1. Type")
+  type_steadily(tab, " b")
+  choose(tab, "2. Check")
+  expect read_all(tab, ".tally b") == ["13", "1", "0", "1", "1"]
+  expect tab.is_visible("Press 7, “q”, Other slip")
+}
+
+test "a key that's still down when typing ends is let go then, and later keys aren't recorded" {
+  tab = open_tab("/")
+  expect tab.is_disabled("2. Check")
+  tab.key_down("a")
+  choose(tab, "I’m done typing")
+  wait(3s)
+  tab.key_up("a")
+  type_steadily(tab, "ll")
+  expect chosen(tab) == "Press 1 of 1: “a” Down for 500 ms."
+}

@@ -1,0 +1,19 @@
+import widgets/tabs
+import ../state/session { Step }
+import ../state/steady
+
+pub view Steps() {
+  // Until something is typed, the later steps have nothing to show.
+  live closed = Step.all.filter(step => step != :typing and session.sample.presses.is_empty())
+
+  <tabs.Tabs
+    id="steps"
+    aria-label="Steps"
+    items={Step.all}
+    selected={session.step}
+    disabled={@closed.map(step => Int(step))}
+    on.select={if steady.accepts_click() { session.show(value) }}
+  >
+    view label(step) { "{Int(step) + 1}. {step.title}" }
+  </tabs.Tabs>
+}

@@ -1,0 +1,7 @@
+.timeline { display: block; width: 100%; max-height: 7rem; border-radius: 0.5rem; background: var(--paper) }
+line { stroke: var(--rule) }
+rect { fill: var(--ink); opacity: 0.45 }
+circle { fill: var(--sheet) }
+text { fill: var(--ink); font: 18px var(--font-typed); text-anchor: middle }
+.chosen rect { opacity: 1 }
+.chosen text { font-weight: 700 }
