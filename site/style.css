@@ -12,11 +12,12 @@
   --rule: light-dark(#ddd4c3, #423e37);
 }
 
-body { background: var(--paper); line-height: 1.5 }
+html, body { background: var(--paper); line-height: 1.5 }
 h1, h2, h3, p, ul, ol, dl, dd, figure { margin: 0 }
-h2 { font-size: clamp(1.6rem, 4vw, 2.25rem); line-height: 1.15; letter-spacing: -0.02em }
+h2, h3 { font-family: var(--font-heading) }
+h2 { font-size: clamp(1.6rem, 4vw, 2.1rem); line-height: 1.15; letter-spacing: -0.02em }
 h2:focus { outline: none }
-h3 { font-family: var(--font-heading); font-size: 1.3rem }
+h3 { font-size: 1.3rem }
 :focus-visible { outline: 3px solid var(--ring); outline-offset: 2px }
 
 button, [role="tab"] {
@@ -32,12 +33,15 @@ button, [role="tab"] {
   touch-action: manipulation;
 }
 
+button:where(:not(.primary, .danger)) { border: 1px solid var(--input) }
+
 [role="tablist"] { display: flex; flex-wrap: wrap; gap: 0.375rem; overflow: visible; border: 0; box-shadow: none }
 [role="tab"] { margin: 0; padding-inline: 1.1rem; border: 0; border-radius: var(--radius); box-shadow: none }
 [role="tab"][aria-selected="true"] { background: var(--foreground); color: var(--paper) }
 [role="tabpanel"] { padding: 0 }
 
 .step { display: grid; grid-template-columns: minmax(0, 1fr); gap: 1.5rem }
+.step > header { display: flex; flex-wrap: wrap; align-items: center; justify-content: space-between; gap: 1rem 2rem }
 .lead { max-width: 46rem; margin-top: 0.5rem; color: var(--muted-foreground); font-size: 1.125rem }
 .actions { display: flex; flex-wrap: wrap; gap: 1rem }
 .caption { color: var(--muted-foreground); font-size: 1rem; font-weight: 600 }

@@ -1,6 +1,7 @@
 import widgets/tabs
 import ./state/session
 import ./views/checking { Checking }
+import ./views/comparing { Comparing }
 import ./views/steps { Steps }
 import ./views/typing { Typing }
 
@@ -19,6 +20,7 @@ view Page() {
         match session.step {
           :typing => <Typing/>
           :checking => <Checking sample={session.sample}/>
+          :comparing => <Comparing sample={session.sample}/>
         }
       </tabs.Panel>
     </main>

@@ -53,3 +53,23 @@ pub fn Sample.words(self) -> List<List<Size>> {
 pub fn Sample.flagged(self) -> List<Size> {
   List.filled_by(@labels.size, at => Size(at)).filter(at => @labels[at] != :meant)
 }
+
+// The intended letters on each side of a stroke, as far as the ends of its word.
+pub fn Sample.word_around(self, stroke: Stroke) -> (Text, Text) {
+  word = @words().first_where(it => it.has(stroke.at)) else panic("every press is in a word")
+  var before = "", after = ""
+  for at in word.filter(it => is_intended(@labels[it], false)) {
+    if at < stroke.at or (at == stroke.at and stroke.is_repeat) {
+      before.push_char(@presses[at].letter)
+    }
+
+    if at > stroke.at { after.push_char(@presses[at].letter) }
+  }
+
+  (before, after)
+}
+
+// With less than half of the passage, there are too few double letters to learn from.
+pub fn Sample.is_thin(self) -> Bool {
+  @places.count(place => place is not none) * 2 < @passage.size
+}

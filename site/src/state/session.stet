@@ -8,6 +8,7 @@ import ./keys
 pub table Step | title: Str {
   typing       | "Type"
   checking     | "Check"
+  comparing    | "Compare"
 }
 
 pub var step = Step.typing

@@ -1,4 +1,5 @@
 // The second step: correcting the labels.
+import icons { Icon }
 import ../rules/label { Label }
 import ../rules/sample { Sample }
 import ../state/session
@@ -11,10 +12,15 @@ pub view Checking(sample: Sample) {
 
   <div class="step">
     <header>
-      <h2 id="heading" tabindex="-1">"Did we read you right?"</h2>
-      <p class="lead">
-        "Here’s every press you made. If one has the wrong label, pick it and say what it was."
-      </p>
+      <div>
+        <h2 id="heading" tabindex="-1">"Did we read you right?"</h2>
+        <p class="lead">
+          "Here’s every press you made. If one has the wrong label, pick it and say what it was."
+        </p>
+      </div>
+      <Button class="primary" on.press={session.go_to(:comparing)}>
+        "Find my settings"<Icon name={icons.arrow_right}/>
+      </Button>
     </header>
     <div class="workbench">
       <Inspector sample={sample} at={edit @chosen}/>

@@ -1,10 +1,8 @@
-.welcome { display: flex; flex-wrap: wrap; align-items: center; justify-content: space-between; gap: 1rem 2rem }
-
 .emblem { display: flex; gap: 0.3rem }
 .emblem .label-brush { transform: translateY(0.7rem) rotate(-8deg) }
 .emblem .label-bounce { transform: translateY(-0.8rem) rotate(9deg) }
 
-.passage { font: clamp(1.4rem, 3.2vw, 2rem)/1.45 var(--font-heading) }
+.passage { font: clamp(1.4rem, 3.2vw, 2rem)/1.45 var(--font-heading); font-variant-ligatures: none }
 .copied { color: var(--muted-foreground) }
 
 mark {

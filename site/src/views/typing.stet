@@ -17,7 +17,7 @@ pub fn hear_key(event: KeyEvent) {
 
 pub view Typing() {
   <div class="step">
-    <header class="welcome">
+    <header>
       <div>
         <h2>"Help your keyboard tell what you meant"</h2>
         <p class="lead">

@@ -1,5 +1,7 @@
 // How the page speaks of keys, labels and settings.
 import ../rules/label { Label }
+import ../rules/outcome { Outcome }
+import ../rules/press { Ms }
 
 pub table label_title(label: Label) -> Str {
   :meant  => "Meant"
@@ -25,4 +27,12 @@ pub fn glyph(letter: Char) -> Text {
 // A letter as it's named in a sentence.
 pub fn letter_name(letter: Char) -> Text {
   if letter == ' ' { "space" } else { "“{letter}”" }
+}
+
+pub fn setting(time_ms: Ms) -> Text {
+  if time_ms == 0 { "Off" } else { "{time_ms} ms" }
+}
+
+pub fn fixes_in_full(outcome: Outcome) -> Text {
+  "{outcome.to_delete} to delete, {outcome.to_retype} to retype"
 }

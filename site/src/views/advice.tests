@@ -1,0 +1,64 @@
+import test_tabs { css, open_tab }
+import ../hands { choose, read_all, strike, type_shakily, type_steadily }
+
+with test_tabs
+
+test "the advice is the gentlest that removes every stray, and follows a correction" {
+  tab = open_tab("/")
+  type_shakily(tab)
+  choose(tab, "3. Compare")
+  expect read_all(tab, ".advice h3") == ["These settings leave nothing to fix, instead of 4."]
+  expect read_all(tab, ".advice .figure") == ["50 ms", "50 ms", "Type once"]
+  expect read_all(tab, ".advice .swallowed") == ["Every letter you meant gets through."]
+  expect tab.has_text(css(".advice"), "only a rough guess")
+
+  choose(tab, "2. Check")
+  choose(tab, "Meant")
+  choose(tab, "Find my settings")
+  expect read_all(tab, ".advice h3") == ["These settings leave nothing to fix, instead of 3."]
+  expect read_all(tab, ".advice .figure") == ["50 ms", "Off", "Type once"]
+}
+
+test "every intended letter that the advice swallows is shown in its word" {
+  tab = open_tab("/")
+  strike(tab, "a")
+  for _ in 0..3 { strike(tab, "a", after: 80ms) }
+  strike(tab, "l")
+  strike(tab, "l", after: 70ms)
+  type_steadily(tab, " wee")
+  strike(tab, "k", hold: 20ms)
+  for key in ["j", "i"] { strike(tab, key, after: 10ms, hold: 25ms) }
+  choose(tab, "3. Compare")
+  expect read_all(tab, ".advice h3") == ["These settings leave 2 letters to fix, instead of 5."]
+  expect read_all(tab, ".advice .figure") == ["30 ms", "100 ms"]
+  expect read_all(tab, ".advice .swallowed p") == ["This would swallow 2 letters that you meant:"]
+  expect read_all(tab, ".advice li")
+    == ["all The “l” came 70 ms after the last.", "week The “k” was down for 20 ms."]
+}
+
+test "a swallowed letter is shown even when it needs no fixing" {
+  tab = open_tab("/")
+  strike(tab, "a", hold: 20ms)
+  strike(tab, "a", after: 60ms)
+  strike(tab, "l")
+  strike(tab, "l", after: 30ms)
+  strike(tab, "k", after: 10ms, hold: 20ms)
+  choose(tab, "3. Compare")
+  expect read_all(tab, ".advice h3") == ["These settings leave nothing to fix, instead of 2."]
+  expect read_all(tab, ".advice mark") == ["a"]
+  expect tab.has_text(css(".advice"), "A stray press happens to fill in for 1 of these.")
+}
+
+test "steady hands are told to leave the filters off" {
+  tab = open_tab("/")
+  type_steadily(tab, "all week the bees have been buzzing in the apple trees, so i")
+  choose(tab, "3. Compare")
+  expect read_all(tab, ".advice h3") == ["There were no stray letters, so you need no filter."]
+  expect not tab.has_text(css(".advice"), "only a rough guess")
+
+  choose(tab, "1. Type")
+  type_steadily(tab, "x will")
+  choose(tab, "3. Compare")
+  expect tab.has_text(css(".advice h3"), "leave them off")
+  expect read_all(tab, ".advice .figure") == ["Off", "Off"]
+}
