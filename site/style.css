@@ -43,6 +43,7 @@ button:where(:not(.primary, .danger)) { border: 1px solid var(--input) }
 .step { display: grid; grid-template-columns: minmax(0, 1fr); gap: 1.5rem }
 .step > header { display: flex; flex-wrap: wrap; align-items: center; justify-content: space-between; gap: 1rem 2rem }
 .lead { max-width: 46rem; margin-top: 0.5rem; color: var(--muted-foreground); font-size: 1.125rem }
+.halves { display: grid; grid-template-columns: repeat(auto-fit, minmax(min(100%, 30rem), 1fr)); gap: 1.5rem }
 .actions { display: flex; flex-wrap: wrap; gap: 1rem }
 .caption { color: var(--muted-foreground); font-size: 1rem; font-weight: 600 }
 .alert { font-size: 1.0625rem }

@@ -4,6 +4,17 @@ import ./filter { Filter, Stroke, no_filter, output, replay }
 import ./press { typed }
 import ./sample { Sample }
 
+pub type Fate = kept | removed | left_in | swallowed
+
+pub fn fate_of(sample: Sample, stroke: Stroke) -> Fate {
+  match (sample.intends(stroke), stroke.passes()) {
+    (true, true) => :kept
+    (true, false) => :swallowed
+    (false, true) => :left_in
+    (false, false) => :removed
+  }
+}
+
 pub type Outcome {
   pub readonly filter: Filter,
   pub readonly strokes: List<Stroke>,

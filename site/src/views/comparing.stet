@@ -1,18 +1,49 @@
 // The third step: the recommendation, and how the other settings compare.
+import ../rules/filter { Filter, no_filter }
 import ../rules/recommend { all_filters, recommend }
 import ../rules/sample { Sample }
 import ./advice { Advice }
+import ./button { Button }
+import ./grid { Grid }
+import ./replay { Replay }
 
 pub view Comparing(sample: Sample) {
   live best = recommend(sample, all_filters)
 
   <div class="step">
     <header>
-      <h2 id="heading" tabindex="-1">"What suits your hands"</h2>
-      <p class="lead">
-        "We replayed your typing {all_filters.size} ways. Times are in ms, or thousandths of a second."
-      </p>
+      <div>
+        <h2 id="heading" tabindex="-1">"What suits your hands"</h2>
+        <p class="lead">
+          "We replayed your typing {all_filters.size} ways. Times are in ms, or thousandths of a second."
+        </p>
+      </div>
     </header>
     <Advice sample={sample} best={@best}/>
+    <Explorer sample={sample} best={@best.filter}/>
+  </div>
+}
+
+view Explorer(sample: Sample, best: Filter) {
+  var chosen = best
+
+  <div class="halves">
+    <section class="sheet">
+      <div>
+        <h3>"Try any other pair"</h3>
+        <p class="muted">"Each number is how many letters you’d have to fix."</p>
+      </div>
+      <Grid sample={sample} best={best} chosen={edit @chosen}/>
+      <div class="actions">
+        <Button on.press={@chosen = no_filter}>"Every filter off"</Button>
+        <Button on.press={@chosen = best}>"Recommended"</Button>
+        if sample.presses.any(press => not press.repeats.is_empty()) {
+          <Button on.press={@chosen.stops_repeats = not @chosen.stops_repeats}>
+            if @chosen.stops_repeats { "Let held keys repeat" } else { "Make held keys type once" }
+          </Button>
+        }
+      </div>
+    </section>
+    <Replay sample={sample} filter={@chosen}/>
   </div>
 }

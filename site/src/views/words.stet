@@ -1,6 +1,6 @@
 // How the page speaks of keys, labels and settings.
+import ../rules/filter { Filter }
 import ../rules/label { Label }
-import ../rules/outcome { Outcome }
 import ../rules/press { Ms }
 
 pub table label_title(label: Label) -> Str {
@@ -33,6 +33,8 @@ pub fn setting(time_ms: Ms) -> Text {
   if time_ms == 0 { "Off" } else { "{time_ms} ms" }
 }
 
-pub fn fixes_in_full(outcome: Outcome) -> Text {
-  "{outcome.to_delete} to delete, {outcome.to_retype} to retype"
+pub fn describe(filter: Filter) -> Text {
+  (hold, delay) = (setting(filter.hold_ms).lower_ascii(), setting(filter.delay_ms).lower_ascii())
+  held = if filter.stops_repeats { ", held keys type once" } else { "" }
+  "Hold {hold}, delay {delay}{held}"
 }

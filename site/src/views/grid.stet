@@ -1,0 +1,71 @@
+// Every pair of settings, as a button that shows how much it leaves to fix.
+import fields
+import extra/data_table
+import ../rules/filter { Filter, no_filter }
+import ../rules/outcome { Outcome }
+import ../rules/press { Ms }
+import ../rules/recommend { delay_choices, hold_choices }
+import ../rules/sample { Sample }
+import ./button { Button }
+import ./words { describe, setting }
+
+pub data HoldRow { hold_ms: Ms }
+pub HoldRow is fields.Fields
+
+type Shade = good | better | same | worse
+
+pub view Grid(sample: Sample, best: Filter, edit chosen: Filter) {
+  live unfiltered = Outcome(sample, no_filter).fixes()
+  live rows = hold_choices.map(hold_ms => HoldRow { hold_ms })
+  live table = data_table.table(@rows, row => "{row.hold_ms}", columns())
+
+  <div class="grid">
+    <p class="caption"><span>"↓ Minimum hold"</span><span>"Repeat delay →"</span></p>
+    <data_table.Table table={@table} label="Letters left to fix" cards={false}>
+      view cell(row, field) {
+        if delay_choices.first_where(delay => field == "{delay}") is some(delay_ms) {
+          filter = Filter { hold_ms: row.hold_ms, delay_ms, stops_repeats: @chosen.stops_repeats }
+          <Cell
+            sample={sample}
+            filter={filter}
+            unfiltered={@unfiltered}
+            is_best={filter == best}
+            chosen={edit @chosen}
+          />
+        } else {
+          {setting(row.hold_ms)}
+        }
+      }
+    </data_table.Table>
+    <p class="legend">
+      <span>"★ Recommended"</span>
+      <span class="shade-better">"Better than no filter"</span>
+      <span class="shade-worse">"Worse"</span>
+    </p>
+  </div>
+}
+
+fn columns() -> List<data_table.Column> {
+  [data_table.column("hold_ms", "Hold", sortable: false)]
+    + delay_choices.map(delay => data_table.column("{delay}", setting(delay), has_data: false))
+}
+
+view Cell(sample: Sample, filter: Filter, unfiltered: Int, is_best: Bool, edit chosen: Filter) {
+  live fixes = Outcome(sample, filter).fixes()
+
+  <Button
+    class="cell shade-{shade(@fixes, unfiltered).name}"
+    class.best={is_best}
+    aria-label="{describe(filter)}: {@fixes} to fix"
+    aria-current={filter == @chosen}
+    on.press={@chosen = filter}
+  >
+    "{@fixes}"
+  </Button>
+}
+
+fn shade(fixes: Int, unfiltered: Int) -> Shade {
+  if fixes > unfiltered { return :worse }
+  if fixes == unfiltered { return :same }
+  if fixes * 4 <= unfiltered { :good } else { :better }
+}
