@@ -1,5 +1,6 @@
 import widgets/tabs
 import ./state/session
+import ./views/button { Button }
 import ./views/checking { Checking }
 import ./views/comparing { Comparing }
 import ./views/steps { Steps }
@@ -16,6 +17,7 @@ view Page() {
       <Steps/>
     </header>
     <main>
+      if session.is_example { <ExampleNotice/> }
       <tabs.Panel id="steps">
         match session.step {
           :typing => <Typing/>
@@ -26,4 +28,11 @@ view Page() {
     </main>
     <footer class="muted">"Your typing stays in this browser. Nothing is sent anywhere."</footer>
   </div>
+}
+
+view ExampleNotice() {
+  <aside class="example">
+    <p><b>"This is an example. "</b>"It’s a made-up recording of shaky hands."</p>
+    <Button on.press={session.go_to(:typing)}>"Type it yourself"</Button>
+  </aside>
 }

@@ -1,4 +1,5 @@
 // The recording that the person is working on.
+import ../rules/example
 import ../rules/label { Label }
 import ../rules/passages { Passage }
 import ../rules/recorder { Recorder }
@@ -15,13 +16,22 @@ pub var step = Step.typing
 pub var passage = Passage.garden
 var recorder = Recorder()
 var corrections = Map<Size, Label>()
+pub var is_example = false
 pub var tried_to_erase = false
 
-pub live sample = Sample(@passage.text, @recorder.presses, @corrections)
+pub live sample = if @is_example {
+  Sample(example.passage.text, example.presses, @corrections)
+} else {
+  Sample(@passage.text, @recorder.presses, @corrections)
+}
 
 pub fn show(next: Step) {
   @recorder.release_all(keys.now())
   @step = next
+  if next == :typing and @is_example {
+    @is_example = false
+    @corrections = Map()
+  }
 }
 
 // Shows a step, and takes the reader to the top of it.
@@ -29,6 +39,12 @@ pub fn go_to(next: Step) {
   show(next)
   Window.focus(if next == :typing { "typed" } else { "heading" })
   Window.scroll("html", 0, 0)
+}
+
+// This is only offered while nothing has been typed, so there are no corrections to mix up.
+pub fn show_example() {
+  @is_example = true
+  go_to(:checking)
 }
 
 pub fn relabel(at: Size, label: Label) { @corrections[at] = label }

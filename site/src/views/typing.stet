@@ -30,6 +30,7 @@ pub view Typing() {
     <Copybook/>
     <div class="actions">
       if session.sample.presses.is_empty() {
+        <Button on.press={session.show_example()}><Icon name={icons.eye}/>"See an example"</Button>
         <Button on.press={session.change_passage()}>
           <Icon name={icons.shuffle}/>"Another sentence"
         </Button>
