@@ -5,6 +5,7 @@ import ../rules/sample { Sample }
 import ./advice { Advice }
 import ./button { Button }
 import ./grid { Grid }
+import ./reasons { Reasons }
 import ./replay { Replay }
 
 pub view Comparing(sample: Sample) {
@@ -46,4 +47,5 @@ view Explorer(sample: Sample, best: Filter) {
     </section>
     <Replay sample={sample} filter={@chosen}/>
   </div>
+  <Reasons sample={sample} filter={@chosen}/>
 }

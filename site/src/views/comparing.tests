@@ -1,4 +1,4 @@
-import test_tabs { BrowserTab, open_tab, wait }
+import test_tabs { BrowserTab, css, open_tab, wait }
 import ../hands { choose, read_all, type_shakily }
 
 with test_tabs
@@ -66,4 +66,20 @@ test "playing goes a letter at a time, and can be redirected or stopped" {
   choose(tab, "Play")
   choose(tab, "Stop")
   expect read_all(tab, ".screen") == ["aall wqeek theee"]
+}
+
+test "the plots put each press at its time, and their lines follow the chosen pair" {
+  tab = open_comparing()
+  expect tab.count(css(".holds .intended circle")) == 12
+  expect tab.count(css(".holds .stray circle")) == 2
+  expect tab.count(css(".gaps .intended circle")) == 2
+
+  // Each axis starts at 70 and is 360 long, for 300 ms of hold or 500 ms of gap.
+  expect tab.attribute(css(".holds .stray circle:last-of-type"), "cx") == "112"
+  expect tab.attribute(css(".gaps .stray circle"), "cx") == "98.8"
+  expect tab.attribute(css(".holds .cut"), "x1") == "130"
+  choose(tab, "Hold 30 ms, delay 300 ms, held keys type once: 3 to fix")
+  expect tab.attribute(css(".gaps .cut"), "x1") == "286"
+  expect tab.name_of(css(".gaps svg")) == "Left of the line: 1 stray, 2 meant"
+  expect tab.name_of(css(".holds svg")) == "Left of the line: 0 stray, 0 meant"
 }
