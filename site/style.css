@@ -86,6 +86,10 @@ button:where(:not(.primary, .danger)) { border: 1px solid var(--input) }
 .keycap small, .keycap sup { color: inherit; font: 600 0.75rem/1 var(--font-sans); letter-spacing: -0.02em }
 .keycap[aria-current="true"] { background: var(--ink); color: var(--sheet); outline: 3px solid var(--ink); outline-offset: 1px }
 
+@media print {
+  .actions, [role="tab"][aria-selected="false"], .sheet:has(#practice) { display: none }
+}
+
 @media (prefers-reduced-motion: reduce) {
   *, ::after { animation: none !important; transition: none !important }
 }

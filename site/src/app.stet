@@ -3,6 +3,7 @@ import ./state/session
 import ./views/button { Button }
 import ./views/checking { Checking }
 import ./views/comparing { Comparing }
+import ./views/setting_up { SettingUp }
 import ./views/steps { Steps }
 import ./views/typing { Typing }
 
@@ -23,6 +24,7 @@ view Page() {
           :typing => <Typing/>
           :checking => <Checking sample={session.sample}/>
           :comparing => <Comparing sample={session.sample}/>
+          :setting_up => <SettingUp sample={session.sample}/>
         }
       </tabs.Panel>
     </main>

@@ -12,6 +12,17 @@ pub fn Recorder.new() -> Recorder { Recorder {} }
 
 pub fn Recorder.is_down(self, code: Str) -> Bool { @held.has(code) }
 
+pub fn Recorder.is_any_down(self) -> Bool { @held.size > 0 }
+
+pub fn Recorder.has_ended(self, at: Size) -> Bool { @held.all((_, other) => other != at) }
+
+// The presses as they would be if every key came up now.
+pub fn Recorder.presses_at(self, now: Ms) -> List<Press> {
+  var finished = copy self
+  finished.release_all(now)
+  finished.presses
+}
+
 pub fn Recorder.key_down(edit self, code: Str, letter: Char, now: Ms) {
   claim typed(@presses) == typed(old @presses) + [letter]
 

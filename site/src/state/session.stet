@@ -10,6 +10,7 @@ pub table Step | title: Str {
   typing       | "Type"
   checking     | "Check"
   comparing    | "Compare"
+  setting_up   | "Set up"
 }
 
 pub var step = Step.typing

@@ -1,7 +1,9 @@
 // The third step: the recommendation, and how the other settings compare.
+import icons { Icon }
 import ../rules/filter { Filter, no_filter }
 import ../rules/recommend { all_filters, recommend }
 import ../rules/sample { Sample }
+import ../state/session
 import ./advice { Advice }
 import ./button { Button }
 import ./grid { Grid }
@@ -19,6 +21,9 @@ pub view Comparing(sample: Sample) {
           "We replayed your typing {all_filters.size} ways. Times are in ms, or thousandths of a second."
         </p>
       </div>
+      <Button class="primary" on.press={session.go_to(:setting_up)}>
+        "Set up my computer"<Icon name={icons.arrow_right}/>
+      </Button>
     </header>
     <Advice sample={sample} best={@best}/>
     <Explorer sample={sample} best={@best.filter}/>

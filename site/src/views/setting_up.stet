@@ -1,0 +1,53 @@
+// The last step: putting the settings to use.
+import icons { Icon }
+import widgets/tabs
+import ../rules/computers { Computer }
+import ../rules/filter { no_filter }
+import ../rules/recommend { recommend }
+import ../rules/sample { Sample }
+import ../state/steady
+import ./advice { Advice }
+import ./button { Button }
+import ./directions { Directions, limits }
+import ./practice { Practice }
+
+var computer = Computer.windows
+
+pub view SettingUp(sample: Sample) {
+  live best = recommend(sample, @computer.filters())
+
+  <div class="step">
+    <header>
+      <div>
+        <h2 id="heading" tabindex="-1">"Set up your computer"</h2>
+        <p class="lead">"Pick yours, and get the best of the settings that it really offers."</p>
+      </div>
+      <tabs.Tabs
+        id="computers"
+        aria-label="Computers"
+        items={Computer.all}
+        selected={@computer}
+        on.select={if steady.accepts_click() { @computer = value }}
+      >
+        view label(choice) { {choice.title} }
+      </tabs.Tabs>
+    </header>
+    <tabs.Panel id="computers" class="step">
+      <p class="alert">{limits(@computer)}</p>
+      <Advice sample={sample} best={@best}/>
+      if @best.filter != no_filter {
+        <div class="halves">
+          <Practice key={@computer.name} filter={@best.filter}/>
+          <section class="sheet">
+            <h3>"Then turn it on"</h3>
+            <Directions computer={@computer} filter={@best.filter}/>
+            <p class="muted">"The names and choices may differ in your version."</p>
+            <div class="actions">
+              <Button on.press={Window.print()}><Icon name={icons.printer}/>"Print this"</Button>
+            </div>
+          </section>
+        </div>
+      }
+    </tabs.Panel>
+  </div>
+}

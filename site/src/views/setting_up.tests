@@ -1,0 +1,60 @@
+import test_tabs { BrowserTab, css, open_tab, wait }
+import ../hands { choose, read_all, strike, type_shakily, type_steadily }
+
+with test_tabs
+
+fn open_setting_up() -> BrowserTab {
+  tab = open_tab("/")
+  type_shakily(tab)
+  choose(tab, "3. Compare")
+  choose(tab, "Set up my computer")
+  tab
+}
+
+test "each computer gets the best of its own settings, and directions that match" {
+  tab = open_setting_up()
+  expect read_all(tab, ".advice h3") == ["These settings leave 2 letters to fix, instead of 4."]
+  expect read_all(tab, ".advice .figure") == ["Off", "Off", "Type once"]
+  expect read_all(tab, ".directions b") == ["off", "off", "on, ignoring all repeats"]
+  choose(tab, "Mac")
+  expect read_all(tab, ".advice .figure") == ["100 ms", "Off", "Type once"]
+  expect read_all(tab, ".directions b") == ["on, about 100 ms", "off"]
+}
+
+test "the directions don't mix up the hold and the delay" {
+  tab = open_tab("/")
+  strike(tab, "a")
+  strike(tab, "a", after: 80ms)
+  choose(tab, "4. Set up")
+  expect read_all(tab, ".directions b") == ["off", "on, 0.5 seconds", "off"]
+  choose(tab, "Linux")
+  expect read_all(tab, ".directions b") == ["off", "on, about 100 ms", "as it is"]
+  choose(tab, "Mac")
+  expect tab.has_text(css(".advice h3"), "leave them off")
+  expect tab.count(css(".directions")) == 0
+}
+
+test "the practice box filters as the person types, and leaves the recording alone" {
+  tab = open_setting_up()
+  choose(tab, "Linux")
+  choose(tab, "Practice typing")
+  type_shakily(tab)
+  expect read_all(tab, ".typed-text") == ["all week the"]
+  expect read_all(tab, ".ignored") == ["Ignored: a q e e"]
+  expect tab.has_text(css(".advice h3"), "instead of 4.")
+  choose(tab, "Clear")
+  type_steadily(tab, "ok")
+  expect read_all(tab, ".typed-text") == ["ok"]
+}
+
+test "in the practice box, a letter appears once its key has been down long enough" {
+  tab = open_setting_up()
+  choose(tab, "Mac")
+  choose(tab, "Practice typing")
+  strike(tab, "o")
+  tab.key_down("k")
+  wait(60ms)
+  expect read_all(tab, ".typed-text, .ignored") == ["o", "Ignored: nothing yet"]
+  wait(80ms)
+  expect read_all(tab, ".typed-text") == ["ok"]
+}
