@@ -28,7 +28,9 @@ view Page() {
         }
       </tabs.Panel>
     </main>
-    <footer class="muted">"Your typing stays in this browser. Nothing is sent anywhere."</footer>
+    <footer class="muted">
+      "Your typing stays in this browser tab. Nothing is sent anywhere."
+    </footer>
   </div>
 }
 

@@ -1,5 +1,5 @@
-import test_tabs { css, open_tab }
-import ./hands { choose, read_all, type_steadily }
+import test_tabs { css, open_blank_tab, open_tab }
+import ./hands { choose, read_all, strike, type_shakily, type_steadily }
 
 with test_tabs
 
@@ -25,4 +25,34 @@ test "nothing of the example is left when the person types for themselves" {
   choose(tab, "2. Check")
   expect read_all(tab, ".tally b") == ["3", "0", "0", "0", "0"]
   expect tab.count(css(".example")) == 0
+}
+
+test "a reload keeps the step, the typing and the corrections" {
+  tab = open_tab("/")
+  type_shakily(tab)
+  choose(tab, "I’m done typing")
+  choose(tab, "Meant")
+  choose(tab, "Find my settings")
+  tab.reload()
+  expect read_all(tab, ".advice h3") == ["These settings leave nothing to fix, instead of 3."]
+  expect open_tab("/").is_visible("Just start typing.")
+}
+
+test "a letter typed just after a reload isn't taken for a bounce" {
+  tab = open_tab("/")
+  choose(tab, "Another sentence")
+  type_steadily(tab, "thre")
+  tab.reload()
+  strike(tab, "e", after: 10ms)
+  choose(tab, "3. Compare")
+  expect read_all(tab, ".screen") == ["three"]
+  expect tab.is_visible("Hold off, delay 500 ms: 0 to fix")
+}
+
+test "damaged storage gives a fresh start" {
+  tab = open_blank_tab()
+  tab.store(:tab, "session", `{"presses":[{"hold_ms":-1}]}`)
+  tab.visit("/")
+  type_steadily(tab, "all")
+  expect read_all(tab, ".typed-text") == ["all"]
 }

@@ -1,9 +1,11 @@
 // What each press was.
+import json { Json }
 import ./align { is_same_letter }
 import ./press { Press }
 import ./tremor
 
 pub type Label = meant | bounce | brush | held | slip
+pub Label is Json
 
 // A key that was held too long was wanted once. Its repeats weren't.
 pub table is_intended(label: Label, is_repeat: Bool) -> Bool {

@@ -1,14 +1,20 @@
 // A press is one trip of one key, down and up again.
+import json { Json }
 
 pub type Ms = Int where it >= 0
 
 // A letter that the computer added because the key stayed down. It can differ from the press's own
 // letter, since Shift may have been let go meanwhile.
-pub data Repeat { letter: Char, after_ms: Ms }
+pub data Repeat is Json { letter: Char, after_ms: Ms }
 
 // `code` names the physical key, such as "KeyA", whatever the keyboard's layout.
-pub data Press { code: Text, letter: Char, down_ms: Ms, hold_ms: Ms, repeats: List<Repeat> = [] }
-  where every repeat in repeats { repeat.after_ms <= hold_ms }
+pub data Press is Json {
+  code: Text,
+  letter: Char,
+  down_ms: Ms,
+  hold_ms: Ms,
+  repeats: List<Repeat> = [],
+} where every repeat in repeats { repeat.after_ms <= hold_ms }
 
 pub fn Press.up_ms(self) -> Ms { @down_ms + @hold_ms }
 

@@ -1,14 +1,24 @@
 // Turns a keyboard's events into presses.
 import ./press { Ms, Press, Repeat, typed }
 
+const reload_pause_ms = 2000
+
 pub type Recorder {
   pub readonly presses: List<Press> = [],
   // For each key that is down now, the position of its press.
   held: Map<Text, Size> = Map(),
+  // The page's clock starts again at each load, so this is added to its times.
+  origin_ms: Ms = 0,
 }
   claim every _, at in @held { at < @presses.size }
 
-pub fn Recorder.new() -> Recorder { Recorder {} }
+// Starts a recording, or goes on with one from before the page was reloaded.
+pub fn Recorder.new(presses: List<Press> = []) -> Recorder {
+  claim result.presses == presses
+
+  last_release = presses.map(press => press.up_ms()).max() else return Recorder {}
+  Recorder { presses, origin_ms: last_release + reload_pause_ms }
+}
 
 pub fn Recorder.is_down(self, code: Str) -> Bool { @held.has(code) }
 
@@ -29,7 +39,7 @@ pub fn Recorder.key_down(edit self, code: Str, letter: Char, now: Ms) {
   // If the key seems to be down already, its release was never reported.
   @key_up(code, now)
   @held[code] = @presses.size
-  @presses.push(Press { code, letter, down_ms: now, hold_ms: 0 })
+  @presses.push(Press { code, letter, down_ms: @origin_ms + now, hold_ms: 0 })
 }
 
 // A key that went down before the recording began types nothing.
@@ -39,7 +49,7 @@ pub fn Recorder.key_repeat(edit self, code: Str, letter: Char, now: Ms) {
 
   at = @held.get(code) else return
   if at == @presses.size - 1 {
-    @presses[at] = with_repeat(@presses[at], letter, now)
+    @presses[at] = with_repeat(@presses[at], letter, @origin_ms + now)
   } else {
     // Another key has come between, so only a new press keeps the letters in order.
     @key_down(code, letter, now)
@@ -50,7 +60,7 @@ pub fn Recorder.key_up(edit self, code: Str, now: Ms) {
   claim typed(@presses) == typed(old @presses)
 
   at = @held.swap_remove(code) else return
-  @presses[at] = held_until(@presses[at], now)
+  @presses[at] = held_until(@presses[at], @origin_ms + now)
 }
 
 pub fn Recorder.release_all(edit self, now: Ms) {

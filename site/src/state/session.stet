@@ -1,7 +1,10 @@
 // The recording that the person is working on.
+import json { Json }
+import storage
 import ../rules/example
 import ../rules/label { Label }
 import ../rules/passages { Passage }
+import ../rules/press { Press }
 import ../rules/recorder { Recorder }
 import ../rules/sample { Sample }
 import ./keys
@@ -13,11 +16,24 @@ pub table Step | title: Str {
   setting_up   | "Set up"
 }
 
-pub var step = Step.typing
-pub var passage = Passage.garden
-var recorder = Recorder()
-var corrections = Map<Size, Label>()
-pub var is_example = false
+pub Step is Json
+
+data Saved is Json {
+  step: Step = :typing,
+  passage: Passage = :garden,
+  presses: List<Press> = [],
+  corrections: Map<Size, Label> = Map(),
+  is_example: Bool = false,
+}
+
+// Each tab keeps its own work, which outlasts a reload and goes when the tab is closed.
+live saved = storage.slot("session", Saved {}, area: :tab)
+
+pub var step = @saved.value.step
+var passage = @saved.value.passage
+var recorder = Recorder(presses: @saved.value.presses)
+var corrections = @saved.value.corrections
+pub var is_example = @saved.value.is_example
 pub var tried_to_erase = false
 
 pub live sample = if @is_example {
@@ -67,6 +83,18 @@ pub fn start_over() {
 pub fn change_passage() {
   start_over()
   @passage = @passage.next()
+}
+
+task save {
+  restart on @step, @passage, @recorder.presses, @corrections, @is_example
+
+  @saved.set(Saved {
+    step: @step,
+    passage: @passage,
+    presses: @recorder.presses,
+    corrections: @corrections,
+    is_example: @is_example,
+  })
 }
 
 // A key that's let go in another window is never reported.
