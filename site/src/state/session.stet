@@ -4,10 +4,13 @@ import storage
 import ../rules/example
 import ../rules/label { Label }
 import ../rules/passages { Passage }
-import ../rules/press { Press }
+import ../rules/press { Press, letters_of }
 import ../rules/recorder { Recorder }
 import ../rules/sample { Sample }
 import ./keys
+
+// This is many times any passage. Without it, a stuck key would make the page slower and slower.
+const most_letters = 1500
 
 pub table Step | title: Str {
   typing       | "Type"
@@ -42,6 +45,8 @@ pub live sample = if @is_example {
   Sample(@passage.text, @recorder.presses, @corrections)
 }
 
+pub live is_full = letters_of(@recorder.presses).size >= most_letters
+
 pub fn show(next: Step) {
   @recorder.release_all(keys.now())
   @step = next
@@ -68,7 +73,7 @@ pub fn relabel(at: Size, label: Label) { @corrections[at] = label }
 
 pub fn key_down(event: KeyEvent) {
   if event.key is "Backspace" | "Delete" { @tried_to_erase = true }
-  keys.record_down(edit @recorder, event)
+  if not @is_full { keys.record_down(edit @recorder, event) }
 }
 
 pub fn key_up(event: KeyEvent) { keys.record_up(edit @recorder, event) }

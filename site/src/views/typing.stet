@@ -81,7 +81,9 @@ view Copybook() {
     />
     <p class="alert touch-only">"This needs a keyboard with real keys."</p>
     <p class="muted" role="status">
-      if @reached == @letters.size {
+      if session.is_full {
+        "The recording is full. Go on with what’s here, or start over."
+      } else if @reached == @letters.size {
         "That’s the whole sentence. Thank you."
       } else if session.tried_to_erase {
         "Backspace is off here, because the mistakes are what we learn from. Just carry on."

@@ -54,3 +54,13 @@ test "starting over asks first" {
   choose(tab, "Erase it")
   expect tab.is_visible("Just start typing.") and tab.is_focused("Your typing")
 }
+
+test "a stuck key fills the recording, and the page says so and goes on" {
+  set_time_limit(120s)
+  tab = open_tab("/")
+  tab.key_down("a")
+  for _ in 0..1510 { tab.key_repeat("a") }
+  expect tab.has_text(role(:status), "The recording is full")
+  choose(tab, "3. Compare")
+  expect read_all(tab, ".advice h3") == ["These settings leave nothing to fix, instead of 1499."]
+}
