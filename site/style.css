@@ -35,15 +35,44 @@ button, [role="tab"] {
 
 button:where(:not(.primary, .danger)) { border: 1px solid var(--input) }
 
-[role="tablist"] { display: flex; flex-wrap: wrap; gap: 0.375rem; overflow: visible; border: 0; box-shadow: none }
-[role="tab"] { margin: 0; padding-inline: 1.1rem; border: 0; border-radius: var(--radius); box-shadow: none }
+[role="tablist"] {
+  display: flex;
+  flex-wrap: wrap;
+  gap: 0.375rem;
+  overflow: visible;
+  border: 0;
+  box-shadow: none;
+}
+
+[role="tab"] {
+  margin: 0;
+  padding-inline: 1.1rem;
+  border: 0;
+  border-radius: var(--radius);
+  box-shadow: none;
+}
+
 [role="tab"][aria-selected="true"] { background: var(--foreground); color: var(--paper) }
 [role="tabpanel"] { padding: 0 }
 
 .step { display: grid; grid-template-columns: minmax(0, 1fr); gap: 1.5rem }
-.step > header { display: flex; flex-wrap: wrap; align-items: center; justify-content: space-between; gap: 1rem 2rem }
+
+.step > header {
+  display: flex;
+  flex-wrap: wrap;
+  align-items: center;
+  justify-content: space-between;
+  gap: 1rem 2rem;
+}
+
 .lead { max-width: 46rem; margin-top: 0.5rem; color: var(--muted-foreground); font-size: 1.125rem }
-.halves { display: grid; grid-template-columns: repeat(auto-fit, minmax(min(100%, 30rem), 1fr)); gap: 1.5rem }
+
+.halves {
+  display: grid;
+  grid-template-columns: repeat(auto-fit, minmax(min(100%, 30rem), 1fr));
+  gap: 1.5rem;
+}
+
 .actions { display: flex; flex-wrap: wrap; gap: 1rem }
 .caption { color: var(--muted-foreground); font-size: 1rem; font-weight: 600 }
 .alert { font-size: 1.0625rem }
@@ -83,8 +112,23 @@ button:where(:not(.primary, .danger)) { border: 1px solid var(--input) }
   font: 1.5rem/1.15 var(--font-typed);
 }
 
-.keycap small, .keycap sup { color: inherit; font: 600 0.75rem/1 var(--font-sans); letter-spacing: -0.02em }
-.keycap[aria-current="true"] { background: var(--ink); color: var(--sheet); outline: 3px solid var(--ink); outline-offset: 1px }
+.keycap small, .keycap sup {
+  color: inherit;
+  font: 600 0.75rem/1 var(--font-sans);
+  letter-spacing: -0.02em;
+}
+
+.keycap[aria-current="true"] {
+  background: var(--ink);
+  color: var(--sheet);
+  outline: 3px solid var(--ink);
+  outline-offset: 1px;
+}
+
+@media (max-width: 32rem) {
+  [role="tablist"] { width: 100%; gap: 0 }
+  [role="tab"] { flex: auto; padding-inline: 0.4rem; font-size: 1rem }
+}
 
 @media print {
   .actions, [role="tab"][aria-selected="false"], .sheet:has(#practice) { display: none }

@@ -1,4 +1,9 @@
-.page { max-width: 76rem; margin: 0 auto; padding: 1rem clamp(0.75rem, 3vw, 2rem) 2rem; outline: none }
+.page {
+  max-width: 76rem;
+  margin: 0 auto;
+  padding: 1rem clamp(0.75rem, 3vw, 2rem) 2rem;
+  outline: none;
+}
 
 .masthead {
   display: flex;
@@ -26,3 +31,7 @@
 h1 { display: flex; align-items: center; gap: 0.7rem; font-size: 1.5rem }
 h1 img { width: 2.25rem }
 footer { margin-top: 2rem; font-size: 1rem }
+
+@media (max-width: 32rem) {
+  .example { padding: 1rem }
+}

@@ -56,3 +56,28 @@ test "damaged storage gives a fresh start" {
   type_steadily(tab, "all")
   expect read_all(tab, ".typed-text") == ["all"]
 }
+
+test "every step fits the screen, and every button is large" {
+  set_time_limit(120s)
+  tab = open_tab("/")
+  tab.resize(each(390, 1280), 800)
+  for next in ["See an example", "Find my settings", "Set up my computer", "Type it yourself"] {
+    expect not tab.overflows_horizontally(css("html, .grid > div"))
+    expect tab.bounding_boxes(css("button")).all(box => box.width >= 44.0 and box.height >= 50.0)
+    choose(tab, next)
+  }
+}
+
+test "the keyboard alone gets from the typing to the settings" {
+  tab = open_tab("/")
+  type_shakily(tab)
+  for key in ["tab", "enter", "tab", "space"] { strike(tab, key) }
+  expect read_all(tab, ".advice .figure") == ["50 ms", "50 ms", "Type once"]
+}
+
+test "random use never breaks the page" {
+  set_time_limit(120s)
+  tab = open_tab("/")
+  type_shakily(tab)
+  tab.run_random_steps(120)
+}

@@ -61,3 +61,14 @@ test "a key that's still down when typing ends is let go then, and later keys ar
   type_steadily(tab, "ll")
   expect chosen(tab) == "Press 1 of 1: “a” Down for 500 ms."
 }
+
+test "a key that's let go in another window doesn't count as held all that time" {
+  tab = open_tab("/")
+  tab.key_down("a")
+  wait(200ms)
+  tab.hide()
+  wait(5s)
+  tab.show()
+  choose(tab, "I’m done typing")
+  expect chosen(tab) == "Press 1 of 1: “a” Down for 200 ms."
+}

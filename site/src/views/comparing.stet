@@ -37,10 +37,17 @@ view Explorer(sample: Sample, best: Filter) {
     <section class="sheet">
       <div>
         <h3>"Try any other pair"</h3>
-        <p class="muted">"Each number is how many letters you’d have to fix."</p>
+        <p class="muted">
+          "Letters left to fix, "
+          if @chosen.stops_repeats {
+            "with held keys typing once."
+          } else {
+            "with held keys repeating."
+          }
+        </p>
       </div>
       <Grid sample={sample} best={best} chosen={edit @chosen}/>
-      <div class="actions">
+      <div class="presets">
         <Button on.press={@chosen = no_filter}>"Every filter off"</Button>
         <Button on.press={@chosen = best}>"Recommended"</Button>
         if sample.presses.any(press => not press.repeats.is_empty()) {

@@ -1,5 +1,5 @@
 svg { width: 100%; max-height: 14rem }
-line { stroke: var(--rule) }
+line { stroke: color-mix(in srgb, var(--foreground) 15%, transparent) }
 text { font-size: 17px; font-weight: 600 }
 circle { opacity: 0.7 }
 figcaption { margin: 0; color: var(--muted-foreground); font-size: 1rem }

@@ -1,4 +1,5 @@
 header { display: grid; grid-template-columns: minmax(0, 1fr) auto; align-items: start; gap: 1rem }
+header p { font-size: 1rem }
 .score { color: var(--muted-foreground) }
 
 .tape {

@@ -28,7 +28,8 @@ pub view Replay(sample: Sample, filter: Filter) {
   <section class="sheet replay" aria-label="Replay">
     <header>
       <div role="status">
-        <h3>{describe(filter)}</h3>
+        <h3>"The replay"</h3>
+        <p>{describe(filter)}</p>
         <p class="score">
           "{@outcome.fixes()} to fix: {@outcome.to_delete} to delete, {@outcome.to_retype} to retype"
         </p>

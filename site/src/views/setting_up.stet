@@ -20,7 +20,7 @@ pub view SettingUp(sample: Sample) {
     <header>
       <div>
         <h2 id="heading" tabindex="-1">"Set up your computer"</h2>
-        <p class="lead">"Pick yours, and get the best of the settings that it really offers."</p>
+        <p class="lead">"Pick yours, and get the best of the settings that it offers."</p>
       </div>
       <tabs.Tabs
         id="computers"
@@ -33,7 +33,7 @@ pub view SettingUp(sample: Sample) {
       </tabs.Tabs>
     </header>
     <tabs.Panel id="computers" class="step">
-      <p class="alert">{limits(@computer)}</p>
+      <p class="alert warning">{limits(@computer)}</p>
       <Advice sample={sample} best={@best}/>
       if @best.filter != no_filter {
         <div class="halves">

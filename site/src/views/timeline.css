@@ -1,4 +1,11 @@
-.timeline { display: block; width: 100%; max-height: 7rem; border-radius: 0.5rem; background: var(--paper) }
+.timeline {
+  display: block;
+  width: 100%;
+  max-height: 7rem;
+  border-radius: 0.5rem;
+  background: var(--paper);
+}
+
 line { stroke: var(--rule) }
 rect { fill: var(--ink); opacity: 0.45 }
 circle { fill: var(--sheet) }

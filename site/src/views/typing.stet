@@ -88,7 +88,7 @@ view Copybook() {
       } else if session.tried_to_erase {
         "Backspace is off here, because the mistakes are what we learn from. Just carry on."
       } else {
-        "There’s no timer, and capitals don’t matter."
+        "There’s no hurry, and capitals don’t matter. If you use a keyboard filter already, turn it off first."
       }
     </p>
   </section>
