@@ -22,7 +22,7 @@ In site/src, rules/ has the plain functions and their claims, state/ has what th
 
 **The recommendation is never worse on the recorded sample than no filtering.** This is proved for any recording and any labels. So is that none of the filters tried leaves less to fix, and that a filter is only advised if it's strictly better than none. "To fix" is proved to be the fewest letters to delete or type, to turn what reaches the screen into what the labels say was meant.
 
-**Intended letters that it would swallow are always shown.** It's proved that a recommendation lists exactly the intended letters that its replay blocks, and that nobody has to retype more letters than it lists. That each replayed letter gets its own press's label, and that the page draws the whole list, are only tested.
+**Intended letters that it would swallow are always shown.** It's proved that a recommendation lists exactly the intended letters that its replay blocks, and that the replay leaves no more letters to retype than it lists. That each replayed letter gets its own press's label, and that the page draws the whole list, are only tested.
 
 **Nothing requires dragging or double-clicking.** This is only tested: the tests go through every step by single clicks, and from typing to the recommendation by keyboard alone. The page also ignores a second click within 0.4 seconds of the first.
 

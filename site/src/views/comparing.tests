@@ -51,6 +51,7 @@ test "another pair shows what it swallows, and leaves the advice as it was" {
     == ["10 meant and kept", "3 stray and removed", "1 stray but left in", "2 meant but swallowed"]
   expect read_all(tab, ".replay .in-word") == ["all", "week"]
   expect read_all(tab, ".advice .figure") == ["50 ms", "50 ms", "Type once"]
+  expect tab.name_of(css(".best")) == "Hold 50 ms, delay 50 ms, held keys type once: 0 to fix"
   choose(tab, "Recommended")
   expect read_all(tab, ".screen") == ["all week the"]
 }
