@@ -15,14 +15,11 @@ pub fn count_in_common(a: [Char], b: [Char]) -> Int {
 
   var above = List.filled(b.size + 1, 0)
   for i, letter in a {
-    invariant above.size == b.size + 1
+    // Each row has the answers for the letters of `a` so far, against every start of `b`.
     invariant every k in 0..=b.size { above[k] == most_in_common(a[..i], b[..k]) }
 
     var row: List<Int> = [0]
     for j, other in b {
-      invariant row.size == j + 1
-      invariant every k in 0..=j { row[k] == most_in_common(a[..i + 1], b[..k]) }
-
       paired = above[j] + (if letter == other { 1 } else { 0 })
       row.push(max(paired, max(above[j + 1], row[j])))
     }

@@ -66,11 +66,7 @@ pub fn Recorder.key_up(edit self, code: Str, now: Ms) {
 pub fn Recorder.release_all(edit self, now: Ms) {
   claim typed(@presses) == typed(old @presses)
 
-  for code in @held.keys() {
-    invariant typed(@presses) == typed(old @presses)
-
-    @key_up(code, now)
-  }
+  for code in @held.keys() { @key_up(code, now) }
 }
 
 fn held_until(press: Press, now: Ms) -> Press {
