@@ -16,8 +16,11 @@ pub const no_filter = Filter {}
 // Why a letter didn't get through.
 pub type Block = too_brief | too_soon(gap_ms: Ms) | repeat_stopped
 
-// One letter that was typed. `at` is the position of its press.
-pub data Stroke { at: Size, letter: Char, is_repeat: Bool, block: Block? }
+// One letter that was typed. `at` is the position of its press. `nth` is 0 for that press's own
+// letter, 1 for its first repeat, and so on.
+pub data Stroke { at: Size, nth: Size, letter: Char, block: Block? }
+
+pub fn Stroke.is_repeat(self) -> Bool { @nth > 0 }
 
 pub fn Stroke.passes(self) -> Bool { @block is none }
 
@@ -33,7 +36,19 @@ pub fn replay(presses: [Press], filter: Filter) -> List<Stroke> {
 
   // No filter adds, changes or reorders a letter, or loses one without a trace.
   claim result.map(stroke => stroke.letter) == typed(presses)
-  claim every stroke in result { stroke.at < presses.size }
+
+  // Each letter names its own press, and its place among that press's letters.
+  claim result.map(stroke => (Int(stroke.at), Int(stroke.nth))) == origins(presses)
+  claim every stroke in result { comes_from(stroke, presses) }
+
+  // A letter is blocked just when a setting calls for it, and the reason that's given is true.
+  claim every stroke in result { stroke.passes() == is_allowed(stroke, presses, filter) }
+  claim every stroke in result { has_true_reason(stroke, presses, filter) }
+
+  // Whatever the settings, someone who presses firmly and doesn't hurry can still type.
+  claim every stroke in result {
+    if stroke.nth == 0 and is_deliberate(presses, stroke.at, filter) { stroke.block is none }
+  }
 
   var strokes = List<Stroke>()
   for at, press in presses {
@@ -48,14 +63,64 @@ pub fn replay(presses: [Press], filter: Filter) -> List<Stroke> {
   strokes
 }
 
+// For each letter that was typed, the position of its press and its place in that press.
+pub spec fn origins(presses: [Press]) -> [(Int, Int)] {
+  if presses.size == 0 { return [] }
+  at = presses.size - 1
+  origins(presses[..at]) + range_list(0, presses[at].repeats.size + 1).map(nth => (at, nth))
+}
+
+pub spec fn comes_from(stroke: Stroke, presses: [Press]) -> Bool {
+  press = presses.get(stroke.at) else return false
+  if stroke.nth == 0 {
+    return stroke.letter == press.letter and not stroke.is_repeat()
+  }
+
+  repeat = press.repeats.get(stroke.nth - 1) else return false
+  stroke.letter == repeat.letter and stroke.is_repeat()
+}
+
+// Whether a letter meets all three settings.
+pub spec fn is_allowed(stroke: Stroke, presses: [Press], filter: Filter) -> Bool {
+  has_been_held(stroke, presses, filter)
+    and not (gap_before(presses, stroke.at) is some(gap) and gap < filter.delay_ms)
+    and not (stroke.nth > 0 and filter.stops_repeats)
+}
+
+// Whether the key stayed down for the minimum hold after this letter was due.
+pub spec fn has_been_held(stroke: Stroke, presses: [Press], filter: Filter) -> Bool {
+  press = presses[stroke.at]
+  due_ms = if stroke.nth == 0 { 0 } else { press.repeats[stroke.nth - 1].after_ms }
+  due_ms + filter.hold_ms <= press.hold_ms
+}
+
+pub spec fn has_true_reason(stroke: Stroke, presses: [Press], filter: Filter) -> Bool {
+  match stroke.block {
+    none => true
+    some(:too_brief) => not has_been_held(stroke, presses, filter)
+    some(:too_soon(gap)) => gap_before(presses, stroke.at) == gap and gap < filter.delay_ms
+    some(:repeat_stopped) => stroke.nth > 0 and filter.stops_repeats
+  }
+}
+
+pub spec fn is_deliberate(presses: [Press], at: Size, filter: Filter) -> Bool {
+  press = presses[at]
+  press.hold_ms >= filter.hold_ms and every other in presses[..at] {
+    other.code != press.code or other.down_ms + other.hold_ms + filter.delay_ms <= press.down_ms
+  }
+}
+
 fn Filter.strokes_of(self, press: Press, at: Size, gap_ms: Ms?) -> List<Stroke> {
   block = @press_block(press, gap_ms)
-  first = Stroke { at, letter: press.letter, is_repeat: false, block }
-  repeats = press.repeats.map(repeat => Stroke {
-    at,
-    letter: repeat.letter,
-    is_repeat: true,
-    block: if block is none { @repeat_block(press.hold_ms - repeat.after_ms) } else { block },
+  first = Stroke { at, nth: 0, letter: press.letter, block }
+  repeats = List.filled_by(press.repeats.size, i => {
+    repeat = press.repeats[i]
+    Stroke {
+      at,
+      nth: i + 1,
+      letter: repeat.letter,
+      block: if block is none { @repeat_block(press.hold_ms - repeat.after_ms) } else { block },
+    }
   })
 
   [first] + repeats

@@ -1,4 +1,5 @@
 import ./helpers { long_press, tap }
+import ./model { Sent, Settings, Touch, presses_of, send }
 import ./press { text_of }
 
 fn shown(presses: [Press], filter: Filter) -> Text { text_of(output(replay(presses, filter))) }
@@ -35,4 +36,25 @@ test "a held key's repeats can be stopped, cut short, or lost with the press" {
   expect shown(held, Filter { stops_repeats: true }) == "m"
   expect shown(held, Filter { hold_ms: 60 }) == "mmm"
   expect shown([tap('m', 0), held[0]], Filter { delay_ms: 50 }) == "m"
+}
+
+test "each blocked letter of a held key has its own place and reason" {
+  presses = [tap('m', 0), long_press('m', 110, [500, 580]), long_press('n', 900, [500, 580])]
+  strokes = replay(presses, Filter { hold_ms: 60, delay_ms: 50 })
+  expect strokes.map(it => "{it.at}.{it.nth}").join(" ") == "0.0 1.0 1.1 1.2 2.0 2.1 2.2"
+  expect strokes.map(it => it.block)
+    == [none, :too_soon(10), :too_soon(10), :too_soon(10), none, none, :too_brief]
+  expect replay(presses[2..], Filter { stops_repeats: true })[1].block == :repeat_stopped
+}
+
+test "a replay agrees with the plain filter" (touches: List<Touch>, settings: Settings) {
+  (presses, filter) = (presses_of(touches), settings.filter())
+  replayed = replay(presses, filter).map(it => Sent {
+    at: it.at,
+    letter: it.letter,
+    is_repeat: it.is_repeat(),
+    gets_through: it.passes(),
+  })
+
+  expect replayed == send(presses, filter)
 }

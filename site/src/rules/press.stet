@@ -34,6 +34,15 @@ pub fn letters_of(presses: [Press]) -> List<Char> {
 // How long a press's key had been up before it, or none if that key hadn't been used yet.
 pub fn gap_before(presses: [Press], at: Size) -> Ms? {
   require at < presses.size
+  spec code = presses[at].code
+  claim (result is none) == every i in 0..at { presses[i].code != code }
+
+  // It runs from the latest release of that physical key, whichever letters the two presses typed.
+  claim every i in 0..at {
+    if presses[i].code == code and every j in i + 1..at { presses[j].code != code } {
+      result == some(max(0, presses[at].down_ms - presses[i].down_ms - presses[i].hold_ms))
+    }
+  }
 
   earlier = try presses[..at].last_where(other => other.code == presses[at].code)
   max(0, presses[at].down_ms - earlier.up_ms())

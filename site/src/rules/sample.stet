@@ -29,7 +29,7 @@ pub fn Sample.new(text: Str, presses: [Press], corrections: Map<Size, Label> = M
 }
 
 pub fn Sample.intends(self, stroke: Stroke) -> Bool {
-  @labels.get(stroke.at) is some(label) and is_intended(label, stroke.is_repeat)
+  @labels.get(stroke.at) is some(label) and is_intended(label, stroke.is_repeat())
 }
 
 // How many of the passage's letters the typing has got past.
@@ -59,7 +59,7 @@ pub fn Sample.word_around(self, stroke: Stroke) -> (Text, Text) {
   word = @words().first_where(it => it.has(stroke.at)) else panic("every press is in a word")
   var before = "", after = ""
   for at in word.filter(it => is_intended(@labels[it], false)) {
-    if at < stroke.at or (at == stroke.at and stroke.is_repeat) {
+    if at < stroke.at or (at == stroke.at and stroke.is_repeat()) {
       before.push_char(@presses[at].letter)
     }
 

@@ -1,0 +1,73 @@
+// Generated recordings, and a slow, plain filter that's written from README.md alone.
+import ./filter { Filter }
+import ./label { Label }
+import ./press { Ms, Press, Repeat }
+
+// Times come in steps of 50 ms, so that they often land exactly on a setting.
+const tick_ms = 50
+
+pub type Ticks = u8 where it <= 7
+pub type Key = a | s | d
+pub type Repeats = u8 where it <= 3
+
+// A press that starts `wait` after the one before it started, so the two may overlap.
+pub data Touch {
+  finger: Key,
+  is_capital: Bool,
+  wait: Ticks,
+  hold: Ticks,
+  repeats: Repeats,
+  label: Label,
+}
+
+pub data Settings { hold: Ticks, delay: Ticks, stops_repeats: Bool }
+
+pub fn Settings.filter(self) -> Filter {
+  Filter { hold_ms: in_ms(@hold), delay_ms: in_ms(@delay), stops_repeats: @stops_repeats }
+}
+
+fn in_ms(ticks: u8) -> Ms { Int(ticks) * tick_ms }
+
+pub fn presses_of(touches: [Touch]) -> List<Press> {
+  var presses = List<Press>(), now = 0
+  for touch in touches {
+    now += in_ms(touch.wait)
+    small = Char(touch.finger.name[0])
+
+    // Shift is let go before any repeat.
+    repeats =
+      List.filled_by(touch.repeats, i => Repeat { letter: small, after_ms: (i + 1) * tick_ms })
+    presses.push(Press {
+      code: "Key{small.upper_ascii()}",
+      letter: if touch.is_capital { small.upper_ascii() } else { small },
+      down_ms: now,
+      hold_ms: in_ms(touch.hold + touch.repeats),
+      repeats,
+    })
+  }
+
+  presses
+}
+
+pub data Sent { at: Int, letter: Char, is_repeat: Bool, gets_through: Bool }
+
+// Every letter that the keys sent, in order.
+pub fn send(presses: [Press], filter: Filter) -> List<Sent> {
+  var sent = List<Sent>(), wakes_at = Map<Text, Int>()
+  for at, press in presses {
+    up_ms = press.down_ms + press.hold_ms
+    is_asleep = filter.delay_ms > 0 and press.down_ms < (wakes_at.get(press.code) else 0)
+    wakes_at[press.code] = up_ms + filter.delay_ms
+
+    // The key only starts typing once it has been down for the minimum hold.
+    start_ms = press.down_ms + filter.hold_ms
+    counts = not is_asleep and start_ms <= up_ms
+    sent.push(Sent { at, letter: press.letter, is_repeat: false, gets_through: counts })
+    for repeat in press.repeats {
+      gets_through = counts and not filter.stops_repeats and start_ms + repeat.after_ms <= up_ms
+      sent.push(Sent { at, letter: repeat.letter, is_repeat: true, gets_through })
+    }
+  }
+
+  sent
+}
