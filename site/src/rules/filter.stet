@@ -26,6 +26,8 @@ pub fn Stroke.passes(self) -> Bool { @block is none }
 
 // The letters that reach the screen.
 pub fn output(strokes: [Stroke]) -> List<Char> {
+  claim result == strokes.filter(stroke => stroke.block is none).map(stroke => stroke.letter)
+
   strokes.filter(stroke => stroke.passes()).map(stroke => stroke.letter)
 }
 

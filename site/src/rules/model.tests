@@ -71,3 +71,22 @@ pub fn send(presses: [Press], filter: Filter) -> List<Sent> {
 
   sent
 }
+
+pub fn labels_of(touches: [Touch]) -> Map<Size, Label> {
+  var labels = Map<Size, Label>()
+  for at, touch in touches { labels[at] = touch.label }
+  labels
+}
+
+pub fn was_meant(touches: [Touch], sent: Sent) -> Bool {
+  match touches[sent.at].label {
+    :meant => true
+    :held => not sent.is_repeat
+    :bounce | :brush | :slip => false
+  }
+}
+
+// The meant letters that don't get through.
+pub fn lost(touches: [Touch], filter: Filter) -> List<Sent> {
+  send(presses_of(touches), filter).filter(it => was_meant(touches, it) and not it.gets_through)
+}

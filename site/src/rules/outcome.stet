@@ -7,6 +7,9 @@ import ./sample { Sample }
 pub type Fate = kept | removed | left_in | swallowed
 
 pub fn fate_of(sample: Sample, stroke: Stroke) -> Fate {
+  claim (result is :kept | :swallowed) == sample.intends(stroke)
+  claim (result is :kept | :left_in) == stroke.passes()
+
   match (sample.intends(stroke), stroke.passes()) {
     (true, true) => :kept
     (true, false) => :swallowed
@@ -38,6 +41,8 @@ pub fn Outcome.new(sample: Sample, filter: Filter) -> Outcome {
 
   // The fixes are the fewest that turn what reaches the screen into what was meant.
   claim result.fixes() == distance(output(result.strokes), meant(sample, result.strokes))
+  claim result.to_delete - result.to_retype
+    == output(result.strokes).size - meant(sample, result.strokes).size
 
   // Nobody has to retype more letters than they were warned of.
   claim 0 <= result.to_retype <= result.swallowed.size
@@ -57,6 +62,9 @@ pub fn Outcome.new(sample: Sample, filter: Filter) -> Outcome {
 }
 
 fn meant(sample: Sample, strokes: [Stroke]) -> List<Char> {
+  // What was meant depends on the labels alone, and not on what the filter blocks.
+  claim result == strokes.filter(it => sample.intends(it)).map(it => it.letter)
+
   strokes.filter(stroke => sample.intends(stroke)).map(stroke => stroke.letter)
 }
 

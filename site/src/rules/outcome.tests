@@ -1,5 +1,6 @@
 import ./helpers { tap }
 import ./label { Label }
+import ./model { Settings, Touch, labels_of, lost, presses_of }
 import ./press { text_of }
 import ./script { perform }
 
@@ -33,3 +34,16 @@ test "a correction changes what counts as intended" {
 }
 
 expect summary(Sample("tea", []), Filter { hold_ms: 50 }) == ("", 0, 0, "")
+
+test "a letter of the passage that was never typed isn't counted" {
+  expect summary(Sample("a good day", perform("a god dy")), no_filter) == ("a god dy", 0, 0, "")
+}
+
+test "the swallowed letters are those that the plain filter loses" (
+  touches: List<Touch>,
+  settings: Settings,
+) {
+  outcome = Outcome(Sample("sad", presses_of(touches), labels_of(touches)), settings.filter())
+  expect outcome.swallowed.map(it => (Int(it.at), it.letter, it.is_repeat()))
+    == lost(touches, settings.filter()).map(it => (it.at, it.letter, it.is_repeat))
+}

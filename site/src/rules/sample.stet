@@ -29,6 +29,10 @@ pub fn Sample.new(text: Str, presses: [Press], corrections: Map<Size, Label> = M
 }
 
 pub fn Sample.intends(self, stroke: Stroke) -> Bool {
+  // All of a meant press was wanted, and the first letter of a held one, and nothing else.
+  spec label = @labels.get(stroke.at)
+  claim result == (label == some(Label.meant) or (label == some(Label.held) and stroke.nth == 0))
+
   @labels.get(stroke.at) is some(label) and is_intended(label, stroke.is_repeat())
 }
 
