@@ -14,6 +14,15 @@ pub fn strike(tab: BrowserTab, key: Str, after: Duration = 250ms, hold: Duration
   tab.key_up(key)
 }
 
+pub fn hold_until_it_repeats(tab: BrowserTab, key: Str, after: Duration = 250ms) {
+  wait(after)
+  tab.key_down(key)
+  wait(500ms)
+  tab.key_repeat(key)
+  wait(100ms)
+  tab.key_up(key)
+}
+
 pub fn type_steadily(tab: BrowserTab, text: Str) {
   for letter in text.chars {
     strike(tab, if letter == ' ' { "space" } else { "{letter}" })

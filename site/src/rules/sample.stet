@@ -2,7 +2,11 @@
 import ./align { align, is_same_letter }
 import ./filter { Stroke }
 import ./label { Label, guess_labels, is_intended }
-import ./press { Press, chars_of }
+import ./press { Press, chars_of, text_of }
+
+// This is longer than any word of a passage. Without it, a stuck key that's labeled as meant could
+// have each of its letters drawn among a thousand others.
+const most_around = 20
 
 pub type Sample {
   pub readonly passage: List<Char>,
@@ -43,8 +47,14 @@ pub fn Sample.reached(self) -> Size {
 
 // The positions of the presses, word by word. Each word ends with its intended space.
 pub fn Sample.words(self) -> List<List<Size>> {
+  // Every press is there once, so each can be corrected, and has a word to be shown in.
+  claim result.flat_map(it => it).map(at => Int(at)) == range_list(0, @presses.size)
+
   var words = List<List<Size>>(), word = List<Size>()
   for at, press in @presses {
+    invariant (words.flat_map(it => it) + word).map(it => Int(it)) == range_list(0, at)
+    invariant at < @presses.size or word.is_empty()
+
     word.push(at)
     is_word_end = press.letter == ' ' and is_intended(@labels[at], false)
     if is_word_end or at == @presses.size - 1 { words.push(replace(edit word, [])) }
@@ -61,16 +71,19 @@ pub fn Sample.flagged(self) -> List<Size> {
 // The intended letters on each side of a stroke, as far as the ends of its word.
 pub fn Sample.word_around(self, stroke: Stroke) -> (Text, Text) {
   word = @words().first_where(it => it.has(stroke.at)) else panic("every press is in a word")
-  var before = "", after = ""
-  for at in word.filter(it => is_intended(@labels[it], false)) {
-    if at < stroke.at or (at == stroke.at and stroke.is_repeat()) {
-      before.push_char(@presses[at].letter)
+  var before = List<Char>(), after = List<Char>()
+  for at in word {
+    for nth, letter in @presses[at].letters() {
+      if not is_intended(@labels[at], nth > 0) { continue }
+      if (at, nth) < (stroke.at, stroke.nth) { before.push(letter) }
+      if (at, nth) > (stroke.at, stroke.nth) { after.push(letter) }
     }
-
-    if at > stroke.at { after.push_char(@presses[at].letter) }
   }
 
-  (before, after)
+  (
+    text_of(before[max(0, before.size - most_around)..]),
+    text_of(after[..min(after.size, most_around)]),
+  )
 }
 
 // With less than half of the passage, there are too few double letters to learn from.

@@ -33,6 +33,8 @@ pub view Swallowed(sample: Sample, outcome: Outcome) {
 fn reason(stroke: Stroke, press: Press) -> Text {
   name = letter_name(stroke.letter)
   match stroke.block {
+    some(:too_soon(gap)) if stroke.is_repeat() =>
+      "The {name} came from holding the key, which was pressed {gap} ms after the last."
     some(:too_soon(gap)) => "The {name} came {gap} ms after the last."
     _ if stroke.is_repeat() => "The {name} came from holding the key."
     else => "The {name} was down for {press.hold_ms} ms."
