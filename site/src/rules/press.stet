@@ -49,12 +49,16 @@ pub fn gap_before(presses: [Press], at: Size) -> Ms? {
 }
 
 pub fn text_of(letters: [Char]) -> Text {
+  claim utf8_chars(result) == letters.map(letter => Int(letter))
+
   var text = ""
   for letter in letters { text.push_char(letter) }
   text
 }
 
 pub fn chars_of(text: Str) -> List<Char> {
+  claim result.map(letter => Int(letter)) == utf8_chars(text)
+
   var letters = List<Char>()
   for letter in text.chars { letters.push(letter) }
   letters

@@ -10,7 +10,7 @@ pub type Recorder {
   // The page's clock starts again at each load, so this is added to its times.
   origin_ms: Ms = 0,
 }
-  claim every _, at in @held { at < @presses.size }
+  claim every code, at in @held { at < @presses.size and @presses[at].code == code }
 
 // Starts a recording, or goes on with one from before the page was reloaded.
 pub fn Recorder.new(presses: List<Press> = []) -> Recorder {
@@ -28,6 +28,8 @@ pub fn Recorder.has_ended(self, at: Size) -> Bool { @held.all((_, other) => othe
 
 // The presses as they would be if every key came up now.
 pub fn Recorder.presses_at(self, now: Ms) -> List<Press> {
+  claim typed(result) == typed(@presses)
+
   var finished = copy self
   finished.release_all(now)
   finished.presses
@@ -35,6 +37,9 @@ pub fn Recorder.presses_at(self, now: Ms) -> List<Press> {
 
 pub fn Recorder.key_down(edit self, code: Str, letter: Char, now: Ms) {
   claim typed(@presses) == typed(old @presses) + [letter]
+  claim @presses.size == old @presses.size + 1
+  claim every other: Text { @is_down(other) == (other == code or old @is_down(other)) }
+  claim @presses.last() == some(Press { code, letter, down_ms: old @origin_ms + now, hold_ms: 0 })
 
   // If the key seems to be down already, its release was never reported.
   @key_up(code, now)
@@ -45,7 +50,9 @@ pub fn Recorder.key_down(edit self, code: Str, letter: Char, now: Ms) {
 // A key that went down before the recording began types nothing.
 pub fn Recorder.key_repeat(edit self, code: Str, letter: Char, now: Ms) {
   claim if old @is_down(code) { typed(@presses) == typed(old @presses) + [letter] }
+  claim if old @is_down(code) { @presses[@presses.size - 1].code == code }
   claim if not old @is_down(code) { @presses == old @presses }
+  claim every other: Text { @is_down(other) == old @is_down(other) }
 
   at = @held.get(code) else return
   if at == @presses.size - 1 {
@@ -58,6 +65,18 @@ pub fn Recorder.key_repeat(edit self, code: Str, letter: Char, now: Ms) {
 
 pub fn Recorder.key_up(edit self, code: Str, now: Ms) {
   claim typed(@presses) == typed(old @presses)
+  claim @presses.size == old @presses.size
+  claim every other: Text { @is_down(other) == (other != code and old @is_down(other)) }
+
+  // A release times its own key's press, and leaves every other alone.
+  claim every i, before in old @presses {
+    if (old @held).get(code) == some(Size(i)) {
+      @presses[i].down_ms == before.down_ms
+        and @presses[i].hold_ms == max(before.hold_ms, @origin_ms + now - before.down_ms)
+    } else {
+      @presses[i] == before
+    }
+  }
 
   at = @held.swap_remove(code) else return
   @presses[at] = held_until(@presses[at], @origin_ms + now)

@@ -1,18 +1,40 @@
 // Passes the browser's key events to a recorder.
 import browser
 import ../rules/keyboard { code_of }
-import ../rules/press { Ms, chars_of }
+import ../rules/press { Ms, chars_of, typed }
 import ../rules/recorder { Recorder }
 
 // The letter that an event types. It's none for a shortcut, or for a key such as Tab.
 pub fn letter_of(event: KeyEvent) -> Char? {
-  // Windows reports AltGr, which types letters, as Ctrl with Alt.
+  claim every letter: Char { (result == some(letter)) == types(event, letter) }
+
   if event.meta or (event.ctrl and not event.alt) { return none }
-  [letter] = chars_of(event.key) else return none
-  letter
+  printed_on(event)
+}
+
+// Any one character counts, in any script. Windows reports AltGr, which types letters, as Ctrl
+// with Alt.
+pub spec fn types(event: KeyEvent, letter: Char) -> Bool {
+  utf8_chars(event.key) == [Int(letter)] and not event.meta and (event.alt or not event.ctrl)
 }
 
 pub fn record_down(edit recorder: Recorder, event: KeyEvent) {
+  // An event adds its letter to the recording, and nothing else does.
+  spec is_stale = event.repeat and not (old recorder).is_down(key_code(event))
+  claim every letter: Char {
+    if types(event, letter) and not is_stale {
+      typed(recorder.presses) == typed(old recorder.presses) + [letter]
+        and recorder.presses[recorder.presses.size - 1].code == key_code(event)
+    }
+  }
+
+  claim if is_stale or letter_of(event) is none { recorder.presses == old recorder.presses }
+
+  // Only a repeat joins the press before it.
+  claim if letter_of(event) is not none and not event.repeat {
+    recorder.presses.size == old recorder.presses.size + 1
+  }
+
   letter = letter_of(event) else return
   if event.repeat {
     recorder.key_repeat(key_code(event), letter, whole_ms(event.time_stamp))
@@ -22,6 +44,9 @@ pub fn record_down(edit recorder: Recorder, event: KeyEvent) {
 }
 
 pub fn record_up(edit recorder: Recorder, event: KeyEvent) {
+  claim typed(recorder.presses) == typed(old recorder.presses)
+  claim not recorder.is_down(key_code(event))
+
   recorder.key_up(key_code(event), whole_ms(event.time_stamp))
 }
 
@@ -32,6 +57,16 @@ fn whole_ms(time: F64) -> Ms { time.round().to_int() else panic("the clock gave 
 
 // Some remote desktops don't say which physical key it was.
 fn key_code(event: KeyEvent) -> Text {
-  if event.code.is_empty() and letter_of(event) is some(letter) { return code_of(letter) }
+  claim if event.code is not "" | "Unidentified" { result == event.code }
+
+  if event.code is "" | "Unidentified" and printed_on(event) is some(letter) {
+    return code_of(letter)
+  }
+
   event.code
+}
+
+fn printed_on(event: KeyEvent) -> Char? {
+  [letter] = chars_of(event.key) else return none
+  letter
 }

@@ -25,6 +25,16 @@ test "Backspace and shortcuts change nothing, and Backspace is explained" {
   expect tab.has_text(role(:status), "Backspace is off here")
 }
 
+test "letters from other layouts and from AltGr are shown, saved and replayed" {
+  tab = open_tab("/")
+  for key in ["é", "ctrl+alt+@", "ж", "meta+a", "ctrl+alt+€", "shift+a"] { tab.press(key) }
+  expect read_all(tab, ".typed-text") == ["é@ж€A"]
+  tab.reload()
+  choose(tab, "3. Compare")
+  choose(tab, "Every filter off")
+  expect read_all(tab, ".screen") == ["é@ж€A"]
+}
+
 test "typing goes on after a stray click or a brushed Tab" {
   tab = open_tab("/")
   type_steadily(tab, "all")
