@@ -7,7 +7,7 @@ import ./sample { Sample }
 pub const hold_choices: List<Ms> = [0, 30, 50, 70, 100, 150, 200, 300]
 pub const delay_choices: List<Ms> = [0, 50, 100, 150, 200, 300, 500]
 
-// Every filter that the page tries. The gentler ones come first, so that they win a tie.
+// Every filter that the page tries.
 pub const all_filters =
   pairs(hold_choices, delay_choices) + pairs(hold_choices, delay_choices, stops_repeats: true)
 
@@ -31,8 +31,19 @@ pub fn recommend(sample: Sample, filters: [Filter]) -> Outcome {
       or (result.fixes() == other.fixes() and result.swallowed.size <= other.swallowed.size)
   }
 
+  // Of those that are just as good, it's the gentlest, whatever order they came in.
+  claim every filter in filters {
+    other = Outcome(sample, filter)
+    if result.fixes() == other.fixes() and result.swallowed.size == other.swallowed.size {
+      is_as_gentle(result.filter, filter)
+    }
+  }
+
   var best = Outcome(sample, no_filter)
   for filter in filters {
+    // No filter is the gentlest and swallows nothing, so it takes fewer fixes to beat it.
+    invariant best.filter == no_filter or best.fixes() < Outcome(sample, no_filter).fixes()
+
     outcome = Outcome(sample, filter)
     if is_better(outcome, best) { best = outcome }
   }
@@ -40,6 +51,14 @@ pub fn recommend(sample: Sample, filters: [Filter]) -> Outcome {
   best
 }
 
+pub spec fn is_as_gentle(a: Filter, b: Filter) -> Bool {
+  if a.stops_repeats != b.stops_repeats { return b.stops_repeats }
+  if a.hold_ms != b.hold_ms { a.hold_ms < b.hold_ms } else { a.delay_ms <= b.delay_ms }
+}
+
 fn is_better(a: Outcome, b: Outcome) -> Bool {
-  (a.fixes(), a.swallowed.size) < (b.fixes(), b.swallowed.size)
+  if a.fixes() != b.fixes() { return a.fixes() < b.fixes() }
+  if a.swallowed.size != b.swallowed.size { return a.swallowed.size < b.swallowed.size }
+  (x, y) = (a.filter, b.filter)
+  (x.stops_repeats, x.hold_ms, x.delay_ms) < (y.stops_repeats, y.hold_ms, y.delay_ms)
 }

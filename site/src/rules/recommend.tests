@@ -1,3 +1,4 @@
+import ./computers { Computer }
 import ./filter { output }
 import ./helpers { long_press, tap }
 import ./label { Label }
@@ -28,6 +29,33 @@ test "one light letter is given up for several brushes, and it's listed" {
   expect best.filter == Filter { hold_ms: 50 }
   expect text_of(output(best.strokes)) == "ta"
   expect best.swallowed.map(stroke => stroke.letter) == ['e']
+}
+
+test "on Windows too, a tie leaves key repeat on, and then goes to the shorter hold" {
+  bounce = [tap('a', 0, hold_ms: 400), tap('a', 450)]
+  with_repeat = Sample("ab", bounce + [long_press('b', 1500, [500])])
+  choices = [Filter { stops_repeats: true }, Filter { delay_ms: 500 }]
+  expect choices.map(filter => Outcome(with_repeat, filter).fixes()) == [1, 1]
+  expect recommend(with_repeat, choices).filter == Filter { delay_ms: 500 }
+  expect recommend(Sample("a", bounce), Computer.windows.filters()).filter
+    == Filter { delay_ms: 500 }
+}
+
+test "a tie goes first to the filter that swallows less" {
+  // The hold loses the meant a, and lets its bounce stand in for it.
+  sample = Sample("a", [tap('a', 0, hold_ms: 20), tap('a', 50)])
+  choices = [Filter { hold_ms: 30 }, Filter { delay_ms: 50, stops_repeats: true }]
+  expect recommend(sample, choices).filter == choices[1]
+}
+
+test "every pair in the grid is tried, with held keys repeating and not" {
+  filter = Filter {
+    hold_ms: each(0, 30, 50, 70, 100, 150, 200, 300),
+    delay_ms: each(0, 50, 100, 150, 200, 300, 500),
+    stops_repeats: each(false, true),
+  }
+
+  expect all_filters.count(it => it == filter) == 1
 }
 
 type Key = a | s | d
