@@ -1,8 +1,10 @@
 // Real computers offer only some filters. Rounding the advice to the nearest one on offer could
 // swallow most of someone's typing, so each computer gets a recommendation from its own choices.
-import ./filter { Filter }
+import ./filter { Filter, no_filter }
+import ./outcome { Outcome }
 import ./press { Ms }
-import ./recommend { all_filters, hold_choices, pairs }
+import ./recommend { all_filters, hold_choices, pairs, recommend }
+import ./sample { Sample }
 
 pub table Computer | title: Str {
   windows          | "Windows"
@@ -13,7 +15,31 @@ pub table Computer | title: Str {
 const windows_holds: List<Ms> = [0, 300, 500, 700, 1000]
 const windows_delays: List<Ms> = [500, 700, 1000]
 
+// Whether a computer's settings can be made to give this filter.
+pub spec fn offers(computer: Computer, filter: Filter) -> Bool {
+  match computer {
+    :windows if filter.delay_ms == 0 => filter.hold_ms is 0 | 300 | 500 | 700 | 1000
+    :windows =>
+      filter.delay_ms is 500 | 700 | 1000 and filter.hold_ms == 0 and not filter.stops_repeats
+    :mac => filter.delay_ms == 0
+    :linux => true
+  }
+}
+
+pub fn Computer.advice(self, sample: Sample) -> Outcome {
+  // Nobody is sent looking for a setting that their computer doesn't have.
+  claim offers(self, result.filter)
+
+  // It has its own filter's swallowed letters, and is never worse than no filtering.
+  claim result == Outcome(sample, result.filter)
+  claim result.fixes() <= Outcome(sample, no_filter).fixes()
+
+  recommend(sample, @filters())
+}
+
 pub fn Computer.filters(self) -> List<Filter> {
+  claim every filter in result { offers(self, filter) }
+
   match self {
     // Windows can't combine its repeat delay with either of the other settings.
     :windows => without_delay(windows_holds) + pairs([0], windows_delays)

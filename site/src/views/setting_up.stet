@@ -3,7 +3,6 @@ import icons { Icon }
 import widgets/tabs
 import ../rules/computers { Computer }
 import ../rules/filter { no_filter }
-import ../rules/recommend { recommend }
 import ../rules/sample { Sample }
 import ../state/steady
 import ./advice { Advice }
@@ -14,7 +13,7 @@ import ./practice { Practice }
 var computer = Computer.windows
 
 pub view SettingUp(sample: Sample) {
-  live best = recommend(sample, @computer.filters())
+  live best = @computer.advice(sample)
 
   <div class="step">
     <header>

@@ -34,6 +34,30 @@ test "the directions don't mix up the hold and the delay" {
   expect tab.count(css(".directions")) == 0
 }
 
+test "each computer is advised a hold that it has, and its directions turn that on" {
+  tab = open_tab("/")
+  strike(tab, "a", hold: 400ms)
+  strike(tab, "s", after: 10ms, hold: 180ms)
+  choose(tab, "4. Set up")
+  expect read_all(tab, ".advice .figure") == ["300 ms", "Off"]
+  expect read_all(tab, ".directions li") == [
+    "Open Settings, then Accessibility, then Keyboard.",
+    "Open Filter keys, and turn it on.",
+    "Ignore quick keystrokes (slow keys): on, 0.3 seconds",
+    "Ignore unintended keystrokes (bounce keys): off",
+    "Ignore repeated keystrokes (repeat keys): off",
+  ]
+  choose(tab, "Mac")
+  expect read_all(tab, ".advice .figure") == ["200 ms", "Off"]
+  expect read_all(tab, ".directions li")[1..] == [
+    "Slow Keys: on, about 200 ms",
+    "Its Acceptance Delay slider has no numbers, so click very near the short end.",
+  ]
+  choose(tab, "Linux")
+  expect read_all(tab, ".directions li")[1..]
+    == ["Slow Keys: on, about 200 ms", "Bounce Keys: off", "Repeat Keys: as it is"]
+}
+
 test "the practice box filters as the person types, and leaves the recording alone" {
   tab = open_setting_up()
   choose(tab, "Linux")
