@@ -1,4 +1,4 @@
-import test_tabs { css, open_blank_tab, open_tab }
+import test_tabs { BrowserTab, css, open_blank_tab, open_tab }
 import ./hands { choose, read_all, strike, type_shakily, type_steadily }
 
 with test_tabs
@@ -73,6 +73,40 @@ test "the keyboard alone gets from the typing to the settings" {
   type_shakily(tab)
   for key in ["tab", "enter", "tab", "space"] { strike(tab, key) }
   expect read_all(tab, ".advice .figure") == ["50 ms", "50 ms", "Type once"]
+}
+
+// Presses Tab until the focus comes to a control.
+fn tab_to(tab: BrowserTab, target: Str) {
+  for _ in 0..100 {
+    if tab.is_focused(target) { return }
+    tab.press("tab")
+  }
+
+  panic("Tab never came to {target}")
+}
+
+fn use(tab: BrowserTab, target: Str, key: Str = "enter") {
+  tab_to(tab, target)
+  strike(tab, key, after: 500ms)
+}
+
+test "the keyboard alone corrects a label, tries a pair and picks a computer" {
+  tab = open_tab("/")
+  type_shakily(tab)
+  for target in ["I’m done typing", "Next stray", "Meant", "Find my settings"] { use(tab, target) }
+  use(tab, "Hold off, delay off, held keys type once: 1 to fix")
+  expect read_all(tab, ".screen") == ["aall wqeek the"]
+  use(tab, "Set up my computer")
+  use(tab, "Windows", key: "end")
+  expect read_all(tab, ".directions b") == ["off", "on, about 50 ms", "off"]
+}
+
+test "no step has a slider, or anything else to drag" {
+  tab = open_tab("/")
+  for next in ["See an example", "Find my settings", "Set up my computer", "Type it yourself"] {
+    expect tab.count(css("[type=range], [role=slider], [draggable=true]")) == 0
+    choose(tab, next)
+  }
 }
 
 test "random use never breaks the page" {
