@@ -38,6 +38,24 @@ test "a reload keeps the step, the typing and the corrections" {
   expect open_tab("/").is_visible("Just start typing.")
 }
 
+test "the example takes corrections, and is still the example after a reload" {
+  tab = open_tab("/")
+  choose(tab, "See an example")
+  choose(tab, "Other slip")
+  tab.reload()
+  expect tab.has_text(css(".example"), "made-up")
+  expect read_all(tab, ".tally b") == ["114", "8", "7", "2", "1"]
+}
+
+test "an old correction never lands on a new recording" {
+  tab = open_tab("/")
+  type_steadily(tab, "all")
+  for target in ["2. Check", "Bounce", "1. Type", "Start over", "Erase it"] { choose(tab, target) }
+  type_steadily(tab, "all")
+  choose(tab, "2. Check")
+  expect read_all(tab, ".tally b") == ["3", "0", "0", "0", "0"]
+}
+
 test "a letter typed just after a reload isn't taken for a bounce" {
   tab = open_tab("/")
   choose(tab, "Another sentence")

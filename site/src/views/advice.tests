@@ -49,6 +49,16 @@ test "a swallowed letter is shown even when it needs no fixing" {
   expect tab.has_text(css(".advice"), "A stray press happens to fill in for 1 of these.")
 }
 
+test "the advice can come from the far corner of the grid" {
+  tab = open_tab("/")
+  strike(tab, "a", hold: 350ms)
+  strike(tab, "a", after: 400ms, hold: 350ms)
+  strike(tab, "s", after: 10ms, hold: 250ms)
+  choose(tab, "3. Compare")
+  expect read_all(tab, ".advice h3") == ["These settings leave nothing to fix, instead of 2."]
+  expect read_all(tab, ".advice .figure") == ["300 ms", "500 ms"]
+}
+
 test "steady hands are told to leave the filters off" {
   tab = open_tab("/")
   type_steadily(tab, "all week the bees have been buzzing in the apple trees, so i")

@@ -71,6 +71,13 @@ test "the practice box filters as the person types, and leaves the recording alo
   expect read_all(tab, ".typed-text") == ["ok"]
 }
 
+test "the practice box takes a letter from AltGr, and not a shortcut" {
+  tab = open_setting_up()
+  choose(tab, "Practice typing")
+  for key in ["é", "ctrl+alt+@", "ctrl+a"] { tab.press(key) }
+  expect read_all(tab, ".typed-text") == ["é@"]
+}
+
 test "in the practice box, a letter appears once its key has been down long enough" {
   tab = open_setting_up()
   choose(tab, "Mac")
