@@ -40,9 +40,11 @@ pub fn recommend(sample: Sample, filters: [Filter]) -> Outcome {
   }
 
   var best = Outcome(sample, no_filter)
+  spec unfiltered = best.fixes()
   for filter in filters {
     // No filter is the gentlest and swallows nothing, so it takes fewer fixes to beat it.
-    invariant best.filter == no_filter or best.fixes() < Outcome(sample, no_filter).fixes()
+    invariant best.fixes() < unfiltered
+      or (best.fixes() == unfiltered and best.filter == no_filter and best.swallowed.is_empty())
 
     outcome = Outcome(sample, filter)
     if is_better(outcome, best) { best = outcome }

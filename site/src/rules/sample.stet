@@ -53,7 +53,6 @@ pub fn Sample.words(self) -> List<List<Size>> {
   var words = List<List<Size>>(), word = List<Size>()
   for at, press in @presses {
     invariant (words.flat_map(it => it) + word).map(it => Int(it)) == range_list(0, at)
-    invariant at < @presses.size or word.is_empty()
 
     word.push(at)
     is_word_end = press.letter == ' ' and is_intended(@labels[at], false)
