@@ -14,27 +14,42 @@ It's written in Stet, whose pages are experimental. It has only been tried in Ch
     stet test           # runs the tests
     stet release        # writes the site to site/dist
 
-In site/src, rules/ has the plain functions and their claims, state/ has what the page remembers, and views/ has what it draws.
+In site/src, rules/ has the plain functions and their claims, state/ has what the page remembers and how it hears the keys, and views/ has what it draws.
 
 ## The rules
 
-**Replaying with every filter off reproduces exactly what was typed.** It's proved that each letter given to the recorder goes on the end of the recording, that no release changes the letters, and that a replay with no filter gives back just those letters, in order. The one exception is the repeats of a key that was down before recording began, which aren't recorded. Passing the browser's events to the recorder, and drawing the text, are only tested.
+The proofs are about values, and about calls that finish. None says what the page draws, or that a view passes on the right recording, so that's always only tested.
 
-**The recommendation is never worse on the recorded sample than no filtering.** This is proved for any recording and any labels. So is that none of the filters tried leaves less to fix, and that a filter is only advised if it's strictly better than none. "To fix" is proved to be the fewest letters to delete or type, to turn what reaches the screen into what the labels say was meant.
+**Replaying with every filter off reproduces exactly what was typed.**
 
-**Intended letters that it would swallow are always shown.** It's proved that a recommendation lists exactly the intended letters that its replay blocks, and that the replay leaves no more letters to retype than it lists. That each replayed letter gets its own press's label, and that the page draws the whole list, are only tested.
+- Proved: a key event that types one character, on any layout and with AltGr too, adds that character to the recording, under the physical key that the browser names. No shortcut or release changes the letters. A replay with no filter gives back just those letters, in order, and turning them into text changes none.
+- Left out: the repeats of a key that the recorder doesn't hold as down, as when it went down before recording began, or as part of a shortcut.
+- Only tested: that the page hands its events to the recorder, the limit of 1,500 letters, the events' times, telling keys apart when the browser doesn't name them, and the saving. Other layouts were tested with made-up events, and not with real keyboards.
 
-**Nothing requires dragging or double-clicking.** This is only tested: the tests go through every step by single clicks, and from typing to the recommendation by keyboard alone. The page also ignores a second click within 0.4 seconds of the first.
+**The recommendation is never worse on the recorded sample than no filtering.**
 
-It's also proved that a corrected label always overrides the page's guess. The quality of the guesses, which presses a filter that's on blocks, the plots and the saving are only tested.
+- Proved, for any recording and any labels: that rule itself, on the Compare step and for each computer. A filter is only advised if it's strictly better than none. Of the filters that the search is given, none leaves less to fix, and a tie goes as described below.
+- Proved: "to fix" is the fewest letters to delete or type, to turn what reaches the screen into what the labels say was meant. A corrected label always overrides the page's guess.
+- Proved: a computer is only advised settings that it offers, going by the list below.
+- Only tested: that the search is given every choice, the quality of the guesses, and the plots. So is that following a computer's directions gives just the advised filter, which is tried for every filter that can be advised.
+
+**Intended letters that it would swallow are always shown.**
+
+- Proved: each replayed letter is tied to its own press, as that press's first letter or a particular repeat. It counts as intended just if the press is labeled "meant", or it's the first letter of one that was "held too long".
+- Proved: a letter is blocked just when one of the three settings calls for it, and the cause that's kept with it is true. A press that's held long enough, and comes late enough after the same key, always types its letter.
+- Proved: a recommendation lists exactly the intended letters that its replay blocks, and the replay leaves no more letters to retype than it lists.
+- Only tested: that the page draws the whole list, on a phone, a desktop and paper, and the word and the reason that it gives for each letter. The replay and its list are also compared with a plain filter, on generated recordings.
+
+**Nothing requires dragging or double-clicking.** This is only tested: the tests go through every step by single clicks, and again by keyboard alone. Once a button or a tab has acted, all of them ignore clicks for 0.4 seconds, which is tried with each kind of control on every step.
 
 ## What was decided
 
-- **"Repeat delay" means Bounce Keys:** after a key comes up, it's ignored for that long, even if that press was itself filtered out. "Minimum hold" means Slow Keys.
+- **"Repeat delay" means Bounce Keys:** after a key comes up, it's ignored for that long, even if that press was itself filtered out. "Minimum hold" means Slow Keys, which also makes a held key's repeats come that much later, so its last few are lost.
 - **There's a third setting, "held keys type once",** since neither of the pair cures a key that's held too long. It's only advised when it helps.
-- **Backspace does nothing.** Replayed after its mistake had been filtered out, it would erase a good letter. Only keys that type a character are recorded, up to 1,500 letters.
+- **Backspace does nothing.** Replayed after its mistake had been filtered out, it would erase a good letter. Only keys that type exactly one character are recorded, up to 1,500 letters. That leaves out an input method, and a key that types two at once.
 - **A letter of the passage that was never typed isn't counted,** since no filter could supply it.
 - **A tie** goes to the filter that swallows fewer letters, and then to the one that leaves key repeat on, has the shorter hold, and has the shorter delay.
+- **Windows offers** a hold of 300, 500, 700 or 1,000 ms, or else a delay of 500, 700 or 1,000 ms with neither of the other settings. A Mac has no delay, and Linux has every setting.
 - **The choices and directions for Windows, Mac and Linux were written from memory,** and haven't been checked on those systems. Their filters may also differ in detail from the one modeled here.
 
 ## Stet's parts
