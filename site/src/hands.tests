@@ -14,11 +14,11 @@ pub fn strike(tab: BrowserTab, key: Str, after: Duration = 250ms, hold: Duration
   tab.key_up(key)
 }
 
-pub fn hold_until_it_repeats(tab: BrowserTab, key: Str, after: Duration = 250ms) {
+pub fn hold_until_it_repeats(tab: BrowserTab, key: Str, after: Duration = 250ms, times: Int = 1) {
   wait(after)
   tab.key_down(key)
   wait(500ms)
-  tab.key_repeat(key)
+  for _ in 0..times { tab.key_repeat(key) }
   wait(100ms)
   tab.key_up(key)
 }

@@ -1,6 +1,6 @@
 import json { Json }
 import test_tabs { BrowserTab, css, open_blank_tab, open_tab }
-import ../hands { choose, hold_until_it_repeats, read_all, strike }
+import ../hands { choose, hold_until_it_repeats, read_all, strike, type_steadily }
 import ../rules/filter { Filter }
 import ../rules/label { Label }
 import ../rules/model { Settings, Touch, labels_of, lost, presses_of, send }
@@ -109,6 +109,20 @@ test "a word is shown with the double letter that was typed by holding its key" 
   pick(tab, "Hold 300 ms, delay off")
   expect read_all(tab, ".replay .swallowed li")
     == ["all The “a” was down for 250 ms.", "all The “l” came from holding the key."]
+}
+
+test "a double letter is still meant when its key was held a little too long" {
+  tab = open_tab("/")
+  strike(tab, "a")
+  hold_until_it_repeats(tab, "l", times: 2)
+  type_steadily(tab, " week")
+  choose(tab, "3. Compare")
+  choose(tab, "Every filter off")
+  choose(tab, "Make held keys type once")
+  expect read_all(tab, ".screen") == ["al week"]
+  expect read_all(tab, ".replay .swallowed li") == ["all The “l” came from holding the key."]
+  expect read_all(tab, ".advice h3")
+    == ["None of the settings we tried would help, so leave them off."]
 }
 
 data Saved is Json { step: Text = "comparing", presses: List<Press>, corrections: Map<Size, Label> }
