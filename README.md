@@ -35,7 +35,7 @@ The proofs are about values, and about calls that finish. None says what the pag
 
 **Intended letters that it would swallow are always shown.**
 
-- Proved: each replayed letter is tied to its own press, as that press's first letter or a particular repeat. It counts as intended just if the press is labeled "meant", or it's the first letter of one that was "held too long".
+- Proved: each replayed letter is tied to its own press, as that press's first letter or a particular repeat. The intended letters are all those of a "meant" press, the first two of one that was "held for a double", and the first of one that was "held too long".
 - Proved: a letter is blocked just when one of the three settings calls for it, and the cause that's kept with it is true. A press that's held long enough, and comes late enough after the same key, always types its letter.
 - Proved: a recommendation lists exactly the intended letters that its replay blocks, and the replay leaves no more letters to retype than it lists.
 - Only tested: that the page draws the whole list, on a phone, a desktop and paper, and the word and the reason that it gives for each letter. The replay and its list are also compared with a plain filter, on generated recordings.
@@ -46,6 +46,7 @@ The proofs are about values, and about calls that finish. None says what the pag
 
 - **"Repeat delay" means Bounce Keys:** after a key comes up, it's ignored for that long, even if that press was itself filtered out. "Minimum hold" means Slow Keys, which also makes a held key's repeats come that much later, so its last few are lost.
 - **There's a third setting, "held keys type once",** since neither of the pair cures a key that's held too long. It's only advised when it helps.
+- **Holding a key is a way to type a double letter.** If no other press supplies the second letter, the first repeat counts as meant. A key that ran on further is labeled "held for a double".
 - **Backspace does nothing.** Replayed after its mistake had been filtered out, it would erase a good letter. Only keys that type exactly one character are recorded, up to 1,500 letters. That leaves out an input method, and a key that types two at once.
 - **A letter of the passage that was never typed isn't counted,** since no filter could supply it.
 - **A tie** goes to the filter that swallows fewer letters, and then to the one that leaves key repeat on, has the shorter hold, and has the shorter delay.

@@ -92,7 +92,7 @@ button:where(:not(.primary, .danger)) { border: 1px solid var(--input) }
 .label-meant { --ink: light-dark(#3d3931, #e6e0d4); --tint: light-dark(#f3eee3, #302d28) }
 .label-bounce { --ink: light-dark(#8f3f00, #ffb877); --tint: light-dark(#ffe0bd, #4a2a0e) }
 .label-brush { --ink: light-dark(#1b4f9c, #9fc5ff); --tint: light-dark(#d8e7ff, #1a3052) }
-.label-held { --ink: light-dark(#6b2f9e, #d9b2ff); --tint: light-dark(#ecdcfc, #3a2352) }
+.label-held, .label-double { --ink: light-dark(#6b2f9e, #d9b2ff); --tint: light-dark(#ecdcfc, #3a2352) }
 .label-slip { --ink: light-dark(#a11a45, #ffa6c0); --tint: light-dark(#ffdbe5, #4f1c2c) }
 
 .keycap {

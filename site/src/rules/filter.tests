@@ -49,12 +49,8 @@ test "each blocked letter of a held key has its own place and reason" {
 
 test "a replay agrees with the plain filter" (touches: List<Touch>, settings: Settings) {
   (presses, filter) = (presses_of(touches), settings.filter())
-  replayed = replay(presses, filter).map(it => Sent {
-    at: it.at,
-    letter: it.letter,
-    is_repeat: it.is_repeat(),
-    gets_through: it.passes(),
-  })
+  replayed = replay(presses, filter)
+    .map(it => Sent { at: it.at, letter: it.letter, nth: it.nth, gets_through: it.passes() })
 
   expect replayed == send(presses, filter)
 }

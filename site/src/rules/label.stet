@@ -4,14 +4,16 @@ import ./align { is_same_letter }
 import ./press { Press }
 import ./tremor
 
-pub type Label = meant | bounce | brush | held | slip
+pub type Label = meant | double | bounce | brush | held | slip
 pub Label is Json
 
-// A key that was held too long was wanted once. Its repeats weren't.
-pub table is_intended(label: Label, is_repeat: Bool) -> Bool {
-  :meant | _     => true
-  :held  | false => true
-  _      | _     => false
+// Whether one of a press's letters was wanted. `nth` is 0 for its own, 1 for its first repeat, and
+// so on. A key that ran on was wanted once, or twice if it was held for a double letter.
+pub table is_intended(label: Label, nth: Size) -> Bool {
+  :meant  | _     => true
+  :double | 0..=1 => true
+  :held   | 0     => true
+  _       | _     => false
 }
 
 // `places` is what `align` gave for these presses.
@@ -23,8 +25,13 @@ fn guess(passage: [Char], presses: [Press], places: [Size?], at: Size) -> Label 
   place = places[at] else return stray_label(presses, at)
   match presses[at].repeats {
     [] => :meant
-    // Holding a key until it repeats once is a way to type a double letter.
-    [repeat] if is_missing(repeat.letter, place + 1, passage, places) => :meant
+    // Holding a key until it repeats is a way to type a double letter.
+    [repeat, ..]
+      if is_missing(repeat.letter, place + 1, passage, places) => if presses[at].repeats.size == 1 {
+        :meant
+      } else {
+        :double
+      }
     else => :held
   }
 }

@@ -49,6 +49,13 @@ test "a double letter that was typed by holding the key is meant" {
   expect labels("all", presses + [tap('l', 1500)]) == [:meant, :held, :meant]
 }
 
+test "a key that ran on past its double letter was wanted twice" {
+  presses = [tap('a', 0), long_press('l', 300, [500, 550])]
+  expect labels("all", presses) == [:meant, :double]
+  expect labels("ale", presses) == [:meant, :held]
+  expect labels("all", presses + [tap('l', 1500)]) == [:meant, :held, :meant]
+}
+
 test "a faultless copy is all meant, whatever its timing" (times: List<(u8, u8)>) {
   passage = "a little coffee"
   var presses = List<Press>(), now = 0

@@ -49,7 +49,7 @@ pub fn presses_of(touches: [Touch]) -> List<Press> {
   presses
 }
 
-pub data Sent { at: Int, letter: Char, is_repeat: Bool, gets_through: Bool }
+pub data Sent { at: Int, letter: Char, nth: Int, gets_through: Bool }
 
 // Every letter that the keys sent, in order.
 pub fn send(presses: [Press], filter: Filter) -> List<Sent> {
@@ -62,10 +62,10 @@ pub fn send(presses: [Press], filter: Filter) -> List<Sent> {
     // The key only starts typing once it has been down for the minimum hold.
     start_ms = press.down_ms + filter.hold_ms
     counts = not is_asleep and start_ms <= up_ms
-    sent.push(Sent { at, letter: press.letter, is_repeat: false, gets_through: counts })
-    for repeat in press.repeats {
+    sent.push(Sent { at, letter: press.letter, nth: 0, gets_through: counts })
+    for i, repeat in press.repeats {
       gets_through = counts and not filter.stops_repeats and start_ms + repeat.after_ms <= up_ms
-      sent.push(Sent { at, letter: repeat.letter, is_repeat: true, gets_through })
+      sent.push(Sent { at, letter: repeat.letter, nth: i + 1, gets_through })
     }
   }
 
@@ -81,7 +81,8 @@ pub fn labels_of(touches: [Touch]) -> Map<Size, Label> {
 pub fn was_meant(touches: [Touch], sent: Sent) -> Bool {
   match touches[sent.at].label {
     :meant => true
-    :held => not sent.is_repeat
+    :double => sent.nth < 2
+    :held => sent.nth < 1
     :bounce | :brush | :slip => false
   }
 }

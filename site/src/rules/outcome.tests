@@ -44,6 +44,6 @@ test "the swallowed letters are those that the plain filter loses" (
   settings: Settings,
 ) {
   outcome = Outcome(Sample("sad", presses_of(touches), labels_of(touches)), settings.filter())
-  expect outcome.swallowed.map(it => (Int(it.at), it.letter, it.is_repeat()))
-    == lost(touches, settings.filter()).map(it => (it.at, it.letter, it.is_repeat))
+  expect outcome.swallowed.map(it => (Int(it.at), it.letter, Int(it.nth)))
+    == lost(touches, settings.filter()).map(it => (it.at, it.letter, it.nth))
 }

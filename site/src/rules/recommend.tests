@@ -74,6 +74,7 @@ test "the advice never leaves more fixes than there were stray letters" (touches
 
     strays += match touch.label {
       :meant => 0
+      :double => max(0, press.repeats.size - 1)
       :held => press.repeats.size
       else => press.repeats.size + 1
     }

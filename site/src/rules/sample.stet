@@ -33,11 +33,15 @@ pub fn Sample.new(text: Str, presses: [Press], corrections: Map<Size, Label> = M
 }
 
 pub fn Sample.intends(self, stroke: Stroke) -> Bool {
-  // All of a meant press was wanted, and the first letter of a held one, and nothing else.
+  // All of a meant press was wanted, two letters of a double, one of a held press, and nothing
+  // else.
   spec label = @labels.get(stroke.at)
-  claim result == (label == some(Label.meant) or (label == some(Label.held) and stroke.nth == 0))
+  claim result
+    == (label == some(Label.meant)
+      or (label == some(Label.double) and stroke.nth <= 1)
+      or (label == some(Label.held) and stroke.nth == 0))
 
-  @labels.get(stroke.at) is some(label) and is_intended(label, stroke.is_repeat())
+  @labels.get(stroke.at) is some(label) and is_intended(label, stroke.nth)
 }
 
 // How many of the passage's letters the typing has got past.
@@ -55,7 +59,7 @@ pub fn Sample.words(self) -> List<List<Size>> {
     invariant (words.flat_map(it => it) + word).map(it => Int(it)) == range_list(0, at)
 
     word.push(at)
-    is_word_end = press.letter == ' ' and is_intended(@labels[at], false)
+    is_word_end = press.letter == ' ' and is_intended(@labels[at], 0)
     if is_word_end or at == @presses.size - 1 { words.push(replace(edit word, [])) }
   }
 
@@ -73,7 +77,7 @@ pub fn Sample.word_around(self, stroke: Stroke) -> (Text, Text) {
   var before = List<Char>(), after = List<Char>()
   for at in word {
     for nth, letter in @presses[at].letters() {
-      if not is_intended(@labels[at], nth > 0) { continue }
+      if not is_intended(@labels[at], nth) { continue }
       if (at, nth) < (stroke.at, stroke.nth) { before.push(letter) }
       if (at, nth) > (stroke.at, stroke.nth) { after.push(letter) }
     }

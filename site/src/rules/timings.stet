@@ -20,7 +20,7 @@ fn measure(sample: Sample, time_of: fn(Size) -> Ms?) -> Timings {
   var timings = Timings {}
   for at, label in sample.labels {
     time = time_of(at) else continue
-    if is_intended(label, false) { timings.intended.push(time) } else { timings.stray.push(time) }
+    if is_intended(label, 0) { timings.intended.push(time) } else { timings.stray.push(time) }
   }
 
   timings

@@ -14,8 +14,14 @@ fn chosen(tab: BrowserTab) -> Text { read_all(tab, ".inspector h3, .evidence").j
 
 test "each kind of stray is labeled, with its timing" {
   tab = open_checking()
-  expect read_all(tab, ".tally li")
-    == ["Meant 11", "Bounce 1", "Brushed neighbor 1", "Held too long 1", "Other slip 0"]
+  expect read_all(tab, ".tally li") == [
+    "Meant 11",
+    "Held for a double 0",
+    "Bounce 1",
+    "Brushed neighbor 1",
+    "Held too long 1",
+    "Other slip 0",
+  ]
   expect read_all(tab, ".word .keycap > span").join("") == "aall␣wqeek␣the×3"
   expect chosen(tab) == "Press 2 of 14: “a” Down for 80 ms, 40 ms after the same key came up."
   choose(tab, "Next stray")
@@ -47,8 +53,18 @@ test "a correction changes one label, and outlasts more typing" {
   choose(tab, "1. Type")
   type_steadily(tab, " b")
   choose(tab, "2. Check")
-  expect read_all(tab, ".tally b") == ["13", "1", "0", "1", "1"]
+  expect read_all(tab, ".tally b") == ["13", "0", "1", "0", "1", "1"]
   expect tab.is_visible("Press 7, “q”, Other slip")
+}
+
+test "a held key can be marked as wanted twice, which outlasts a reload" {
+  tab = open_checking()
+  choose(tab, "Press 14, “e”, Held too long")
+  choose(tab, "Held for a double")
+  tab.reload()
+  choose(tab, "3. Compare")
+  choose(tab, "Every filter off")
+  expect read_all(tab, ".sent .fate-left_in") == ["a", "q", "e"]
 }
 
 test "a key that's still down when typing ends is let go then, and later keys aren't recorded" {

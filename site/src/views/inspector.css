@@ -17,7 +17,6 @@
   line-height: 1.3;
 }
 
-.choice.label-meant { grid-column: span 2 }
 .choice[aria-pressed="true"] { background: var(--ink); color: var(--sheet) }
 .choice small { color: inherit; font-size: 0.9rem; font-weight: 400 }
 

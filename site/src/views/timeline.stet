@@ -19,7 +19,7 @@ pub view Timeline(sample: Sample, at: Size) {
       length = max(F64(press.hold_ms) * scale, 2.0)
 
       // Intended presses go above the line, and strays below it.
-      (top, baseline) = if is_intended(sample.labels[i], false) { (26, 19) } else { (50, 88) }
+      (top, baseline) = if is_intended(sample.labels[i], 0) { (26, 19) } else { (50, 88) }
       <g class="label-{sample.labels[i].name}" class.chosen={i == at}>
         <rect x={left} y={top} width={length} height="20" rx="3"/>
         for j, repeat in press.repeats key j {

@@ -5,6 +5,7 @@ import ../rules/press { Ms }
 
 pub table label_title(label: Label) -> Str {
   :meant  => "Meant"
+  :double => "Held for a double"
   :bounce => "Bounce"
   :brush  => "Brushed neighbor"
   :held   => "Held too long"
@@ -13,6 +14,7 @@ pub table label_title(label: Label) -> Str {
 
 pub table label_meaning(label: Label) -> Str {
   :meant  => "I wanted this"
+  :double => "I wanted it just twice"
   :bounce => "My finger struck it again"
   :brush  => "I clipped it in passing"
   :held   => "I wanted it just once"
