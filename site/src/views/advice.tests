@@ -72,3 +72,25 @@ test "steady hands are told to leave the filters off" {
   expect tab.has_text(css(".advice h3"), "leave them off")
   expect read_all(tab, ".advice .figure") == ["Off", "Off"]
 }
+
+test "with more brushes than letters, Windows isn't told to block the whole keyboard" {
+  tab = open_tab("/")
+  for (key, brushes) in [("a", "qz"), ("l", "op"), ("l", "op")] {
+    strike(tab, key, after: 1500ms)
+    for brushed in brushes.chars { strike(tab, "{brushed}", after: 10ms, hold: 30ms) }
+  }
+
+  // Its shortest hold, 300 ms, would leave just 3 letters to fix instead of 6, by blocking all 9.
+  choose(tab, "4. Set up")
+  choose(tab, "Linux")
+  expect read_all(tab, ".advice .figure") == ["50 ms", "Off"]
+  choose(tab, "Windows")
+  expect read_all(tab, ".advice .figure") == ["Off", "Off"]
+}
+
+test "typing that matches nothing in the sentence isn't cured by blocking all of it" {
+  tab = open_tab("/")
+  type_steadily(tab, "фдд")
+  choose(tab, "3. Compare")
+  expect read_all(tab, ".advice .figure") == ["Off", "Off"]
+}
