@@ -1,5 +1,5 @@
 // Chooses the filter that leaves the least to fix.
-import ./filter { Filter, no_filter }
+import ./filter { Filter, no_filter, output }
 import ./outcome { Outcome }
 import ./press { Ms }
 import ./sample { Sample }
@@ -23,6 +23,12 @@ pub fn recommend(sample: Sample, filters: [Filter]) -> Outcome {
   // It's never worse than no filtering, and nobody is told to change a setting for nothing.
   claim result.fixes() <= Outcome(sample, no_filter).fixes()
   claim result.filter == no_filter or result.fixes() < Outcome(sample, no_filter).fixes()
+
+  // Nobody is left unable to type: over half of what they meant needs no retyping.
+  claim if result.filter != no_filter {
+    2 * result.to_retype < result.strokes.count(stroke => sample.intends(stroke))
+      and not output(result.strokes).is_empty()
+  }
 
   // No other filter leaves less to fix, or as little while swallowing fewer letters.
   claim every filter in filters {
