@@ -28,7 +28,8 @@ The proofs are about values, and about calls that finish. None says what the pag
 
 **The recommendation is never worse on the recorded sample than no filtering.**
 
-- Proved, for any recording and any labels: that rule itself, on the Compare step and for each computer. A filter is only advised if it's strictly better than none. Of the filters that the search is given, none leaves less to fix, and a tie goes as described below.
+- Proved, for any recording and any labels: that rule itself, on the Compare step and for each computer. A filter is only advised if it's strictly better than none.
+- Proved: a filter is only advised if over half of what was meant still reaches the screen. Of those that the search is given, no such filter leaves less to fix, and a tie goes as described below.
 - Proved: "to fix" is the fewest letters to delete or type, to turn what reaches the screen into what the labels say was meant. A corrected label always overrides the page's guess.
 - Proved: a computer is only advised settings that it offers, going by the list below.
 - Only tested: that the search is given every choice, the quality of the guesses, and the plots. So is that following a computer's directions gives just the advised filter, which is tried for every filter that can be advised.

@@ -23,11 +23,16 @@ pub type Outcome {
   pub readonly strokes: List<Stroke>,
   // The intended letters that the filter blocks.
   pub readonly swallowed: List<Stroke>,
+  // How many letters of the intended text are on the screen.
+  pub readonly right: Int,
   pub readonly to_delete: Int,
   pub readonly to_retype: Int,
 }
 
 pub fn Outcome.fixes(self) -> Int { @to_delete + @to_retype }
+
+// A letter has to be retyped through the same filter, so one that loses most of them is no use.
+pub fn Outcome.is_usable(self) -> Bool { @right > @to_retype }
 
 // The fixes are counted on the text, and not on the labels. If a letter is swallowed and its bounce
 // gets through, the text is right and there's nothing to fix, though the letter is still listed.
@@ -44,6 +49,9 @@ pub fn Outcome.new(sample: Sample, filter: Filter) -> Outcome {
   claim result.to_delete - result.to_retype
     == output(result.strokes).size - meant(sample, result.strokes).size
 
+  claim result.right + result.to_retype == result.strokes.count(it => sample.intends(it))
+  claim result.right <= output(result.strokes).size
+
   // Nobody has to retype more letters than they were warned of.
   claim 0 <= result.to_retype <= result.swallowed.size
 
@@ -56,6 +64,7 @@ pub fn Outcome.new(sample: Sample, filter: Filter) -> Outcome {
     filter,
     strokes,
     swallowed,
+    right,
     to_delete: shown.size - right,
     to_retype: wanted.size - right,
   }

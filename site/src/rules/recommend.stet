@@ -1,4 +1,4 @@
-// Chooses the filter that leaves the least to fix.
+// Chooses the filter that leaves the least to fix, of those that a person could type through.
 import ./filter { Filter, no_filter, output }
 import ./outcome { Outcome }
 import ./press { Ms }
@@ -24,23 +24,25 @@ pub fn recommend(sample: Sample, filters: [Filter]) -> Outcome {
   claim result.fixes() <= Outcome(sample, no_filter).fixes()
   claim result.filter == no_filter or result.fixes() < Outcome(sample, no_filter).fixes()
 
-  // Nobody is left unable to type: over half of what they meant needs no retyping.
+  // Nobody is left unable to type.
   claim if result.filter != no_filter {
-    2 * result.to_retype < result.strokes.count(stroke => sample.intends(stroke))
-      and not output(result.strokes).is_empty()
+    spares_most(sample, result) and not output(result.strokes).is_empty()
   }
 
-  // No other filter leaves less to fix, or as little while swallowing fewer letters.
+  // No other such filter leaves less to fix, or as little while swallowing fewer letters.
   claim every filter in filters {
     other = Outcome(sample, filter)
-    result.fixes() < other.fixes()
+    not spares_most(sample, other)
+      or result.fixes() < other.fixes()
       or (result.fixes() == other.fixes() and result.swallowed.size <= other.swallowed.size)
   }
 
   // Of those that are just as good, it's the gentlest, whatever order they came in.
   claim every filter in filters {
     other = Outcome(sample, filter)
-    if result.fixes() == other.fixes() and result.swallowed.size == other.swallowed.size {
+    if spares_most(sample, other)
+        and result.fixes() == other.fixes()
+        and result.swallowed.size == other.swallowed.size {
       is_as_gentle(result.filter, filter)
     }
   }
@@ -53,10 +55,15 @@ pub fn recommend(sample: Sample, filters: [Filter]) -> Outcome {
       or (best.fixes() == unfiltered and best.filter == no_filter and best.swallowed.is_empty())
 
     outcome = Outcome(sample, filter)
-    if is_better(outcome, best) { best = outcome }
+    if outcome.is_usable() and is_better(outcome, best) { best = outcome }
   }
 
   best
+}
+
+// Whether over half of what was meant needs no retyping.
+pub spec fn spares_most(sample: Sample, outcome: Outcome) -> Bool {
+  2 * outcome.to_retype < outcome.strokes.count(stroke => sample.intends(stroke))
 }
 
 pub spec fn is_as_gentle(a: Filter, b: Filter) -> Bool {

@@ -31,6 +31,24 @@ test "one light letter is given up for several brushes, and it's listed" {
   expect best.swallowed.map(stroke => stroke.letter) == ['e']
 }
 
+test "a filter is only advised if over half of the text gets through" {
+  half: List<Press> = [
+    tap('t', 0),
+    tap('r', 50, hold_ms: 40),
+    tap('y', 90, hold_ms: 40),
+    tap('e', 400, hold_ms: 35),
+  ]
+  expect Outcome(Sample("tea", half), Filter { hold_ms: 50 }).fixes() == 1
+  expect recommend(Sample("tea", half), all_filters).filter == no_filter
+  expect recommend(Sample("tea", half + [tap('a', 800)]), all_filters).filter
+    == Filter { hold_ms: 50 }
+}
+
+test "a bounce that stands in for its letter counts as getting through" {
+  sample = Sample("a", [tap('a', 0, hold_ms: 20), tap('a', 50)])
+  expect Computer.mac.advice(sample).filter == Filter { hold_ms: 30 }
+}
+
 test "on Windows too, a tie leaves key repeat on, and then goes to the shorter hold" {
   bounce = [tap('a', 0, hold_ms: 400), tap('a', 450)]
   with_repeat = Sample("ab", bounce + [long_press('b', 1500, [500])])

@@ -1,5 +1,5 @@
 import test_tabs { BrowserTab, css, open_tab, wait }
-import ../hands { choose, read_all, type_shakily }
+import ../hands { choose, read_all, strike, type_shakily }
 
 with test_tabs
 
@@ -40,6 +40,16 @@ test "the grid has the fixes for each pair" {
   choose(tab, "Let held keys repeat")
   expect read_all(tab, ".grid tbody tr")[0] == "Off 4 3 3 3 3 5 5"
   expect read_all(tab, ".screen") == ["all week thee"]
+}
+
+test "a pair that blocks everything isn't shaded as better, though its number is lower" {
+  tab = open_tab("/")
+  strike(tab, "a")
+  for key in ["q", "z"] { strike(tab, key, after: 10ms, hold: 30ms) }
+  choose(tab, "3. Compare")
+  expect read_all(tab, ".cell.shade-same") == List.filled(14, "2")
+  expect read_all(tab, ".cell.shade-good") == List.filled(21, "0")
+  expect read_all(tab, ".cell.shade-worse") == List.filled(21, "1")
 }
 
 test "another pair shows what it swallows, and leaves the advice as it was" {

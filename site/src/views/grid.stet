@@ -42,6 +42,7 @@ pub view Grid(sample: Sample, best: Filter, edit chosen: Filter) {
       <span class="shade-better">"Better than no filter"</span>
       <span class="shade-worse">"Worse"</span>
     </p>
+    <p class="muted">"A pair that loses half or more of what you meant is never recommended."</p>
   </div>
 }
 
@@ -51,10 +52,11 @@ fn columns() -> List<data_table.Column> {
 }
 
 view Cell(sample: Sample, filter: Filter, unfiltered: Int, is_best: Bool, edit chosen: Filter) {
-  live fixes = Outcome(sample, filter).fixes()
+  live outcome = Outcome(sample, filter)
+  live fixes = @outcome.fixes()
 
   <Button
-    class="cell shade-{shade(@fixes, unfiltered).name}"
+    class="cell shade-{shade(@outcome, unfiltered).name}"
     class.best={is_best}
     aria-label="{describe(filter)}: {@fixes} to fix"
     aria-current={filter == @chosen}
@@ -64,8 +66,9 @@ view Cell(sample: Sample, filter: Filter, unfiltered: Int, is_best: Bool, edit c
   </Button>
 }
 
-fn shade(fixes: Int, unfiltered: Int) -> Shade {
-  if fixes > unfiltered { return :worse }
+fn shade(outcome: Outcome, unfiltered: Int) -> Shade {
+  fixes = outcome.fixes()
   if fixes == unfiltered { return :same }
+  if fixes > unfiltered or not outcome.is_usable() { return :worse }
   if fixes * 4 <= unfiltered { :good } else { :better }
 }
