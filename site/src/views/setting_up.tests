@@ -71,6 +71,15 @@ test "the practice box filters as the person types, and leaves the recording alo
   expect read_all(tab, ".typed-text") == ["ok"]
 }
 
+test "after a shaky double click on Clear, the practice box still takes the typing" {
+  tab = open_setting_up()
+  choose(tab, "Clear")
+  wait(100ms)
+  tab.click("Clear")
+  type_steadily(tab, "ok")
+  expect read_all(tab, ".typed-text") == ["ok"]
+}
+
 test "the practice box takes a letter from AltGr, and not a shortcut" {
   tab = open_setting_up()
   choose(tab, "Practice typing")

@@ -1,5 +1,5 @@
 import test_tabs { css, open_tab, role, wait }
-import ../hands { choose, read_all, type_steadily }
+import ../hands { choose, read_all, strike, type_steadily }
 
 with test_tabs
 
@@ -43,6 +43,24 @@ test "typing goes on after a stray click or a brushed Tab" {
   tab.press("tab")
   type_steadily(tab, "eek t")
   expect read_all(tab, ".typed-text") == ["all week t"]
+}
+
+test "a space after a brushed Tab is typed, and doesn't end the typing" {
+  tab = open_tab("/")
+  type_steadily(tab, "all")
+  strike(tab, "tab", after: 20ms, hold: 30ms)
+  type_steadily(tab, " week")
+  expect read_all(tab, ".typed-text") == ["all week"]
+}
+
+test "after keeping the typing, a space is typed, and doesn't ask again" {
+  tab = open_tab("/")
+  type_steadily(tab, "all")
+  choose(tab, "Start over")
+  choose(tab, "Keep it")
+  wait(1s)
+  type_steadily(tab, " week")
+  expect read_all(tab, ".typed-text") == ["all week"]
 }
 
 test "a shaky double click changes the sentence just once" {
