@@ -1,5 +1,5 @@
-import test_tabs { css, open_tab, role, wait }
-import ../hands { choose, read_all, type_shakily }
+import test_tabs { BrowserTab, css, open_tab, role, wait }
+import ../hands { choose, read_all, strike, type_shakily, type_steadily }
 
 with test_tabs
 
@@ -49,4 +49,46 @@ test "a shaky click on Start over can't go on to erase the typing" {
   expect tab.count(role(:dialog)) == 1
   choose(tab, "Keep it")
   expect read_all(tab, ".typed-text") == ["aall wqeek theee"]
+}
+
+type Key = tab | enter | escape | backspace | left
+type Mishap = brush(Key) | bouncing_brush(Key) | detour(is_shaky: Bool)
+data Turn { mishap: Mishap, is_before_space: Bool }
+type Turns = List<Turn> where it.size <= 4
+
+fn click(tab: BrowserTab, target: Str, is_shaky: Bool) {
+  wait(500ms)
+  if is_shaky { tab.double_click(target) } else { tab.click(target) }
+}
+
+test "no brushed key or shaky click makes either box lose the typing that follows" (
+  is_practice: Bool,
+  turns: Turns,
+) {
+  set_time_limit(120s)
+  tab = open_tab("/")
+  if is_practice {
+    type_shakily(tab)
+    for target in ["4. Set up", "Practice typing"] { choose(tab, target) }
+  }
+
+  var expected = "a"
+  type_steadily(tab, expected)
+  for turn in turns {
+    match turn.mishap {
+      :brush(key) => strike(tab, key.name, after: 20ms, hold: 30ms)
+      :bouncing_brush(key) => for _ in 0..2 { strike(tab, key.name, after: 80ms, hold: 30ms) }
+      :detour(is_shaky) if is_practice => {
+        click(tab, "Clear", is_shaky)
+        expected = ""
+      }
+      :detour(is_shaky) => for target in ["Start over", "Keep it"] { click(tab, target, is_shaky) }
+    }
+
+    next = if turn.is_before_space { " b" } else { "c" }
+    wait(500ms)
+    type_steadily(tab, next)
+    expected += next
+    expect read_all(tab, ".typed-text") == [expected.trim()]
+  }
 }
