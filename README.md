@@ -49,6 +49,7 @@ The proofs are about values, and about calls that finish. None says what the pag
 - **There's a third setting, "held keys type once",** since neither of the pair cures a key that's held too long. It's only advised when it helps.
 - **Holding a key is a way to type a double letter.** If no other press supplies the second letter, the first repeat counts as meant. A key that ran on further is labeled "held for a double".
 - **Backspace does nothing.** Replayed after its mistake had been filtered out, it would erase a good letter. Only keys that type exactly one character are recorded, up to 1,500 letters. That leaves out an input method, and a key that types two at once.
+- **Tab does nothing for 0.4 seconds after a letter,** in either box. It was probably brushed, and the next space would press a button.
 - **A letter of the passage that was never typed isn't counted,** since no filter could supply it.
 - **A tie** goes to the filter that swallows fewer letters, and then to the one that leaves key repeat on, has the shorter hold, and has the shorter delay.
 - **Windows offers** a hold of 300, 500, 700 or 1,000 ms, or else a delay of 500, 700 or 1,000 ms with neither of the other settings. A Mac has no delay, and Linux has every setting.

@@ -1,5 +1,6 @@
 import widgets/tabs
 import ./state/session
+import ./state/steady
 import ./views/button { Button }
 import ./views/checking { Checking }
 import ./views/comparing { Comparing }
@@ -12,6 +13,8 @@ view Page() {
     class="page"
     on.keydown={if session.step == :typing { typing.hear_key(event) }}
     on.keyup={session.key_up(event)}
+    // A click that's ignored mustn't move the focus either.
+    on.mousedown={if steady.is_settling() { event.prevent_default() }}
   >
     <header class="masthead">
       <h1><img src="/icon.svg" alt=""/>"Meant and Typed"</h1>

@@ -1,4 +1,4 @@
-import test_tabs { BrowserTab, css, open_blank_tab, open_tab }
+import test_tabs { BrowserTab, css, open_blank_tab, open_tab, wait }
 import ./hands { choose, read_all, strike, type_shakily, type_steadily }
 
 with test_tabs
@@ -89,12 +89,13 @@ test "every step fits the screen, and every button is large" {
 test "the keyboard alone gets from the typing to the settings" {
   tab = open_tab("/")
   type_shakily(tab)
-  for key in ["tab", "enter", "tab", "space"] { strike(tab, key) }
+  for key in ["tab", "enter", "tab", "space"] { strike(tab, key, after: 500ms) }
   expect read_all(tab, ".advice .figure") == ["50 ms", "50 ms", "Type once"]
 }
 
 // Presses Tab until the focus comes to a control.
 fn tab_to(tab: BrowserTab, target: Str) {
+  wait(500ms)
   for _ in 0..100 {
     if tab.is_focused(target) { return }
     tab.press("tab")

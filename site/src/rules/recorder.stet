@@ -26,6 +26,11 @@ pub fn Recorder.is_any_down(self) -> Bool { @held.size > 0 }
 
 pub fn Recorder.has_ended(self, at: Size) -> Bool { @held.all((_, other) => other != at) }
 
+// Whether any letter's key is known to have been down within the last `time_ms`.
+pub fn Recorder.was_just_used(self, now: Ms, time_ms: Ms) -> Bool {
+  @presses.any(press => @origin_ms + now - press.up_ms() < time_ms)
+}
+
 // The presses as they would be if every key came up now.
 pub fn Recorder.presses_at(self, now: Ms) -> List<Press> {
   claim typed(result) == typed(@presses)

@@ -4,6 +4,16 @@ import ../rules/keyboard { code_of }
 import ../rules/press { Ms, chars_of, typed }
 import ../rules/recorder { Recorder }
 
+// A Tab that comes this soon after a letter is taken to have been brushed.
+const brushed_tab_ms = 400
+
+// Whether to keep the browser from acting on a key. A brushed Tab would give the focus to a button,
+// which the next space would press.
+pub fn is_part_of_typing(recorder: Recorder, event: KeyEvent) -> Bool {
+  letter_of(event) is not none
+    or (event.key == "Tab" and recorder.was_just_used(whole_ms(event.time_stamp), brushed_tab_ms))
+}
+
 // The letter that an event types. It's none for a shortcut, or for a key such as Tab.
 pub fn letter_of(event: KeyEvent) -> Char? {
   claim every letter: Char { (result == some(letter)) == types(event, letter) }

@@ -73,6 +73,7 @@ pub fn relabel(at: Size, label: Label) { @corrections[at] = label }
 
 pub fn key_down(event: KeyEvent) {
   if event.key is "Backspace" | "Delete" { @tried_to_erase = true }
+  if keys.is_part_of_typing(@recorder, event) { event.prevent_default() }
   if not @is_full { keys.record_down(edit @recorder, event) }
 }
 

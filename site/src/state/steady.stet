@@ -5,9 +5,12 @@ const settling_time = 400ms
 
 var last_accepted: MonotonicTime? = none
 
+pub fn is_settling() -> Bool {
+  @last_accepted is some(last) and Clock.monotonic() - last < settling_time
+}
+
 pub fn accepts_click() -> Bool {
-  now = Clock.monotonic()
-  if @last_accepted is some(last) and now - last < settling_time { return false }
-  @last_accepted = now
+  if is_settling() { return false }
+  @last_accepted = Clock.monotonic()
   true
 }

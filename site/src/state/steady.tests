@@ -51,44 +51,51 @@ test "a shaky click on Start over can't go on to erase the typing" {
   expect read_all(tab, ".typed-text") == ["aall wqeek theee"]
 }
 
-type Key = tab | enter | escape | backspace | left
-type Mishap = brush(Key) | bouncing_brush(Key) | detour(is_shaky: Bool)
-data Turn { mishap: Mishap, is_before_space: Bool }
-type Turns = List<Turn> where it.size <= 4
-
 fn click(tab: BrowserTab, target: Str, is_shaky: Bool) {
   wait(500ms)
   if is_shaky { tab.double_click(target) } else { tab.click(target) }
 }
 
-test "no brushed key or shaky click makes either box lose the typing that follows" (
-  is_practice: Bool,
-  turns: Turns,
-) {
+fn expect_typing_goes_on(tab: BrowserTab, next: Str) {
+  before = read_all(tab, ".typed-text").join("")
+  wait(500ms)
+  type_steadily(tab, next)
+  expect read_all(tab, ".typed-text") == [(before + next).trim()]
+}
+
+test "no brushed key or shaky click makes either box lose the typing that follows" {
   set_time_limit(120s)
+  is_practice = each(false, true)
+  next = each(" b", "c")
   tab = open_tab("/")
+  type_shakily(tab)
   if is_practice {
-    type_shakily(tab)
     for target in ["4. Set up", "Practice typing"] { choose(tab, target) }
+    expect_typing_goes_on(tab, "a")
   }
 
-  var expected = "a"
-  type_steadily(tab, expected)
-  for turn in turns {
-    match turn.mishap {
-      :brush(key) => strike(tab, key.name, after: 20ms, hold: 30ms)
-      :bouncing_brush(key) => for _ in 0..2 { strike(tab, key.name, after: 80ms, hold: 30ms) }
-      :detour(is_shaky) if is_practice => {
-        click(tab, "Clear", is_shaky)
-        expected = ""
-      }
-      :detour(is_shaky) => for target in ["Start over", "Keep it"] { click(tab, target, is_shaky) }
+  for is_shaky in [false, true] {
+    for key in ["tab", "enter", "escape", "backspace", "left"] {
+      strike(tab, key, after: 20ms, hold: 30ms)
+      if is_shaky { strike(tab, key, after: 80ms, hold: 30ms) }
+      expect_typing_goes_on(tab, next)
     }
 
-    next = if turn.is_before_space { " b" } else { "c" }
-    wait(500ms)
-    type_steadily(tab, next)
-    expected += next
-    expect read_all(tab, ".typed-text") == [expected.trim()]
+    detour: List<Text> = if is_practice { ["Clear"] } else { ["Start over", "Keep it"] }
+    for target in detour { click(tab, target, is_shaky) }
+    expect_typing_goes_on(tab, next)
   }
+}
+
+test "Tab leaves the box from 0.4 seconds after a letter, even if its release never came" {
+  is_released = each(true, false)
+  tab = open_tab("/")
+  tab.key_down("a")
+  if is_released { tab.key_up("a") }
+  wait(390ms)
+  tab.press("tab")
+  expect tab.is_focused("Your typing")
+  wait(10ms)
+  tab.press("tab")
+  expect tab.is_focused("I’m done typing")
 }

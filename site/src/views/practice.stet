@@ -34,7 +34,7 @@ pub view Practice(filter: Filter) {
       text={text_of(output(@strokes))}
       hint="Click here, and type anything with these settings on."
       on.keydown={
-        if keys.letter_of(event) is not none { event.prevent_default() }
+        if keys.is_part_of_typing(@recorder, event) { event.prevent_default() }
         keys.record_down(edit @recorder, event)
       }
       on.keyup={keys.record_up(edit @recorder, event)}

@@ -10,9 +10,7 @@ import ./typed_box { TypedBox }
 // The whole page listens, so that a stray click outside the box doesn't lose what's typed next.
 pub fn hear_key(event: KeyEvent) {
   session.key_down(event)
-  if keys.letter_of(event) is none { return }
-  event.prevent_default()
-  Window.focus("typed")
+  if keys.letter_of(event) is not none { Window.focus("typed") }
 }
 
 pub view Typing() {
@@ -97,13 +95,19 @@ view Copybook() {
 view StartOver() {
   var is_asking = false
 
+  // Left on the button, the focus would make the next space ask again.
+  fn keep_typing() {
+    @is_asking = false
+    Window.focus("typed")
+  }
+
   <Button on.press={@is_asking = true}><Icon name={icons.rotate_ccw}/>"Start over"</Button>
   if @is_asking {
-    <dialog.AlertDialog aria-label="Start over?" on.close={@is_asking = false}>
+    <dialog.AlertDialog aria-label="Start over?" on.close={keep_typing()}>
       <div class="step">
         <h3>"Erase your typing and start over?"</h3>
         <div class="actions">
-          <Button autofocus on.press={@is_asking = false}>"Keep it"</Button>
+          <Button autofocus on.press={keep_typing()}>"Keep it"</Button>
           <Button class="danger" on.press={session.start_over()}>"Erase it"</Button>
         </div>
       </div>

@@ -40,7 +40,7 @@ test "typing goes on after a stray click or a brushed Tab" {
   type_steadily(tab, "all")
   tab.click(css("h1"))
   type_steadily(tab, " w")
-  tab.press("tab")
+  strike(tab, "tab", after: 500ms)
   type_steadily(tab, "eek t")
   expect read_all(tab, ".typed-text") == ["all week t"]
 }
