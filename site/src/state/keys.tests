@@ -79,6 +79,17 @@ test "a key's release counts though Ctrl was brushed meanwhile" {
   expect listed(recorder) == ["KeyA a 0+100", "KeyA a 900+0"]
 }
 
+// A Mac doesn't report the release of a letter's key while Command is down.
+test "a key that's let go under a brushed Command isn't held until it's next pressed" {
+  var recorder = Recorder()
+  record_down(edit recorder, event("Space", " ", 0.0))
+  record_down(edit recorder, KeyEvent { ..event("MetaLeft", "Meta", 80.0), meta: true })
+  record_up(edit recorder, event("MetaLeft", "Meta", 130.0))
+  record_down(edit recorder, event("Space", " ", 3000.0))
+  expect recorder.presses[0].hold_ms == 130
+  expect gap_before(recorder.presses, 1) == 2870
+}
+
 // Three keys of a German keyboard, and what each types alone, with Shift and with AltGr.
 table German | code: Str | types: Str {
   q          | "KeyQ"    | "qQ@"

@@ -88,3 +88,12 @@ test "a key that's let go in another window doesn't count as held all that time"
   choose(tab, "I’m done typing")
   expect chosen(tab) == "Press 1 of 1: “a” Down for 200 ms."
 }
+
+test "a key that's down when the page is reloaded keeps the time that it had been down" {
+  tab = open_tab("/")
+  tab.key_down("a")
+  wait(200ms)
+  tab.reload()
+  choose(tab, "I’m done typing")
+  expect chosen(tab) == "Press 1 of 1: “a” Down for 200 ms."
+}
