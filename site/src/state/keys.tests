@@ -126,3 +126,41 @@ test "with no filter, any typing on a German keyboard replays as it was typed" (
 
   expect text_of(output(replay(recorder.presses, no_filter))) == screen
 }
+
+// Each step moves one key the other way.
+type Finger = a | b | command
+data Step { finger: Finger, wait: u8 }
+
+test "on a Mac, a press ends at its release, or by the end of the Command that hid it" (
+  steps: List<Step>,
+) {
+  var recorder = Recorder(), now = 0, is_command_down = false
+  var down = Map<Finger, Size>(), hidden = List<Size>(), ends = Map<Size, (Int, Int)>()
+  for step in steps {
+    now += step.wait
+    name = if step.finger == :command { "Meta" } else { step.finger.name }
+    sent = event(name, name, F64(now))
+    if step.finger == :command {
+      is_command_down = not is_command_down
+      if is_command_down {
+        record_down(edit recorder, KeyEvent { ..sent, meta: true })
+      } else {
+        record_up(edit recorder, sent)
+        for at in replace(edit hidden, []) { ends[at] = (recorder.presses[at].down_ms, now) }
+      }
+    } else if down.swap_remove(step.finger) is some(at) {
+      if is_command_down {
+        hidden.push(at)
+      } else {
+        record_up(edit recorder, sent)
+        ends[at] = (now, now)
+      }
+    } else if not is_command_down {
+      down[step.finger] = recorder.presses.size
+      record_down(edit recorder, sent)
+    }
+  }
+
+  presses = recorder.presses_at(now + 5000)
+  for at, (earliest, latest) in ends { expect earliest <= presses[at].up_ms() <= latest }
+}
