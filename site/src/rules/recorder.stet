@@ -7,6 +7,8 @@ pub type Recorder {
   pub readonly presses: List<Press> = [],
   // For each key that is down now, the position of its press.
   held: Map<Text, Size> = Map(),
+  // For each of those whose release may have been missed, the time by which it would have come.
+  maybe_up_by: Map<Text, Ms> = Map(),
   // The page's clock starts again at each load, so this is added to its times.
   origin_ms: Ms = 0,
 }
@@ -47,7 +49,7 @@ pub fn Recorder.key_down(edit self, code: Str, letter: Char, now: Ms) {
   claim @presses.last() == some(Press { code, letter, down_ms: old @origin_ms + now, hold_ms: 0 })
 
   // If the key seems to be down already, its release was never reported.
-  @key_up(code, now)
+  @presume_up(code, now)
   @held[code] = @presses.size
   @presses.push(Press { code, letter, down_ms: @origin_ms + now, hold_ms: 0 })
 }
@@ -83,14 +85,27 @@ pub fn Recorder.key_up(edit self, code: Str, now: Ms) {
     }
   }
 
+  _ = @maybe_up_by.swap_remove(code)
   at = @held.swap_remove(code) else return
   @presses[at] = held_until(@presses[at], @origin_ms + now)
 }
 
 pub fn Recorder.release_all(edit self, now: Ms) {
   claim typed(@presses) == typed(old @presses)
+  claim every code: Text { not @is_down(code) }
 
-  for code in @held.keys() { @key_up(code, now) }
+  for code in @held.keys() { @presume_up(code, now) }
+}
+
+// The keys that seem to be down may have come up by now, unreported. They may also still be down,
+// so a release or a repeat that comes later is believed.
+pub fn Recorder.doubt_held_keys(edit self, now: Ms) {
+  for code in @held.keys() { _ = @maybe_up_by.get_or_insert(code, now) }
+}
+
+fn Recorder.presume_up(edit self, code: Str, now: Ms) {
+  up_ms = @maybe_up_by.get(code) else now
+  @key_up(code, up_ms)
 }
 
 fn held_until(press: Press, now: Ms) -> Press {

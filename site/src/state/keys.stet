@@ -57,6 +57,8 @@ pub fn record_up(edit recorder: Recorder, event: KeyEvent) {
   claim typed(recorder.presses) == typed(old recorder.presses)
   claim not recorder.is_down(key_code(event))
 
+  // A Mac reports no letter's release while Command is down.
+  if event.key == "Meta" { recorder.doubt_held_keys(whole_ms(event.time_stamp)) }
   recorder.key_up(key_code(event), whole_ms(event.time_stamp))
 }
 

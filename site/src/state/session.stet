@@ -103,10 +103,10 @@ task save {
   })
 }
 
-// A key that's let go in another window is never reported.
-task release_on_blur {
+// A key that's let go in another window, or during a reload, is never reported.
+task release_on_leaving {
   loop {
-    await Window.wait_for(["blur"])
+    await Window.wait_for(["blur", "pagehide"])
     @recorder.release_all(keys.now())
   }
 }
