@@ -23,17 +23,11 @@ pub fn guess_labels(passage: [Char], presses: [Press], places: [Size?]) -> List<
 
 fn guess(passage: [Char], presses: [Press], places: [Size?], at: Size) -> Label {
   place = places[at] else return stray_label(presses, at)
-  match presses[at].repeats {
-    [] => :meant
-    // Holding a key until it repeats is a way to type a double letter.
-    [repeat, ..]
-      if is_missing(repeat.letter, place + 1, passage, places) => if presses[at].repeats.size == 1 {
-        :meant
-      } else {
-        :double
-      }
-    else => :held
-  }
+  repeat = presses[at].repeats.first() else return :meant
+
+  // Holding a key until it repeats is a way to type a double letter.
+  if not is_missing(repeat.letter, place + 1, passage, places) { return :held }
+  if presses[at].repeats.size == 1 { :meant } else { :double }
 }
 
 // Whether the passage has this letter at this place, and no press supplied it.

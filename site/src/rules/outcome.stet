@@ -49,6 +49,7 @@ pub fn Outcome.new(sample: Sample, filter: Filter) -> Outcome {
   claim result.to_delete - result.to_retype
     == output(result.strokes).size - meant(sample, result.strokes).size
 
+  // Each intended letter is either on the screen or has to be retyped.
   claim result.right + result.to_retype == result.strokes.count(it => sample.intends(it))
   claim result.right <= output(result.strokes).size
 

@@ -7,7 +7,7 @@ pub type Recorder {
   pub readonly presses: List<Press> = [],
   // For each key that is down now, the position of its press.
   held: Map<Text, Size> = Map(),
-  // For each of those whose release may have been missed, the time by which it would have come.
+  // For each such key whose release may have been missed, the time by which it would have come.
   maybe_up_by: Map<Text, Ms> = Map(),
   // The page's clock starts again at each load, so this is added to its times.
   origin_ms: Ms = 0,

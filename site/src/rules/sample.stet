@@ -33,8 +33,7 @@ pub fn Sample.new(text: Str, presses: [Press], corrections: Map<Size, Label> = M
 }
 
 pub fn Sample.intends(self, stroke: Stroke) -> Bool {
-  // All of a meant press was wanted, two letters of a double, one of a held press, and nothing
-  // else.
+  // Just these were wanted: all of a meant press, two letters of a double, and one of a held press.
   spec label = @labels.get(stroke.at)
   claim result
     == (label == some(Label.meant)
