@@ -16,14 +16,20 @@ It's written in Stet, whose pages are experimental. It has only been tried in Ch
 
 In site/src, rules/ has the plain functions and their claims, state/ has what the page remembers and how it hears the keys, and views/ has what it draws.
 
+## Open questions for the owner
+
+- **Is "over half" the right floor?** The spec asks for the pair that leaves the least to fix, but with more strays than letters, that can be one that blocks every key. So a filter is only advised if over half of what was meant reaches the screen. That can still lose a lot, and a higher floor would advise no filter more often.
+- **Should typing that isn't in the passage count as strays?** It does, unless each press is corrected. So steady hands that type the sentence twice are advised a hold that swallows good letters, which are listed. After skipping a whole line, the rest is mostly taken for slips, and the page warns that it's only a rough guess. It could instead stop at the sentence's end, or leave "other slips" out of the count.
+- **Who can check the advice on a real Windows, Mac and Linux?** Their choices and directions were written from memory, and their filters may differ in detail from the one modeled here. A Mac's slider has no numbers, so its hold can only be set roughly.
+
 ## The rules
 
 The proofs are about values, and about calls that finish. None says what the page draws, or that a view passes on the right recording, so that's always only tested.
 
 **Replaying with every filter off reproduces exactly what was typed.**
 
-- Proved: a key event that types one character, on any layout and with AltGr too, adds that character to the recording, under the physical key that the browser names. No shortcut or release changes the letters. A replay with no filter gives back just those letters, in order, and turning them into text changes none.
-- Left out: the repeats of a key that the recorder doesn't hold as down, as when it went down before recording began, or as part of a shortcut.
+- Proved: a key event that types one character, on any layout and with AltGr too, adds that character to the recording, under the physical key that the browser names. No release changes the letters, and nor does a shortcut with Ctrl or Command. A replay with no filter gives back just those letters, in order, and turning them into text changes none.
+- Left out: the repeats of a key that the recorder doesn't hold as down, as when it went down before recording began, or as part of a shortcut. A letter with Alt is always recorded, since a Mac types that way, though on Windows and Linux it's a shortcut.
 - Only tested: that the page hands its events to the recorder, the limit of 1,500 letters, the events' times, telling keys apart when the browser doesn't name them, and the saving. Other layouts were tested with made-up events, and not with real keyboards.
 
 **The recommendation is never worse on the recorded sample than no filtering.**
@@ -39,9 +45,10 @@ The proofs are about values, and about calls that finish. None says what the pag
 - Proved: each replayed letter is tied to its own press, as that press's first letter or a particular repeat. The intended letters are all those of a "meant" press, the first two of one that was "held for a double", and the first of one that was "held too long".
 - Proved: a letter is blocked just when one of the three settings calls for it, and the cause that's kept with it is true. A press that's held long enough, and comes late enough after the same key, always types its letter.
 - Proved: a recommendation lists exactly the intended letters that its replay blocks, and the replay leaves no more letters to retype than it lists.
+- "Intended" goes by the labels. A letter that's wrongly guessed to be a stray isn't listed until its label is corrected.
 - Only tested: that the page draws the whole list, on a phone, a desktop and paper, and the word and the reason that it gives for each letter. The replay and its list are also compared with a plain filter, on generated recordings.
 
-**Nothing requires dragging or double-clicking.** This is only tested: the tests go through every step by single clicks, and again by keyboard alone. Once a button or a tab has acted, all of them ignore clicks for 0.4 seconds, which is tried with each kind of control on every step.
+**Nothing requires dragging or double-clicking.** This is only tested: the tests go through every step by single clicks, and again by keyboard alone. Once a button or a tab has acted, all of them ignore clicks for 0.4 seconds, which is tried with each kind of control on every step. That a brushed key or a second click doesn't take the focus from the typing is tested too.
 
 ## What was decided
 
@@ -49,11 +56,12 @@ The proofs are about values, and about calls that finish. None says what the pag
 - **There's a third setting, "held keys type once",** since neither of the pair cures a key that's held too long. It's only advised when it helps.
 - **Holding a key is a way to type a double letter.** If no other press supplies the second letter, the first repeat counts as meant. A key that ran on further is labeled "held for a double".
 - **Backspace does nothing.** Replayed after its mistake had been filtered out, it would erase a good letter. Only keys that type exactly one character are recorded, up to 1,500 letters. That leaves out an input method, and a key that types two at once.
+- **A release that isn't reported** is put at the moment that the window or the page was left, Command came up, or the same key went down again, whichever was first. A Mac reports none while Command is down.
+- **A key that repeats after another has come between** starts a new press, to keep the letters in order.
 - **Tab does nothing for 0.4 seconds after a letter,** in either box. It was probably brushed, and the next space would press a button.
 - **A letter of the passage that was never typed isn't counted,** since no filter could supply it.
 - **A tie** goes to the filter that swallows fewer letters, and then to the one that leaves key repeat on, has the shorter hold, and has the shorter delay.
 - **Windows offers** a hold of 300, 500, 700 or 1,000 ms, or else a delay of 500, 700 or 1,000 ms with neither of the other settings. A Mac has no delay, and Linux has every setting.
-- **The choices and directions for Windows, Mac and Linux were written from memory,** and haven't been checked on those systems. Their filters may also differ in detail from the one modeled here.
 
 ## Stet's parts
 
