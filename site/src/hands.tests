@@ -23,9 +23,23 @@ pub fn hold_until_it_repeats(tab: BrowserTab, key: Str, after: Duration = 250ms,
   tab.key_up(key)
 }
 
-pub fn type_steadily(tab: BrowserTab, text: Str) {
+pub fn type_steadily(tab: BrowserTab, text: Str, after: Duration = 250ms, hold: Duration = 120ms) {
   for letter in text.chars {
-    strike(tab, if letter == ' ' { "space" } else { "{letter}" })
+    strike(tab, if letter == ' ' { "space" } else { "{letter}" }, after: after, hold: hold)
+  }
+}
+
+// This is too slow for any press to look like a bounce or a brush, apart from each "+", which
+// bounces the key before it.
+pub fn type_slowly(tab: BrowserTab, script: Str, hold: Duration = 120ms) {
+  var last = ""
+  for sign in script.chars {
+    if sign == '+' {
+      type_steadily(tab, last, after: 60ms, hold: 60ms)
+    } else {
+      last = "{sign}"
+      type_steadily(tab, last, after: 600ms, hold: hold)
+    }
   }
 }
 

@@ -1,5 +1,6 @@
-import test_tabs { css, open_tab }
-import ../hands { choose, read_all, strike, type_shakily, type_steadily }
+import test_tabs { BrowserTab, css, open_tab }
+import ../hands { choose, read_all, strike, type_shakily, type_slowly, type_steadily }
+import ../rules/passages { Passage }
 
 with test_tabs
 
@@ -93,4 +94,79 @@ test "typing that matches nothing in the sentence isn't cured by blocking all of
   type_steadily(tab, "фдд")
   choose(tab, "3. Compare")
   expect read_all(tab, ".advice .figure") == ["Off", "Off"]
+}
+
+const sentence = Passage.garden.text
+
+// Meant, held for a double, bounce, brushed neighbor, held too long, and other slip.
+fn tally(tab: BrowserTab) -> Text {
+  choose(tab, "2. Check")
+  read_all(tab, ".tally b").join(" ")
+}
+
+fn expect_no_filter_is_needed(tab: BrowserTab) {
+  for target in ["3. Compare", "4. Set up", "Mac", "Linux", "Windows"] {
+    choose(tab, target)
+    expect read_all(tab, ".advice h3") == ["There were no stray letters, so you need no filter."]
+  }
+}
+
+test "typing the sentence twice needs no filter, whichever copy is the lighter" {
+  set_time_limit(120s)
+  (first, second) = each((120ms, 80ms), (80ms, 120ms))
+  tab = open_tab("/")
+  type_slowly(tab, sentence, hold: first)
+  type_slowly(tab, " {sentence}", hold: second)
+  expect tally(tab) == "233 0 0 0 0 0"
+  expect_no_filter_is_needed(tab)
+}
+
+fn open_with_light_letters(extra: Str) -> BrowserTab {
+  tab = open_tab("/")
+  type_slowly(tab, "all ")
+  type_slowly(tab, extra, hold: 40ms)
+  type_slowly(tab, sentence[4..])
+  tab
+}
+
+test "two letters that aren't in the sentence are slips" {
+  tab = open_with_light_letters("mx")
+  expect tally(tab) == "116 0 0 0 0 2"
+  choose(tab, "3. Compare")
+  expect read_all(tab, ".advice h3") == ["These settings leave nothing to fix, instead of 2."]
+  expect read_all(tab, ".advice .figure") == ["50 ms", "Off"]
+}
+
+test "three letters that aren't in the sentence are meant, until each is corrected" {
+  tab = open_with_light_letters("mxq")
+  expect tally(tab) == "119 0 0 0 0 0"
+  expect_no_filter_is_needed(tab)
+
+  choose(tab, "2. Check")
+  for press in ["Press 5, “m”, Meant", "Press 6, “x”, Meant", "Press 7, “q”, Meant"] {
+    choose(tab, press)
+    choose(tab, "Other slip")
+  }
+
+  choose(tab, "3. Compare")
+  expect read_all(tab, ".advice h3") == ["These settings leave nothing to fix, instead of 3."]
+  expect read_all(tab, ".advice .figure") == ["50 ms", "Off"]
+}
+
+test "letters that were meant after the sentence's end are listed if they'd be swallowed" {
+  tab = open_tab("/")
+  type_slowly(tab, "a+ll w+eek+ t+h+e b+ees+ h+a+v+e been" + sentence[27..])
+  type_slowly(tab, " ok", hold: 60ms)
+  choose(tab, "3. Compare")
+  expect read_all(tab, ".advice h3") == ["These settings leave nothing to fix, instead of 10."]
+  expect read_all(tab, ".advice .figure") == ["Off", "100 ms"]
+
+  for target in ["4. Set up", "Mac"] { choose(tab, target) }
+  expect read_all(tab, ".advice h3") == ["These settings leave 3 letters to fix, instead of 10."]
+  expect read_all(tab, ".advice .figure") == ["70 ms", "Off"]
+  expect read_all(tab, ".advice li") == [
+    "little.␣ The space was down for 60 ms.",
+    "ok The “o” was down for 60 ms.",
+    "ok The “k” was down for 60 ms.",
+  ]
 }
