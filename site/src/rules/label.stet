@@ -18,6 +18,17 @@ pub table is_intended(label: Label, nth: Size) -> Bool {
 
 // `places` is what `align` gave for these presses.
 pub fn guess_labels(passage: [Char], presses: [Press], places: [Size?]) -> List<Label> {
+  claim result.size == presses.size
+
+  // Nobody's own words are written off: no stretch without a place is left with three slips.
+  claim every from in 0..=presses.size {
+    every to in from..=presses.size {
+      if places[from..to].all(place => place is none) {
+        result[from..to].count(label => label == :slip) < 3
+      }
+    }
+  }
+
   List.filled_by(presses.size, at => guess(passage, presses, places, at))
 }
 

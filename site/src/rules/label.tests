@@ -1,5 +1,6 @@
 import ./align { align }
 import ./helpers { long_press, tap }
+import ./passages { Passage }
 import ./press { chars_of }
 import ./script { perform }
 
@@ -66,4 +67,21 @@ test "a faultless copy is all meant, whatever its timing" (times: List<(u8, u8)>
   }
 
   expect labels(passage, presses).all(label => label == :meant)
+}
+
+type Letter = u8 where 32 <= it <= 126
+type Extra = List<Letter> where it.size >= 3
+
+test "whatever steady hands type after the sentence is meant, however light their touch" (
+  passage: Passage,
+  extra: Extra,
+  hold: u8,
+) {
+  var presses = List<Press>()
+  for letter in passage.text.chars { presses.push(tap(letter, presses.size * 1000, hold_ms: 255)) }
+  for letter in extra {
+    presses.push(tap(Char(letter), presses.size * 1000, hold_ms: hold))
+  }
+
+  expect labels(passage.text, presses).all(label => label == :meant)
 }
