@@ -19,7 +19,6 @@ In site/src, rules/ has the plain functions and their claims, state/ has what th
 ## Open questions for the owner
 
 - **Is "over half" the right floor?** The spec asks for the pair that leaves the least to fix, but with more strays than letters, that can be one that blocks every key. So a filter is only advised if over half of what was meant reaches the screen. That can still lose a lot, and a higher floor would advise no filter more often.
-- **Should typing that isn't in the passage count as strays?** It does, unless each press is corrected. So steady hands that type the sentence twice are advised a hold that swallows good letters, which are listed. After skipping a whole line, the rest is mostly taken for slips, and the page warns that it's only a rough guess. It could instead stop at the sentence's end, or leave "other slips" out of the count.
 - **Who can check the advice on a real Windows, Mac and Linux?** Their choices and directions were written from memory, and their filters may differ in detail from the one modeled here. A Mac's slider has no numbers, so its hold can only be set roughly.
 
 ## The rules
@@ -45,7 +44,8 @@ The proofs are about values, and about calls that finish. None says what the pag
 - Proved: each replayed letter is tied to its own press, as that press's first letter or a particular repeat. The intended letters are all those of a "meant" press, the first two of one that was "held for a double", and the first of one that was "held too long".
 - Proved: a letter is blocked just when one of the three settings calls for it, and the cause that's kept with it is true. A press that's held long enough, and comes late enough after the same key, always types its letter.
 - Proved: a recommendation lists exactly the intended letters that its replay blocks, and the replay leaves no more letters to retype than it lists.
-- "Intended" goes by the labels. A letter that's wrongly guessed to be a stray isn't listed until its label is corrected.
+- Proved: the page never guesses three "other slips" in one run of presses that have no place in the sentence. What it guesses for them instead is only tested.
+- "Intended" goes by the labels, in the sentence or out of it. A letter that's wrongly guessed to be a stray isn't listed until its label is corrected.
 - Only tested: that the page draws the whole list, on a phone, a desktop and paper, and the word and the reason that it gives for each letter. The replay and its list are also compared with a plain filter, on generated recordings.
 
 **Nothing requires dragging or double-clicking.** This is only tested: the tests go through every step by single clicks, and again by keyboard alone. Once a button or a tab has acted, all of them ignore clicks for 0.4 seconds, which is tried with each kind of control on every step. That a brushed key or a second click doesn't take the focus from the typing is tested too.
@@ -54,6 +54,10 @@ The proofs are about values, and about calls that finish. None says what the pag
 
 - **"Repeat delay" means Bounce Keys:** after a key comes up, it's ignored for that long, even if that press was itself filtered out. "Minimum hold" means Slow Keys, which also makes a held key's repeats come that much later, so its last few are lost.
 - **There's a third setting, "held keys type once",** since neither of the pair cures a key that's held too long. It's only advised when it helps.
+- **Typing that isn't in the sentence can be deliberate.** Take each unbroken run of presses that have no place in the sentence. If three or more of them would be guessed "other slip", each of those is guessed "meant", or "held too long" if it repeated. One or two stay slips, and the run's bounces and brushed neighbors keep their labels. A correction wins, and changes only its own press. The rule guesses wrong in these ways:
+  - Three real slips in one run are taken as meant, and one or two deliberate letters as slips.
+  - Extra typing that shares letters with the sentence can take their places. That may break it into runs that are too short.
+  - In extra typing, a quick double letter is taken for a bounce, quickly typed neighbors for brushes, and a held double for a key that was held too long.
 - **Holding a key is a way to type a double letter.** If no other press supplies the second letter, the first repeat counts as meant. A key that ran on further is labeled "held for a double".
 - **Backspace does nothing.** Replayed after its mistake had been filtered out, it would erase a good letter. Only keys that type exactly one character are recorded, up to 1,500 letters. That leaves out an input method, and a key that types two at once.
 - **A release that isn't reported** is put at the moment that the window or the page was left, Command came up, or the same key went down again, whichever was first. A Mac reports none while Command is down.

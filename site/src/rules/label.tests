@@ -27,7 +27,23 @@ expect flagged("tea", "te+a") == ["2 bounce"]
 expect flagged("tea", "t[r]ea") == ["1 brush"]
 expect flagged("tea", "te*a") == ["1 held"]
 expect flagged("tea", "tma") == ["1 slip"]
-expect flagged("tea", "teapot") == ["3 slip", "4 slip", "5 slip"]
+
+test "three slips in one run are deliberate typing, before, within or after the passage" {
+  expect flagged("tea", "teapo") == ["3 slip", "4 slip"]
+  expect flagged("tea", each("pomtea", "tpomea", "teapot")) == []
+  expect flagged("tea", "teapo*t") == ["4 held"]
+}
+
+test "a run's bounces and brushes keep their labels, and neither count toward it nor end it" {
+  expect flagged("tea", "teap+ox") == ["3 bounce", "4 bounce", "5 slip", "6 slip"]
+  expect flagged("tea", "teamp+ox") == ["4 bounce", "5 bounce"]
+  expect flagged("tea", "teamp[o]xb") == ["4 brush", "5 brush"]
+}
+
+test "a press that has a place ends the run" {
+  expect flagged("tea", "tmxepba") == ["1 slip", "2 slip", "4 slip", "5 slip"]
+  expect flagged("tea", "tmxepbka") == ["1 slip", "2 slip"]
+}
 
 test "the timing says which of three l's is the bounce" {
   expect flagged("hill", "hil+l") == ["3 bounce"]
