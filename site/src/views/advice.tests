@@ -170,3 +170,21 @@ test "letters that were meant after the sentence's end are listed if they'd be s
     "ok The “k” was down for 60 ms.",
   ]
 }
+
+test "after a few skipped words, every press is meant, and the mark reaches the end" {
+  tab = open_tab("/")
+  type_steadily(tab, sentence.replace("and sit a ", ""))
+  expect read_all(tab, ".copied") == [sentence]
+  expect tally(tab) == "106 0 0 0 0 0"
+  expect_no_filter_is_needed(tab)
+}
+
+test "after a skipped line, the mark follows the typing, and a lighter touch needs no filter" {
+  tab = open_tab("/")
+  type_steadily(tab, "all week the bees ")
+  type_steadily(tab, "coffee ", hold: 80ms)
+  expect read_all(tab, ".copied") == [sentence[..81]]
+  type_steadily(tab, "across the grass and sit a little.", hold: 80ms)
+  expect tally(tab) == "59 0 0 0 0 0"
+  expect_no_filter_is_needed(tab)
+}
