@@ -37,6 +37,7 @@ The proofs are about values, and about calls that finish. None says what the pag
 - Proved: a filter is only advised if over half of what was meant still reaches the screen. Of those that the search is given, no such filter leaves less to fix, and a tie goes as described below.
 - Proved: "to fix" is the fewest letters to delete or type, to turn what reaches the screen into what the labels say was meant. A corrected label always overrides the page's guess.
 - Proved: a computer is only advised settings that it offers, going by the list below.
+- Only tested: following the typing past skipped words. That's tried for every stretch of words in each sentence, and on generated shaky copies that skip none, which it mustn't misread more.
 - Only tested: that the search is given every choice, the quality of the guesses, and the plots. So is that following a computer's directions gives just the advised filter, which is tried for every filter that can be advised.
 
 **Intended letters that it would swallow are always shown.**
@@ -63,6 +64,7 @@ The proofs are about values, and about calls that finish. None says what the pag
 - **A release that isn't reported** is put at the moment that the window or the page was left, Command came up, or the same key went down again, whichever was first. A Mac reports none while Command is down.
 - **A key that repeats after another has come between** starts a new press, to keep the letters in order.
 - **Tab does nothing for 0.4 seconds after a letter,** in either box. It was probably brushed, and the next space would press a button.
+- **Whole words can be skipped,** however many. Once the typing has gone on with seven characters of the sentence, those presses have their places, and the mark follows them. Bounces and held keys may come among the seven. After any other stray there, the sentence is only picked up at a later word, and the presses before that count as typing that isn't in it.
 - **A letter of the passage that was never typed isn't counted,** since no filter could supply it.
 - **A tie** goes to the filter that swallows fewer letters, and then to the one that leaves key repeat on, has the shorter hold, and has the shorter delay.
 - **Windows offers** a hold of 300, 500, 700 or 1,000 ms, or else a delay of 500, 700 or 1,000 ms with neither of the other settings. A Mac has no delay, and Linux has every setting.
