@@ -188,3 +188,39 @@ test "after a skipped line, the mark follows the typing, and a lighter touch nee
   expect tally(tab) == "59 0 0 0 0 0"
   expect_no_filter_is_needed(tab)
 }
+
+// Each of the ten presses bounces, and those of the `light` letters are as brief as the bounces.
+fn open_with_ten_bounces(light: Str) -> BrowserTab {
+  tab = open_tab("/")
+  for letter in "all week t".chars {
+    type_slowly(tab, "{letter}+", hold: if light.contains("{letter}") { 60ms } else { 120ms })
+  }
+
+  choose(tab, "3. Compare")
+  expect read_all(tab, ".advice h3") == ["These settings leave nothing to fix, instead of 10."]
+  expect read_all(tab, ".advice .figure") == ["Off", "100 ms"]
+  tab
+}
+
+fn shade_of_hold(tab: BrowserTab, shade: Str) -> List<Text> {
+  read_all(tab, `.shade-` + shade + `[aria-label^="Hold 70 ms, delay off:"]`)
+}
+
+test "a filter that loses two letters in ten is advised, and shaded as good" {
+  tab = open_with_ten_bounces("aw")
+  expect shade_of_hold(tab, "good") == ["2"]
+  for target in ["4. Set up", "Mac"] { choose(tab, target) }
+  expect read_all(tab, ".advice h3") == ["These settings leave 2 letters to fix, instead of 10."]
+  expect read_all(tab, ".advice .figure") == ["70 ms", "Off"]
+  expect read_all(tab, ".advice mark") == ["a", "w"]
+}
+
+test "a filter that loses three letters in ten isn't advised, and is shaded as worse" {
+  tab = open_with_ten_bounces("awk")
+  for target in ["4. Set up", "Mac"] { choose(tab, target) }
+  expect read_all(tab, ".advice .figure") == ["Off", "Off"]
+  expect tab.has_text(css(".advice h3"), "leave them off")
+  choose(tab, "3. Compare")
+  expect shade_of_hold(tab, "worse") == ["3"]
+  expect tab.has_text(css(".grid"), "retype more than one in five")
+}
