@@ -34,6 +34,9 @@ pub fn Computer.advice(self, sample: Sample) -> Outcome {
   claim result == Outcome(sample, result.filter)
   claim result.fixes() <= Outcome(sample, no_filter).fixes()
 
+  // Nobody has to retype more than one in five of the letters that they meant.
+  claim 5 * result.to_retype <= result.strokes.count(stroke => sample.intends(stroke))
+
   recommend(sample, @filters())
 }
 

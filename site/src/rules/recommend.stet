@@ -24,6 +24,9 @@ pub fn recommend(sample: Sample, filters: [Filter]) -> Outcome {
   claim result.fixes() <= Outcome(sample, no_filter).fixes()
   claim result.filter == no_filter or result.fixes() < Outcome(sample, no_filter).fixes()
 
+  // Nobody has to retype more than one in five of the letters that they meant.
+  claim 5 * result.to_retype <= result.strokes.count(stroke => sample.intends(stroke))
+
   // Nobody is left unable to type.
   claim if result.filter != no_filter {
     spares_most(sample, result) and not output(result.strokes).is_empty()
