@@ -18,7 +18,6 @@ In site/src, rules/ has the plain functions and their claims, state/ has what th
 
 ## Open questions for the owner
 
-- **Is "over half" the right floor?** The spec asks for the pair that leaves the least to fix, but with more strays than letters, that can be one that blocks every key. So a filter is only advised if over half of what was meant reaches the screen. That can still lose a lot, and a higher floor would advise no filter more often.
 - **Who can check the advice on a real Windows, Mac and Linux?** Their choices and directions were written from memory, and their filters may differ in detail from the one modeled here. A Mac's slider has no numbers, so its hold can only be set roughly.
 
 ## The rules
@@ -34,11 +33,11 @@ The proofs are about values, and about calls that finish. None says what the pag
 **The recommendation is never worse on the recorded sample than no filtering.**
 
 - Proved, for any recording and any labels: that rule itself, on the Compare step and for each computer. A filter is only advised if it's strictly better than none.
-- Proved: a filter is only advised if over half of what was meant still reaches the screen. Of those that the search is given, no such filter leaves less to fix, and a tie goes as described below.
+- Proved: a filter is only advised if at least four fifths of what was meant needs no retyping, on the Compare step and for each computer. If nothing was meant, no filter is advised. Of those that the search is given, no such filter leaves less to fix, and a tie goes as described below.
 - Proved: "to fix" is the fewest letters to delete or type, to turn what reaches the screen into what the labels say was meant. A corrected label always overrides the page's guess.
 - Proved: a computer is only advised settings that it offers, going by the list below.
 - Only tested: following the typing past skipped words. That's tried for every stretch of words in each sentence, and on generated shaky copies that skip none, which it mustn't misread more.
-- Only tested: that the search is given every choice, the quality of the guesses, and the plots. So is that following a computer's directions gives just the advised filter, which is tried for every filter that can be advised.
+- Only tested: that the search is given every choice, the quality of the guesses, the grid's shading, and the plots. So is that following a computer's directions gives just the advised filter, which is tried for every filter that can be advised.
 
 **Intended letters that it would swallow are always shown.**
 

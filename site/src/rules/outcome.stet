@@ -31,8 +31,9 @@ pub type Outcome {
 
 pub fn Outcome.fixes(self) -> Int { @to_delete + @to_retype }
 
-// A letter has to be retyped through the same filter, so one that loses most of them is no use.
-pub fn Outcome.is_usable(self) -> Bool { @right > @to_retype }
+// A letter has to be retyped through the same filter, so one that loses over a fifth is no use. If
+// nothing was meant, even blocking every key would lose none, so some have to get through too.
+pub fn Outcome.is_usable(self) -> Bool { @right > 0 and @right >= 4 * @to_retype }
 
 // The fixes are counted on the text, and not on the labels. If a letter is swallowed and its bounce
 // gets through, the text is right and there's nothing to fix, though the letter is still listed.

@@ -64,9 +64,10 @@ pub fn recommend(sample: Sample, filters: [Filter]) -> Outcome {
   best
 }
 
-// Whether over half of what was meant needs no retyping.
+// Whether something was meant, and at least four fifths of it needs no retyping.
 pub spec fn spares_most(sample: Sample, outcome: Outcome) -> Bool {
-  2 * outcome.to_retype < outcome.strokes.count(stroke => sample.intends(stroke))
+  meant = outcome.strokes.count(stroke => sample.intends(stroke))
+  meant > 0 and 5 * (meant - outcome.to_retype) >= 4 * meant
 }
 
 pub spec fn is_as_gentle(a: Filter, b: Filter) -> Bool {

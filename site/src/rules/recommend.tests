@@ -23,25 +23,31 @@ test "bounces are left alone when the double letters are quicker still" {
 test "one light letter is given up for several brushes, and it's listed" {
   presses = [
     tap('t', 0), tap('r', 50, hold_ms: 40), tap('e', 400, hold_ms: 35),
-    tap('a', 800), tap('s', 850, hold_ms: 40),
+    tap('a', 800), tap('s', 850, hold_ms: 40), tap('c', 1200), tap('h', 1600),
   ]
-  best = recommend(Sample("tea", presses), all_filters)
+  best = recommend(Sample("teach", presses), all_filters)
   expect best.filter == Filter { hold_ms: 50 }
-  expect text_of(output(best.strokes)) == "ta"
+  expect text_of(output(best.strokes)) == "tach"
   expect best.swallowed.map(stroke => stroke.letter) == ['e']
 }
 
-test "a filter is only advised if over half of the text gets through" {
-  half: List<Press> = [
+test "a filter is only advised if four fifths of the text gets through" {
+  four: List<Press> = [
     tap('t', 0),
     tap('r', 50, hold_ms: 40),
     tap('y', 90, hold_ms: 40),
     tap('e', 400, hold_ms: 35),
+    tap('a', 800),
+    tap('c', 1200),
   ]
-  expect Outcome(Sample("tea", half), Filter { hold_ms: 50 }).fixes() == 1
-  expect recommend(Sample("tea", half), all_filters).filter == no_filter
-  expect recommend(Sample("tea", half + [tap('a', 800)]), all_filters).filter
+  expect Outcome(Sample("teach", four), Filter { hold_ms: 50 }).fixes() == 1
+  expect recommend(Sample("teach", four), all_filters).filter == no_filter
+  expect recommend(Sample("teach", four + [tap('h', 1600)]), all_filters).filter
     == Filter { hold_ms: 50 }
+}
+
+test "when nothing was meant, blocking all of it isn't advised" {
+  expect advice("tea", "mx") == no_filter
 }
 
 test "a bounce that stands in for its letter counts as getting through" {

@@ -29,6 +29,7 @@ test "every intended letter that the advice swallows is shown in its word" {
   type_steadily(tab, " wee")
   strike(tab, "k", hold: 20ms)
   for key in ["j", "i"] { strike(tab, key, after: 10ms, hold: 25ms) }
+  type_steadily(tab, " t")
   choose(tab, "3. Compare")
   expect read_all(tab, ".advice h3") == ["These settings leave 2 letters to fix, instead of 5."]
   expect read_all(tab, ".advice .figure") == ["30 ms", "100 ms"]

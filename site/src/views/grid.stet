@@ -42,7 +42,9 @@ pub view Grid(sample: Sample, best: Filter, edit chosen: Filter) {
       <span class="shade-better">"Better than no filter"</span>
       <span class="shade-worse">"Worse"</span>
     </p>
-    <p class="muted">"A pair that loses half or more of what you meant is never recommended."</p>
+    <p class="muted">
+      "A pair is never recommended if you’d have to retype more than one in five of the letters you meant."
+    </p>
   </div>
 }
 
