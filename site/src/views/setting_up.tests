@@ -98,3 +98,11 @@ test "in the practice box, a letter appears once its key has been down long enou
   wait(80ms)
   expect read_all(tab, ".typed-text") == ["ok"]
 }
+
+test "the chosen computer outlasts a reload" {
+  tab = open_tab("/")
+  for target in ["See an example", "4. Set up", "Mac"] { choose(tab, target) }
+  tab.reload()
+  expect read_all(tab, "[aria-selected=true]") == ["4. Set up", "Mac"]
+  expect read_all(tab, ".advice h3") == ["These settings leave 9 letters to fix, instead of 24."]
+}
