@@ -47,6 +47,24 @@ test "the example takes corrections, and is still the example after a reload" {
   expect read_all(tab, ".tally b") == ["114", "0", "8", "7", "2", "1"]
 }
 
+test "a reload changes nothing that any step shows, whichever choices were made" {
+  set_time_limit(120s)
+  computer = each("Windows", "Mac", "Linux")
+  tab = open_tab("/")
+  choose(tab, "Another sentence")
+  if each(false, true) { choose(tab, "See an example") } else { type_shakily(tab) }
+  for target in ["2. Check", "Other slip", "4. Set up", computer] { choose(tab, target) }
+  for step in ["3. Compare", "2. Check", "4. Set up", "1. Type"] {
+    choose(tab, step)
+    before = tab.screen()
+    tab.reload()
+    expect tab.screen() == before
+    if step == "4. Set up" {
+      expect read_all(tab, "[aria-selected=true]") == [step, computer]
+    }
+  }
+}
+
 test "an old correction never lands on a new recording" {
   tab = open_tab("/")
   type_steadily(tab, "all")
