@@ -1,6 +1,6 @@
 # Meant and Typed
 
-A page for someone whose hands shake. It finds the keyboard filter settings that remove their stray presses while sparing their double letters. It needs a keyboard with real keys. There's no server, and the recording stays in the browser's tab, where it outlasts a reload.
+A page for someone whose hands shake. It finds the keyboard filter settings that remove their stray presses while sparing their double letters. It needs a keyboard with real keys. There's no server, and the recording, its corrections and the chosen computer stay in the browser's tab, where they outlast a reload.
 
 1. **Type** a sentence, leaving the mistakes in. Or press "See an example".
 2. **Check** the labels that the page gave your presses, and correct any with the large buttons.

@@ -1,5 +1,6 @@
 // Real computers offer only some filters. Rounding the advice to the nearest one on offer could
 // swallow most of someone's typing, so each computer gets a recommendation from its own choices.
+import json { Json }
 import ./filter { Filter, no_filter }
 import ./outcome { Outcome }
 import ./press { Ms }
@@ -11,6 +12,8 @@ pub table Computer | title: Str {
   mac              | "Mac"
   linux            | "Linux"
 }
+
+pub Computer is Json
 
 const windows_holds: List<Ms> = [0, 300, 500, 700, 1000]
 const windows_delays: List<Ms> = [500, 700, 1000]

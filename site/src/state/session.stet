@@ -1,6 +1,7 @@
 // The recording that the person is working on.
 import json { Json }
 import storage
+import ../rules/computers { Computer }
 import ../rules/example
 import ../rules/label { Label }
 import ../rules/passages { Passage }
@@ -27,6 +28,7 @@ data Saved is Json {
   presses: List<Press> = [],
   corrections: Map<Size, Label> = Map(),
   is_example: Bool = false,
+  computer: Computer = :windows,
 }
 
 // Each tab keeps its own work, which outlasts a reload and goes when the tab is closed.
@@ -37,6 +39,7 @@ var passage = @saved.value.passage
 var recorder = Recorder(presses: @saved.value.presses)
 var corrections = @saved.value.corrections
 pub var is_example = @saved.value.is_example
+pub var computer = @saved.value.computer
 pub var tried_to_erase = false
 
 pub live sample = if @is_example {
@@ -71,6 +74,8 @@ pub fn show_example() {
 
 pub fn relabel(at: Size, label: Label) { @corrections[at] = label }
 
+pub fn choose_computer(choice: Computer) { @computer = choice }
+
 pub fn key_down(event: KeyEvent) {
   if event.key is "Backspace" | "Delete" { @tried_to_erase = true }
   if keys.is_part_of_typing(@recorder, event) { event.prevent_default() }
@@ -92,7 +97,7 @@ pub fn change_passage() {
 }
 
 task save {
-  restart on @step, @passage, @recorder.presses, @corrections, @is_example
+  restart on @step, @passage, @recorder.presses, @corrections, @is_example, @computer
 
   @saved.set(Saved {
     step: @step,
@@ -100,6 +105,7 @@ task save {
     presses: @recorder.presses,
     corrections: @corrections,
     is_example: @is_example,
+    computer: @computer,
   })
 }
 

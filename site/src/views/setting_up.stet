@@ -4,16 +4,15 @@ import widgets/tabs
 import ../rules/computers { Computer }
 import ../rules/filter { no_filter }
 import ../rules/sample { Sample }
+import ../state/session
 import ../state/steady
 import ./advice { Advice }
 import ./button { Button }
 import ./directions { Directions, limits }
 import ./practice { Practice }
 
-var computer = Computer.windows
-
 pub view SettingUp(sample: Sample) {
-  live best = @computer.advice(sample)
+  live best = session.computer.advice(sample)
 
   <div class="step">
     <header>
@@ -25,21 +24,21 @@ pub view SettingUp(sample: Sample) {
         id="computers"
         aria-label="Computers"
         items={Computer.all}
-        selected={@computer}
-        on.select={if steady.accepts_click() { @computer = value }}
+        selected={session.computer}
+        on.select={if steady.accepts_click() { session.choose_computer(value) }}
       >
         view label(choice) { {choice.title} }
       </tabs.Tabs>
     </header>
     <tabs.Panel id="computers" class="step">
-      <p class="alert warning">{limits(@computer)}</p>
+      <p class="alert warning">{limits(session.computer)}</p>
       <Advice sample={sample} best={@best}/>
       if @best.filter != no_filter {
         <div class="halves">
-          <Practice key={@computer.name} filter={@best.filter}/>
+          <Practice key={session.computer.name} filter={@best.filter}/>
           <section class="sheet">
             <h3>"Then turn it on"</h3>
-            <Directions computer={@computer} filter={@best.filter}/>
+            <Directions computer={session.computer} filter={@best.filter}/>
             <p class="muted">"The names and choices may differ in your version."</p>
             <div class="actions">
               <Button on.press={Window.print()}><Icon name={icons.printer}/>"Print this"</Button>

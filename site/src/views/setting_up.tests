@@ -1,4 +1,4 @@
-import test_tabs { BrowserTab, css, open_tab, wait }
+import test_tabs { BrowserTab, css, open_blank_tab, open_tab, wait }
 import ../hands { choose, read_all, strike, type_shakily, type_steadily }
 
 with test_tabs
@@ -105,4 +105,16 @@ test "the chosen computer outlasts a reload" {
   tab.reload()
   expect read_all(tab, "[aria-selected=true]") == ["4. Set up", "Mac"]
   expect read_all(tab, ".advice h3") == ["These settings leave 9 letters to fix, instead of 24."]
+}
+
+test "work that was saved without a computer still opens, on Windows" {
+  tab = open_blank_tab()
+  saved = `{"step":"setting_up","passage":"harbor","presses":[`
+    + `{"code":"KeyT","letter":"t","down_ms":750,"hold_ms":120,"repeats":[]},`
+    + `{"code":"KeyT","letter":"t","down_ms":950,"hold_ms":120,"repeats":[]}],`
+    + `"corrections":[[1,"slip"]],"is_example":false}`
+  tab.store(:tab, "session", saved)
+  tab.visit("/")
+  expect read_all(tab, "[aria-selected=true]") == ["4. Set up", "Windows"]
+  expect read_all(tab, ".advice h3") == ["These settings leave nothing to fix, instead of 1."]
 }
