@@ -99,3 +99,31 @@ test "Tab leaves the box from 0.4 seconds after a letter, even if its release ne
   tab.press("tab")
   expect tab.is_focused("I’m done typing")
 }
+
+// The key repeats every 50 ms, once it has been down for half a second.
+fn hold_down(tab: BrowserTab, key: Str, repeats: Int) {
+  wait(500ms)
+  tab.key_down(key)
+  wait(500ms)
+  for _ in 0..repeats {
+    tab.key_repeat(key)
+    wait(50ms)
+  }
+
+  tab.key_up(key)
+}
+
+test "an arrow key that's held for a second moves one step, or one computer" {
+  tab = open_tab("/")
+  choose(tab, "See an example")
+  tab.focus("2. Check")
+  hold_down(tab, "right", 10)
+  expect read_all(tab, "[aria-selected=true]") == ["3. Compare"]
+  expect tab.is_focused("3. Compare") and tab.has_text(css(".example"), "made-up")
+
+  choose(tab, "4. Set up")
+  tab.focus("Windows")
+  hold_down(tab, "right", 10)
+  expect read_all(tab, "[aria-selected=true]") == ["4. Set up", "Mac"]
+  expect tab.is_focused("Mac")
+}
