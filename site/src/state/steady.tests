@@ -127,3 +127,31 @@ test "an arrow key that's held for a second moves one step, or one computer" {
   expect read_all(tab, "[aria-selected=true]") == ["4. Set up", "Mac"]
   expect tab.is_focused("Mac")
 }
+
+type Touch = tapped | bounced | held
+
+test "one press moves one tab in either row, however it's made, and the focus goes with it" {
+  set_time_limit(120s)
+  touch = each(Touch.all)
+  row: List<Text> =
+    each(["1. Type", "2. Check", "3. Compare", "4. Set up"], ["Windows", "Mac", "Linux"])
+  tab = open_tab("/")
+  type_shakily(tab)
+  choose(tab, "4. Set up")
+  for at, start in row {
+    last = row.size - 1
+    moves = [
+      ("right", (at + 1) % row.size),
+      ("left", (at + last) % row.size),
+      ("home", 0),
+      ("end", last),
+    ]
+    for (key, to) in moves {
+      choose(tab, start)
+      tab.focus(start)
+      if touch == :held { hold_down(tab, key, 25) } else { strike(tab, key, after: 500ms) }
+      if touch == :bounced { strike(tab, key, after: 60ms) }
+      expect tab.attribute(row[to], "aria-selected") == "true" and tab.is_focused(row[to])
+    }
+  }
+}
