@@ -48,7 +48,7 @@ The proofs are about values, and about calls that finish. None says what the pag
 - "Intended" goes by the labels, in the sentence or out of it. A letter that's wrongly guessed to be a stray isn't listed until its label is corrected.
 - Only tested: that the page draws the whole list, on a phone, a desktop and paper, and the word and the reason that it gives for each letter. The replay and its list are also compared with a plain filter, on generated recordings.
 
-**Nothing requires dragging or double-clicking.** This is only tested: the tests go through every step by single clicks, and again by keyboard alone. Once a button or a tab has acted, all of them ignore clicks for 0.4 seconds, which is tried with each kind of control on every step. That a brushed key or a second click doesn't take the focus from the typing is tested too.
+**Nothing requires dragging or double-clicking.** This is only tested: the tests go through every step by single clicks, and again by keyboard alone. Once a button or a tab has acted, all of them ignore clicks for 0.4 seconds, which is tried with each kind of control on every step. That a brushed key or a second click doesn't take the focus from the typing is tested too. So is that one press of an arrow key moves one tab, however long it's held, and that the focus stays with that tab.
 
 ## What was decided
 

@@ -1,4 +1,5 @@
 // The last step: putting the settings to use.
+import browser
 import icons { Icon }
 import widgets/tabs
 import ../rules/computers { Computer }
@@ -26,6 +27,7 @@ pub view SettingUp(sample: Sample) {
         items={Computer.all}
         selected={session.computer}
         on.select={if steady.accepts_click() { session.choose_computer(value) }}
+        on.mount={steady.guard_tabs(element)}
       >
         view label(choice) { {choice.title} }
       </tabs.Tabs>

@@ -1,3 +1,4 @@
+import browser
 import widgets/tabs
 import ../state/session { Step }
 import ../state/steady
@@ -13,6 +14,7 @@ pub view Steps() {
     selected={session.step}
     disabled={@closed.map(step => Int(step))}
     on.select={if steady.accepts_click() { session.show(value) }}
+    on.mount={steady.guard_tabs(element)}
   >
     view label(step) { "{Int(step) + 1}. {step.title}" }
   </tabs.Tabs>
