@@ -16,10 +16,6 @@ It's written in Stet, whose pages are experimental. It has only been tried in Ch
 
 In site/src, rules/ has the plain functions and their claims, state/ has what the page remembers and how it hears the keys, and views/ has what it draws.
 
-## Open questions for the owner
-
-- **Who can check the advice on a real Windows, Mac and Linux?** Their choices and directions were written from memory, and their filters may differ in detail from the one modeled here. A Mac's slider has no numbers, so its hold can only be set roughly.
-
 ## The rules
 
 The proofs are about values, and about calls that finish. None says what the page draws, or that a view passes on the right recording, so that's always only tested.
@@ -27,13 +23,14 @@ The proofs are about values, and about calls that finish. None says what the pag
 **Replaying with every filter off reproduces exactly what was typed.**
 
 - Proved: a key event that types one character, on any layout and with AltGr too, adds that character to the recording, under the physical key that the browser names. No release changes the letters, and nor does a shortcut with Ctrl or Command. A replay with no filter gives back just those letters, in order, and turning them into text changes none.
-- Left out: the repeats of a key that the recorder doesn't hold as down, as when it went down before recording began, or as part of a shortcut. A letter with Alt is always recorded, since a Mac types that way, though on Windows and Linux it's a shortcut.
+- Left out: the repeats of a key that the recorder doesn't hold as down, as when it went down before recording began, or with Ctrl. A letter with Alt is always recorded, since a Mac types that way, though on Windows and Linux it's a shortcut.
 - Only tested: that the page hands its events to the recorder, the limit of 1,500 letters, the events' times, telling keys apart when the browser doesn't name them, and the saving. Other layouts were tested with made-up events, and not with real keyboards.
 
 **The recommendation is never worse on the recorded sample than no filtering.**
 
 - Proved, for any recording and any labels: that rule itself, on the Compare step and for each computer. A filter is only advised if it's strictly better than none.
-- Proved: a filter is only advised if at least four fifths of what was meant needs no retyping, on the Compare step and for each computer. If nothing was meant, no filter is advised. Of those that the search is given, no such filter leaves less to fix, and a tie goes as described below.
+- Proved: a filter is only advised if at least four fifths of what was meant needs no retyping, on the Compare step and for each computer.
+- Proved: the search advises no filter if nothing was meant. Otherwise, of the filters that it's given and that spare four fifths, none leaves less to fix, and a tie goes as described below.
 - Proved: "to fix" is the fewest letters to delete or type, to turn what reaches the screen into what the labels say was meant. A corrected label always overrides the page's guess.
 - Proved: a computer is only advised settings that it offers, going by the list below.
 - Only tested: following the typing past skipped words. That's tried for every stretch of words in each sentence, and on generated shaky copies that skip none, which it mustn't misread more.
@@ -57,16 +54,22 @@ The proofs are about values, and about calls that finish. None says what the pag
 - **Typing that isn't in the sentence can be deliberate.** Take each unbroken run of presses that have no place in the sentence. If three or more of them would be guessed "other slip", each of those is guessed "meant", or "held too long" if it repeated. One or two stay slips, and the run's bounces and brushed neighbors keep their labels. A correction wins, and changes only its own press. The rule guesses wrong in these ways:
   - Three real slips in one run are taken as meant, and one or two deliberate letters as slips.
   - Extra typing that shares letters with the sentence can take their places. That may break it into runs that are too short.
-  - In extra typing, a quick double letter is taken for a bounce, quickly typed neighbors for brushes, and a held double for a key that was held too long.
+  - In extra typing, both presses of a double letter are taken for bounces if they're within half a second, so a delay may be advised that swallows one unlisted. Quickly typed neighbors are taken for brushes, and a held double for a key that was held too long.
 - **Holding a key is a way to type a double letter.** If no other press supplies the second letter, the first repeat counts as meant. A key that ran on further is labeled "held for a double".
 - **Backspace does nothing.** Replayed after its mistake had been filtered out, it would erase a good letter. Only keys that type exactly one character are recorded, up to 1,500 letters. That leaves out an input method, and a key that types two at once.
 - **A release that isn't reported** is put at the moment that the window or the page was left, Command came up, or the same key went down again, whichever was first. A Mac reports none while Command is down.
-- **A key that repeats after another has come between** starts a new press, to keep the letters in order.
 - **Tab does nothing for 0.4 seconds after a letter,** in either box. It was probably brushed, and the next space would press a button.
 - **Whole words can be skipped,** however many. Once the typing has gone on with seven characters of the sentence, those presses have their places, and the mark follows them. Bounces and held keys may come among the seven. After any other stray there, the sentence is only picked up at a later word, and the presses before that count as typing that isn't in it.
 - **A letter of the passage that was never typed isn't counted,** since no filter could supply it.
 - **A tie** goes to the filter that swallows fewer letters, and then to the one that leaves key repeat on, has the shorter hold, and has the shorter delay.
 - **Windows offers** a hold of 300, 500, 700 or 1,000 ms, or else a delay of 500, 700 or 1,000 ms with neither of the other settings. A Mac has no delay, and Linux has every setting.
+
+## Limits
+
+- **The computers' choices haven't been checked on real machines.** They and their directions were written from memory, and the real filters may differ in detail from the one modeled here. A Mac's slider has no numbers, so its hold can only be set roughly.
+- **The repeats of a key that went down with Ctrl** aren't recorded, even once Ctrl has come up.
+- **A key that repeats after another has come between** starts a new press, to keep the letters in order. That press is usually guessed to be a bounce.
+- **If the browser doesn't name the keys,** one that's released as another character, such as "!" as "1", isn't seen to come up, and gets too long a hold.
 
 ## Stet's parts
 
