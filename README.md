@@ -1,11 +1,13 @@
 # Meant and Typed
 
-A page for someone whose hands shake. It finds the keyboard filter settings that remove their stray presses while sparing their double letters. It needs a keyboard with real keys. There's no server, and the recording, its corrections and the chosen computer stay in the browser's tab, where they outlast a reload.
+A page for someone whose hands shake. It finds the keyboard filter settings that remove their stray presses while sparing their double letters. It needs a keyboard with real keys. There's no server. Kept recordings and the chosen computer stay in the browser, and outlast closing it. The current typing stays in its tab, where it outlasts a reload.
 
 1. **Type** a sentence, leaving the mistakes in. Or press "See an example".
 2. **Check** the labels that the page gave your presses, and correct any with the large buttons.
 3. **Compare** the recommended minimum hold and repeat delay with every other pair, and watch your typing replayed through each.
 4. **Set up** your computer with the best of the settings that it offers, after trying them in a practice box.
+
+A tremor changes daily, so press "Keep this and type another", and come back on other days. One advice then covers all the recordings.
 
 It's written in Stet, whose pages are experimental. It has only been tried in Chromium, with simulated typing.
 
@@ -47,6 +49,17 @@ The proofs are about values, and about calls that finish. None says what the pag
 
 **Nothing requires dragging or double-clicking.** This is only tested: the tests go through every step by single clicks, and again by keyboard alone. Once a button or a tab has acted, all of them ignore clicks for 0.4 seconds, which is tried with each kind of control on every step. That a brushed key or a second click doesn't take the focus from the typing is tested too. So is that one press of an arrow key moves one tab, however long it's held, and that the focus stays with that tab.
 
+## Several recordings
+
+- **Six can be kept,** each with its corrections and the date and time of keeping. A seventh is refused with the reason, and so is one that the browser won't store. Either stays as the current typing. The example is shown alone, and can't be kept.
+- **The list** numbers them in the order that they were kept, with any current typing last. Any can be corrected on Check, or replayed and plotted on Compare. Every step is open while there's any.
+- **An empty recording is on the sentence after the last kept one's,** even if another tab kept that. The first letter, or "Another sentence", settles its sentence, and "Start over" stays on it.
+- **A kept recording only goes** by "Remove" or "Forget everything", which both ask first. Forgetting also takes this tab's current typing and the chosen computer, but not another tab's current typing. "Start over" erases only the current typing.
+- **A filter qualifies** if, on every recording, it leaves no more to fix than no filter, and spares four fifths of what was meant. A recording in which nothing was meant passes that floor. Each is labeled and replayed by itself.
+- **The advice** is the qualifying filter with the least to fix in total, if that beats no filter and something was meant. With several recordings, if filters lower the total but none of those qualifies, the page says that no setting suits them all. It's called a rough guess only if every recording is under half copied.
+- **The grid** gives totals, and never shades a pair as better unless it qualifies. Dark green leaves at most a quarter of the fixes. Any recording that rules out the chosen pair is marked.
+- **The trial** takes the advice from all but the last recording, and shows how it does on the last. With one recording there's no trial, and the page invites another day's typing.
+
 ## What was decided
 
 - **"Repeat delay" means Bounce Keys:** after a key comes up, it's ignored for that long, even if that press was itself filtered out. "Minimum hold" means Slow Keys, which also makes a held key's repeats come that much later, so its last few are lost.
@@ -59,9 +72,10 @@ The proofs are about values, and about calls that finish. None says what the pag
 - **Backspace does nothing.** Replayed after its mistake had been filtered out, it would erase a good letter. Only keys that type exactly one character are recorded, up to 1,500 letters. That leaves out an input method, and a key that types two at once.
 - **A release that isn't reported** is put at the moment that the window or the page was left, Command came up, or the same key went down again, whichever was first. A Mac reports none while Command is down.
 - **Tab does nothing for 0.4 seconds after a letter,** in either box. It was probably brushed, and the next space would press a button.
+- **Enter or Space works a button once,** however long it's held.
 - **Whole words can be skipped,** however many. Once the typing has gone on with seven characters of the sentence, those presses have their places, and the mark follows them. Bounces and held keys may come among the seven. After any other stray there, the sentence is only picked up at a later word, and the presses before that count as typing that isn't in it.
 - **A letter of the passage that was never typed isn't counted,** since no filter could supply it.
-- **A tie** goes to the filter that swallows fewer letters, and then to the one that leaves key repeat on, has the shorter hold, and has the shorter delay.
+- **A tie** goes to the filter that swallows fewer letters in total, and then to the one that leaves key repeat on, has the shorter hold, and has the shorter delay.
 - **Windows offers** a hold of 300, 500, 700 or 1,000 ms, or else a delay of 500, 700 or 1,000 ms with neither of the other settings. A Mac has no delay, and Linux has every setting.
 
 ## Limits
