@@ -155,3 +155,20 @@ test "one press moves one tab in either row, however it's made, and the focus go
     }
   }
 }
+
+test "Enter or Space works a button once, however long it's held" {
+  key = each("enter", "space")
+  tab = open_tab("/")
+  choose(tab, "See an example")
+  tab.focus("Next press")
+  hold_down(tab, key, 30)
+  expect read_all(tab, ".inspector h3") == ["Press 3 of 132: “l”"]
+}
+
+test "a held Enter doesn't go on to answer the question that it opened" {
+  tab = open_tab("/")
+  type_shakily(tab)
+  tab.focus("Start over")
+  hold_down(tab, "enter", 30)
+  expect tab.count(role(:dialog)) == 1
+}
