@@ -52,6 +52,13 @@ test "a pair that blocks everything isn't shaded as better, though its number is
   expect read_all(tab, ".cell.shade-worse") == List.filled(21, "1")
 }
 
+test "the legend explains the dark green, which ends at a quarter of the fixes" {
+  tab = open_comparing()
+  expect read_all(tab, ".legend .shade-good") == ["Much better: at most a quarter as many to fix"]
+  expect read_all(tab, "tbody tr:first-child .shade-good") == ["1", "1", "1", "1"]
+  expect read_all(tab, "tbody tr:first-child .shade-better") == ["2", "3", "3"]
+}
+
 test "another pair shows what it swallows, and leaves the advice as it was" {
   tab = open_comparing()
   choose(tab, "Hold 30 ms, delay 300 ms, held keys type once: 3 to fix")

@@ -39,6 +39,7 @@ pub view Grid(sample: Sample, best: Filter, edit chosen: Filter) {
     </data_table.Table>
     <p class="legend">
       <span>"★ Recommended"</span>
+      <span class="shade-good">"Much better: at most a quarter as many to fix"</span>
       <span class="shade-better">"Better than no filter"</span>
       <span class="shade-worse">"Worse"</span>
     </p>

@@ -30,8 +30,14 @@ header p { font-size: 1rem }
 .fate-swallowed { background: var(--destructive); color: var(--sheet) }
 .fate-left_in { background: light-dark(#ffe08a, #594410); text-decoration: underline 2px }
 
+/* A line across the middle made a c into an e, so the strike is a faint slash behind the letter. */
 .fate-removed {
-  background: light-dark(#c3e6de, #1d4742);
-  color: light-dark(#14635c, #7fd6c7);
-  text-decoration: line-through;
+  --slash: light-dark(#5fb3a5, #3f8c81);
+  padding-inline: 0.12em;
+  background:
+    linear-gradient(to top left, transparent 46%, var(--slash) 48% 52%, transparent 54%),
+    light-dark(#d5efe9, #1d4742);
+  color: var(--foreground);
+  font-weight: 700;
+  print-color-adjust: exact;
 }
