@@ -4,8 +4,9 @@ import json { Json }
 import ./filter { Filter, no_filter }
 import ./outcome { Outcome }
 import ./press { Ms }
-import ./recommend { all_filters, hold_choices, pairs, recommend }
+import ./recommend { Recommendation, all_filters, hold_choices, pairs, recommend }
 import ./sample { Sample }
+import ./total { Total }
 
 pub table Computer | title: Str {
   windows          | "Windows"
@@ -29,18 +30,22 @@ pub spec fn offers(computer: Computer, filter: Filter) -> Bool {
   }
 }
 
-pub fn Computer.advice(self, sample: Sample) -> Outcome {
+pub fn Computer.advice(self, samples: [Sample]) -> Recommendation {
   // Nobody is sent looking for a setting that their computer doesn't have.
-  claim offers(self, result.filter)
+  claim offers(self, result.best.filter)
 
-  // It has its own filter's swallowed letters, and is never worse than no filtering.
-  claim result == Outcome(sample, result.filter)
-  claim result.fixes() <= Outcome(sample, no_filter).fixes()
+  // It has its own filter's swallowed letters, for every recording.
+  claim result.best == Total(samples, result.best.filter)
 
-  // Nobody has to retype more than one in five of the letters that they meant.
-  claim 5 * result.to_retype <= result.strokes.count(stroke => sample.intends(stroke))
+  // On each recording, it's never worse than no filtering, and nobody has to retype more than one
+  // in five of the letters that they meant.
+  claim every sample in samples {
+    outcome = Outcome(sample, result.best.filter)
+    outcome.fixes() <= Outcome(sample, no_filter).fixes()
+      and 5 * outcome.to_retype <= outcome.strokes.count(stroke => sample.intends(stroke))
+  }
 
-  recommend(sample, @filters())
+  recommend(samples, @filters())
 }
 
 pub fn Computer.filters(self) -> List<Filter> {

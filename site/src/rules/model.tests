@@ -91,3 +91,46 @@ pub fn was_meant(touches: [Touch], sent: Sent) -> Bool {
 pub fn lost(touches: [Touch], filter: Filter) -> List<Sent> {
   send(presses_of(touches), filter).filter(it => was_meant(touches, it) and not it.gets_through)
 }
+
+// The fewest letters to delete or type, to turn one text into the other.
+fn edits(from: [Char], to: [Char]) -> Int {
+  var costs = List.filled_by(from.size + 1, i => List.filled_by(to.size + 1, j => i + j))
+  for i, a in from {
+    for j, b in to {
+      costs[i + 1][j + 1] = if a == b { costs[i][j] } else { 1 + min(costs[i][j + 1], costs[i + 1][j]) }
+    }
+  }
+
+  costs[from.size][to.size]
+}
+
+pub data Marks { fixes: Int, to_retype: Int, meant: Int }
+
+pub fn mark(touches: [Touch], filter: Filter) -> Marks {
+  sent = send(presses_of(touches), filter)
+  shown = sent.filter(it => it.gets_through).map(it => it.letter)
+  meant = sent.filter(it => was_meant(touches, it)).map(it => it.letter)
+  fixes = edits(shown, meant)
+  Marks { fixes, to_retype: (fixes + meant.size - shown.size) / 2, meant: meant.size }
+}
+
+// The advice for several days' typing, and whether to say that no setting suits them all.
+pub fn advise(days: [List<Touch>], filters: [Filter]) -> (Filter, Bool) {
+  off = Filter {}
+  if days.all(day => mark(day, off).meant == 0) { return (off, false) }
+  lowering = filters.filter(filter => days.sum(day => mark(day, filter).fixes - mark(day, off).fixes) < 0)
+  qualifying = lowering.filter(filter => days.all(day => {
+    marks = mark(day, filter)
+    marks.fixes <= mark(day, off).fixes and 5 * marks.to_retype <= marks.meant
+  }))
+
+  best = qualifying.min_by(filter => (
+    days.sum(day => mark(day, filter).fixes),
+    days.sum(day => lost(day, filter).size),
+    filter.stops_repeats,
+    filter.hold_ms,
+    filter.delay_ms,
+  ))
+
+  (best else off, best is none and days.size > 1 and not lowering.is_empty())
+}

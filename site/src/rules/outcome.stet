@@ -27,13 +27,18 @@ pub type Outcome {
   pub readonly right: Int,
   pub readonly to_delete: Int,
   pub readonly to_retype: Int,
+  // How many letters there are to fix with no filter, which is one for each stray.
+  pub readonly unfiltered: Int,
 }
 
 pub fn Outcome.fixes(self) -> Int { @to_delete + @to_retype }
 
-// A letter has to be retyped through the same filter, so one that loses over a fifth is no use. If
-// nothing was meant, even blocking every key would lose none, so some have to get through too.
-pub fn Outcome.is_usable(self) -> Bool { @right > 0 and @right >= 4 * @to_retype }
+pub fn Outcome.is_worse(self) -> Bool { @fixes() > @unfiltered }
+
+// A letter has to be retyped through the same filter, so one that loses over a fifth is no use.
+pub fn Outcome.loses_too_many(self) -> Bool { @right < 4 * @to_retype }
+
+pub fn Outcome.rules_out(self) -> Bool { @is_worse() or @loses_too_many() }
 
 // The fixes are counted on the text, and not on the labels. If a letter is swallowed and its bounce
 // gets through, the text is right and there's nothing to fix, though the letter is still listed.
@@ -54,6 +59,8 @@ pub fn Outcome.new(sample: Sample, filter: Filter) -> Outcome {
   claim result.right + result.to_retype == result.strokes.count(it => sample.intends(it))
   claim result.right <= output(result.strokes).size
 
+  claim result.unfiltered == result.strokes.size - result.strokes.count(it => sample.intends(it))
+
   // Nobody has to retype more letters than they were warned of.
   claim 0 <= result.to_retype <= result.swallowed.size
 
@@ -69,6 +76,7 @@ pub fn Outcome.new(sample: Sample, filter: Filter) -> Outcome {
     right,
     to_delete: shown.size - right,
     to_retype: wanted.size - right,
+    unfiltered: strokes.size - wanted.size,
   }
 }
 

@@ -3,6 +3,7 @@ import ./filter { Filter, no_filter, output }
 import ./outcome { Outcome }
 import ./press { Ms }
 import ./sample { Sample }
+import ./total { Total }
 
 pub const hold_choices: List<Ms> = [0, 30, 50, 70, 100, 150, 200, 300]
 pub const delay_choices: List<Ms> = [0, 50, 100, 150, 200, 300, 500]
@@ -15,59 +16,113 @@ pub fn pairs(holds: [Ms], delays: [Ms], stops_repeats: Bool = false) -> List<Fil
   holds.flat_map(hold_ms => delays.map(delay_ms => Filter { hold_ms, delay_ms, stops_repeats }))
 }
 
-pub fn recommend(sample: Sample, filters: [Filter]) -> Outcome {
-  // Its figures and its swallowed letters are those of its own filter, on this sample.
-  claim result == Outcome(sample, result.filter)
-  claim result.filter == no_filter or filters.has(result.filter)
+pub type Recommendation {
+  // What each of the filters that were tried would do.
+  pub readonly totals: List<Total>,
+  pub readonly best: Total,
+  // Whether filters lower the total of several recordings, but none of those qualifies.
+  pub readonly none_suits_all: Bool,
+}
 
-  // It's never worse than no filtering, and nobody is told to change a setting for nothing.
-  claim result.fixes() <= Outcome(sample, no_filter).fixes()
-  claim result.filter == no_filter or result.fixes() < Outcome(sample, no_filter).fixes()
+pub fn recommend(samples: [Sample], filters: [Filter]) -> Recommendation {
+  spec advised = result.best.filter
+  claim is_the_advice(advised, samples, filters)
 
-  // Nobody has to retype more than one in five of the letters that they meant.
-  claim 5 * result.to_retype <= result.strokes.count(stroke => sample.intends(stroke))
+  // Its figures and its swallowed letters are those of its own filter, on these samples.
+  claim result.best == Total(samples, advised)
+  claim result.totals == filters.map(filter => Total(samples, filter))
+
+  // No day is sacrificed to the others. On each, it's never worse than no filtering, and nobody has
+  // to retype more than one in five of the letters that they meant.
+  claim every sample in samples {
+    outcome = Outcome(sample, advised)
+    outcome.fixes() <= Outcome(sample, no_filter).fixes()
+      and 5 * outcome.to_retype <= outcome.strokes.count(stroke => sample.intends(stroke))
+  }
 
   // Nobody is left unable to type.
-  claim if result.filter != no_filter {
-    spares_most(sample, result) and not output(result.strokes).is_empty()
+  claim if advised != no_filter {
+    any sample in samples { not output(Outcome(sample, advised).strokes).is_empty() }
   }
 
-  // No other such filter leaves less to fix, or as little while swallowing fewer letters.
-  claim every filter in filters {
-    other = Outcome(sample, filter)
-    not spares_most(sample, other)
-      or result.fixes() < other.fixes()
-      or (result.fixes() == other.fixes() and result.swallowed.size <= other.swallowed.size)
+  claim result.none_suits_all
+    == (samples.size > 1
+      and (any filter in filters { lowers_total(samples, filter) })
+      and not (any filter in filters {
+        lowers_total(samples, filter) and qualifies(samples, filter)
+      }))
+
+  totals = filters.map(filter => Total(samples, filter))
+  Recommendation {
+    best: best_of(samples, totals),
+    none_suits_all: samples.size > 1
+      and totals.any(total => total.is_lower())
+      and not totals.any(total => total.is_lower() and total.qualifies()),
+    totals,
   }
+}
 
-  // Of those that are just as good, it's the gentlest, whatever order they came in.
-  claim every filter in filters {
-    other = Outcome(sample, filter)
-    if spares_most(sample, other)
-        and result.fixes() == other.fixes()
-        and result.swallowed.size == other.swallowed.size {
-      is_as_gentle(result.filter, filter)
-    }
-  }
-
-  var best = Outcome(sample, no_filter)
-  spec unfiltered = best.fixes()
-  for filter in filters {
-    // No filter is the gentlest and swallows nothing, so it takes fewer fixes to beat it.
-    invariant best.fixes() < unfiltered
-      or (best.fixes() == unfiltered and best.filter == no_filter and best.swallowed.is_empty())
-
-    outcome = Outcome(sample, filter)
-    if outcome.is_usable() and is_better(outcome, best) { best = outcome }
+fn best_of(samples: [Sample], totals: [Total]) -> Total {
+  var best = Total(samples, no_filter)
+  for total in totals {
+    if total.is_usable() and is_better(total, best) { best = total }
   }
 
   best
 }
 
-// Whether something was meant, and at least four fifths of it needs no retyping.
-pub spec fn spares_most(sample: Sample, outcome: Outcome) -> Bool {
-  meant = outcome.strokes.count(stroke => sample.intends(stroke))
-  meant > 0 and 5 * (meant - outcome.to_retype) >= 4 * meant
+pub spec fn is_the_advice(advised: Filter, samples: [Sample], filters: [Filter]) -> Bool {
+  // Nobody is told to change a setting for nothing.
+  is_worthwhile = advised == no_filter
+    or (filters.has(advised) and is_open(samples, advised) and lowers_total(samples, advised))
+
+  is_worthwhile and every other in filters {
+    if is_open(samples, other) { is_as_good(samples, advised, other) }
+  }
+}
+
+// Whether a filter may be advised at all.
+pub spec fn is_open(samples: [Sample], filter: Filter) -> Bool {
+  qualifies(samples, filter) and any sample in samples { count_meant(sample, filter) > 0 }
+}
+
+// Whether, on every recording, a filter leaves no more to fix than none does, and at least four
+// fifths of what was meant needs no retyping.
+pub spec fn qualifies(samples: [Sample], filter: Filter) -> Bool {
+  every sample in samples {
+    (outcome, meant) = (Outcome(sample, filter), count_meant(sample, filter))
+    outcome.fixes() <= Outcome(sample, no_filter).fixes()
+      and 5 * (meant - outcome.to_retype) >= 4 * meant
+  }
+}
+
+pub spec fn count_meant(sample: Sample, filter: Filter) -> Int {
+  Outcome(sample, filter).strokes.count(stroke => sample.intends(stroke))
+}
+
+pub spec fn all_fixes(samples: [Sample], filter: Filter) -> Int {
+  samples.sum(sample => Outcome(sample, filter).fixes())
+}
+
+pub spec fn all_swallowed(samples: [Sample], filter: Filter) -> Int {
+  samples.sum(sample => Outcome(sample, filter).swallowed.size)
+}
+
+pub spec fn lowers_total(samples: [Sample], filter: Filter) -> Bool {
+  all_fixes(samples, filter) < all_fixes(samples, no_filter)
+}
+
+// Whether `a` leaves less to fix, or as little while swallowing fewer letters, or else is gentler.
+pub spec fn is_as_good(samples: [Sample], a: Filter, b: Filter) -> Bool {
+  if all_fixes(samples, a) != all_fixes(samples, b) {
+    return all_fixes(samples, a) < all_fixes(samples, b)
+  }
+
+  if all_swallowed(samples, a) != all_swallowed(samples, b) {
+    return all_swallowed(samples, a) < all_swallowed(samples, b)
+  }
+
+  is_as_gentle(a, b)
 }
 
 pub spec fn is_as_gentle(a: Filter, b: Filter) -> Bool {
@@ -75,9 +130,9 @@ pub spec fn is_as_gentle(a: Filter, b: Filter) -> Bool {
   if a.hold_ms != b.hold_ms { a.hold_ms < b.hold_ms } else { a.delay_ms <= b.delay_ms }
 }
 
-fn is_better(a: Outcome, b: Outcome) -> Bool {
+fn is_better(a: Total, b: Total) -> Bool {
   if a.fixes() != b.fixes() { return a.fixes() < b.fixes() }
-  if a.swallowed.size != b.swallowed.size { return a.swallowed.size < b.swallowed.size }
+  if a.swallowed() != b.swallowed() { return a.swallowed() < b.swallowed() }
   (x, y) = (a.filter, b.filter)
   (x.stops_repeats, x.hold_ms, x.delay_ms) < (y.stops_repeats, y.hold_ms, y.delay_ms)
 }

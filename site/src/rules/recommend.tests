@@ -2,11 +2,16 @@ import ./computers { Computer }
 import ./filter { output }
 import ./helpers { long_press, tap }
 import ./label { Label }
+import ./model
 import ./press { Press, text_of }
 import ./script { perform }
 
+fn best_for(sample: Sample, filters: [Filter]) -> Outcome {
+  recommend([sample], filters).best.outcomes[0]
+}
+
 fn advice(passage: Str, script: Str) -> Filter {
-  recommend(Sample(passage, perform(script)), all_filters).filter
+  best_for(Sample(passage, perform(script)), all_filters).filter
 }
 
 expect advice("good tea", "") == no_filter
@@ -17,7 +22,7 @@ expect advice("good tea", "good te*a") == Filter { stops_repeats: true }
 
 test "bounces are left alone when the double letters are quicker still" {
   presses = [tap('o', 0), tap('o', 130), tap('h', 500), tap('h', 680)]
-  expect recommend(Sample("ooh", presses), all_filters).filter == no_filter
+  expect best_for(Sample("ooh", presses), all_filters).filter == no_filter
 }
 
 test "one light letter is given up for several brushes, and it's listed" {
@@ -25,7 +30,7 @@ test "one light letter is given up for several brushes, and it's listed" {
     tap('t', 0), tap('r', 50, hold_ms: 40), tap('e', 400, hold_ms: 35),
     tap('a', 800), tap('s', 850, hold_ms: 40), tap('c', 1200), tap('h', 1600),
   ]
-  best = recommend(Sample("teach", presses), all_filters)
+  best = best_for(Sample("teach", presses), all_filters)
   expect best.filter == Filter { hold_ms: 50 }
   expect text_of(output(best.strokes)) == "tach"
   expect best.swallowed.map(stroke => stroke.letter) == ['e']
@@ -41,8 +46,8 @@ test "a filter is only advised if four fifths of the text gets through" {
     tap('c', 1200),
   ]
   expect Outcome(Sample("teach", four), Filter { hold_ms: 50 }).fixes() == 1
-  expect recommend(Sample("teach", four), all_filters).filter == no_filter
-  expect recommend(Sample("teach", four + [tap('h', 1600)]), all_filters).filter
+  expect best_for(Sample("teach", four), all_filters).filter == no_filter
+  expect best_for(Sample("teach", four + [tap('h', 1600)]), all_filters).filter
     == Filter { hold_ms: 50 }
 }
 
@@ -52,7 +57,7 @@ test "when nothing was meant, blocking all of it isn't advised" {
 
 test "a bounce that stands in for its letter counts as getting through" {
   sample = Sample("a", [tap('a', 0, hold_ms: 20), tap('a', 50)])
-  expect Computer.mac.advice(sample).filter == Filter { hold_ms: 30 }
+  expect Computer.mac.advice([sample]).best.filter == Filter { hold_ms: 30 }
 }
 
 test "on Windows too, a tie leaves key repeat on, and then goes to the shorter hold" {
@@ -60,8 +65,8 @@ test "on Windows too, a tie leaves key repeat on, and then goes to the shorter h
   with_repeat = Sample("ab", bounce + [long_press('b', 1500, [500])])
   choices = [Filter { stops_repeats: true }, Filter { delay_ms: 500 }]
   expect choices.map(filter => Outcome(with_repeat, filter).fixes()) == [1, 1]
-  expect recommend(with_repeat, choices).filter == Filter { delay_ms: 500 }
-  expect recommend(Sample("a", bounce), Computer.windows.filters()).filter
+  expect best_for(with_repeat, choices).filter == Filter { delay_ms: 500 }
+  expect best_for(Sample("a", bounce), Computer.windows.filters()).filter
     == Filter { delay_ms: 500 }
 }
 
@@ -69,7 +74,7 @@ test "a tie goes first to the filter that swallows less" {
   // The hold loses the meant a, and lets its bounce stand in for it.
   sample = Sample("a", [tap('a', 0, hold_ms: 20), tap('a', 50)])
   choices = [Filter { hold_ms: 30 }, Filter { delay_ms: 50, stops_repeats: true }]
-  expect recommend(sample, choices).filter == choices[1]
+  expect best_for(sample, choices).filter == choices[1]
 }
 
 test "every pair in the grid is tried, with held keys repeating and not" {
@@ -109,5 +114,45 @@ test "the advice never leaves more fixes than there were stray letters" (touches
 
   sample = Sample("sad", presses, labels)
   expect Outcome(sample, no_filter).fixes() == strays
-  expect recommend(sample, all_filters).fixes() <= strays
+  expect best_for(sample, all_filters).fixes() <= strays
+}
+
+fn samples_of(passage: Str, scripts: [Str]) -> List<Sample> {
+  scripts.map(script => Sample(passage, perform(script)))
+}
+
+// The advice for several copies of "good tea", and whether it says that none suits them all.
+fn for_all(scripts: [Str]) -> (Filter, Bool) {
+  found = recommend(samples_of("good tea", scripts), all_filters)
+  (found.best.filter, found.none_suits_all)
+}
+
+expect for_all([]) == (no_filter, false)
+expect for_all(["good tea", "good tea"]) == (no_filter, false)
+
+expect for_all(["g+o+od+ t+ea+", "g[h]o[p]od[s] t[r]ea[s]"])
+  == (Filter { hold_ms: 50, delay_ms: 100 }, false)
+
+test "a filter that would cost a good day even one letter isn't advised" {
+  expect for_all(["g[h]o[p]od[s] t[r]ea[s]", "good te'a"]).0.hold_ms < 50
+  samples = samples_of("good tea", ["g[h]o[p]od[s] t[r]ea[s]", "good te'a"])
+  found = recommend(samples, [Filter { hold_ms: 50 }])
+  expect found.totals[0].outcomes.map(it => (it.fixes(), it.unfiltered)) == [(0, 5), (1, 0)]
+  expect found.best.filter == no_filter and found.none_suits_all
+}
+
+test "a recording in which nothing was meant counts, unless nothing was meant in any" {
+  expect for_all(["m'x'", "good tea"]) == (Filter { hold_ms: 50 }, false)
+  expect for_all(["m'x'", "m'x'"]) == (no_filter, false)
+}
+
+type Day = List<model.Touch> where 1 <= it.size <= 8
+type Days = List<Day> where 1 <= it.size <= 4
+
+test "the advice is what the plain model picks, for any recordings" (days: Days) {
+  set_time_limit(120s)
+  samples = days.map(day => Sample("sad", model.presses_of(day), model.labels_of(day)))
+  filters = Computer.windows.filters() + pairs([0, 50, 100], [0, 50, 150])
+  found = recommend(samples, filters)
+  expect (found.best.filter, found.none_suits_all) == model.advise(days, filters)
 }

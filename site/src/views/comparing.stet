@@ -3,6 +3,7 @@ import icons { Icon }
 import ../rules/filter { Filter, no_filter }
 import ../rules/recommend { all_filters, recommend }
 import ../rules/sample { Sample }
+import ../rules/total { Total }
 import ../state/session
 import ./advice { Advice }
 import ./button { Button }
@@ -11,7 +12,7 @@ import ./reasons { Reasons }
 import ./replay { Replay }
 
 pub view Comparing(sample: Sample) {
-  live best = recommend(sample, all_filters)
+  live advice = recommend([sample], all_filters)
 
   <div class="step">
     <header>
@@ -25,12 +26,12 @@ pub view Comparing(sample: Sample) {
         "Set up my computer"<Icon name={icons.arrow_right}/>
       </Button>
     </header>
-    <Advice sample={sample} best={@best}/>
-    <Explorer sample={sample} best={@best.filter}/>
+    <Advice sample={sample} best={@advice.best.outcomes[0]}/>
+    <Explorer sample={sample} totals={@advice.totals} best={@advice.best.filter}/>
   </div>
 }
 
-view Explorer(sample: Sample, best: Filter) {
+view Explorer(sample: Sample, totals: [Total], best: Filter) {
   var chosen = best
 
   <div class="halves">
@@ -46,7 +47,7 @@ view Explorer(sample: Sample, best: Filter) {
           }
         </p>
       </div>
-      <Grid sample={sample} best={best} chosen={edit @chosen}/>
+      <Grid totals={totals} best={best} chosen={edit @chosen}/>
       <div class="presets">
         <Button on.press={@chosen = no_filter}>"Every filter off"</Button>
         <Button on.press={@chosen = best}>"Recommended"</Button>

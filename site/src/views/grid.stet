@@ -1,11 +1,10 @@
 // Every pair of settings, as a button that shows how much it leaves to fix.
 import fields
 import extra/data_table
-import ../rules/filter { Filter, no_filter }
-import ../rules/outcome { Outcome }
+import ../rules/filter { Filter }
 import ../rules/press { Ms }
 import ../rules/recommend { delay_choices, hold_choices }
-import ../rules/sample { Sample }
+import ../rules/total { Total }
 import ./button { Button }
 import ./words { describe, setting }
 
@@ -14,8 +13,7 @@ pub HoldRow is fields.Fields
 
 type Shade = good | better | same | worse
 
-pub view Grid(sample: Sample, best: Filter, edit chosen: Filter) {
-  live unfiltered = Outcome(sample, no_filter).fixes()
+pub view Grid(totals: [Total], best: Filter, edit chosen: Filter) {
   live rows = hold_choices.map(hold_ms => HoldRow { hold_ms })
   live table = data_table.table(@rows, row => "{row.hold_ms}", columns())
 
@@ -25,13 +23,8 @@ pub view Grid(sample: Sample, best: Filter, edit chosen: Filter) {
       view cell(row, field) {
         if delay_choices.first_where(delay => field == "{delay}") is some(delay_ms) {
           filter = Filter { hold_ms: row.hold_ms, delay_ms, stops_repeats: @chosen.stops_repeats }
-          <Cell
-            sample={sample}
-            filter={filter}
-            unfiltered={@unfiltered}
-            is_best={filter == best}
-            chosen={edit @chosen}
-          />
+          total = totals.first_where(it => it.filter == filter) else panic("every pair was tried")
+          <Cell total={total} is_best={filter == best} chosen={edit @chosen}/>
         } else {
           {setting(row.hold_ms)}
         }
@@ -54,24 +47,21 @@ fn columns() -> List<data_table.Column> {
     + delay_choices.map(delay => data_table.column("{delay}", setting(delay), has_data: false))
 }
 
-view Cell(sample: Sample, filter: Filter, unfiltered: Int, is_best: Bool, edit chosen: Filter) {
-  live outcome = Outcome(sample, filter)
-  live fixes = @outcome.fixes()
-
+view Cell(total: Total, is_best: Bool, edit chosen: Filter) {
   <Button
-    class="cell shade-{shade(@outcome, unfiltered).name}"
+    class="cell shade-{shade(total).name}"
     class.best={is_best}
-    aria-label="{describe(filter)}: {@fixes} to fix"
-    aria-current={filter == @chosen}
-    on.press={@chosen = filter}
+    aria-label="{describe(total.filter)}: {total.fixes()} to fix"
+    aria-current={total.filter == @chosen}
+    on.press={@chosen = total.filter}
   >
-    "{@fixes}"
+    "{total.fixes()}"
   </Button>
 }
 
-fn shade(outcome: Outcome, unfiltered: Int) -> Shade {
-  fixes = outcome.fixes()
+fn shade(total: Total) -> Shade {
+  (fixes, unfiltered) = (total.fixes(), total.unfiltered())
   if fixes == unfiltered { return :same }
-  if fixes > unfiltered or not outcome.is_usable() { return :worse }
+  if fixes > unfiltered or not total.is_usable() { return :worse }
   if fixes * 4 <= unfiltered { :good } else { :better }
 }

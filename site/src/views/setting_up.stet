@@ -13,7 +13,7 @@ import ./directions { Directions, limits }
 import ./practice { Practice }
 
 pub view SettingUp(sample: Sample) {
-  live best = session.computer.advice(sample)
+  live best = session.computer.advice([sample]).best.outcomes[0]
 
   <div class="step">
     <header>
