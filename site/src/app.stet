@@ -4,6 +4,7 @@ import ./state/steady
 import ./views/button { Button }
 import ./views/checking { Checking }
 import ./views/comparing { Comparing }
+import ./views/recordings { Recordings }
 import ./views/setting_up { SettingUp }
 import ./views/steps { Steps }
 import ./views/typing { Typing }
@@ -30,9 +31,13 @@ view Page() {
           :setting_up => <SettingUp sample={session.sample}/>
         }
       </tabs.Panel>
+      if not session.is_example and not session.recordings.is_empty() {
+        <Recordings recordings={session.recordings}/>
+      }
     </main>
     <footer class="muted">
-      "Your typing stays in this browser tab. Nothing is sent anywhere."
+      "Kept recordings stay in this browser, even after it’s closed. "
+      "Typing that you haven’t kept goes when this tab is closed. Nothing is sent anywhere."
     </footer>
   </div>
 }

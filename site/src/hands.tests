@@ -62,3 +62,15 @@ pub fn type_shakily(tab: BrowserTab) {
   wait(40ms)
   tab.key_up("e")
 }
+
+pub fn keep(tab: BrowserTab) { choose(tab, "Keep this and type another") }
+
+// The start of each recording in the person's list.
+pub fn listed(tab: BrowserTab) -> List<Text> { read_all(tab, ".recordings .start") }
+
+pub fn keep_each(tab: BrowserTab, texts: [Str]) {
+  for text in texts {
+    type_slowly(tab, text)
+    keep(tab)
+  }
+}

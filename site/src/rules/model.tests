@@ -97,7 +97,11 @@ fn edits(from: [Char], to: [Char]) -> Int {
   var costs = List.filled_by(from.size + 1, i => List.filled_by(to.size + 1, j => i + j))
   for i, a in from {
     for j, b in to {
-      costs[i + 1][j + 1] = if a == b { costs[i][j] } else { 1 + min(costs[i][j + 1], costs[i + 1][j]) }
+      costs[i + 1][j + 1] = if a == b {
+        costs[i][j]
+      } else {
+        1 + min(costs[i][j + 1], costs[i + 1][j])
+      }
     }
   }
 
@@ -118,19 +122,22 @@ pub fn mark(touches: [Touch], filter: Filter) -> Marks {
 pub fn advise(days: [List<Touch>], filters: [Filter]) -> (Filter, Bool) {
   off = Filter {}
   if days.all(day => mark(day, off).meant == 0) { return (off, false) }
-  lowering = filters.filter(filter => days.sum(day => mark(day, filter).fixes - mark(day, off).fixes) < 0)
+  lowering =
+    filters.filter(filter => days.sum(day => mark(day, filter).fixes - mark(day, off).fixes) < 0)
   qualifying = lowering.filter(filter => days.all(day => {
     marks = mark(day, filter)
     marks.fixes <= mark(day, off).fixes and 5 * marks.to_retype <= marks.meant
   }))
 
-  best = qualifying.min_by(filter => (
-    days.sum(day => mark(day, filter).fixes),
-    days.sum(day => lost(day, filter).size),
-    filter.stops_repeats,
-    filter.hold_ms,
-    filter.delay_ms,
-  ))
+  best = qualifying.min_by(
+    filter => (
+      days.sum(day => mark(day, filter).fixes),
+      days.sum(day => lost(day, filter).size),
+      filter.stops_repeats,
+      filter.hold_ms,
+      filter.delay_ms,
+    )
+  )
 
   (best else off, best is none and days.size > 1 and not lowering.is_empty())
 }

@@ -29,4 +29,6 @@ pub fn Total.is_lower(self) -> Bool { @fixes() < @unfiltered() }
 pub fn Total.qualifies(self) -> Bool { @outcomes.all(outcome => not outcome.rules_out()) }
 
 // If nothing was meant, even blocking every key would qualify, so something has to get through too.
-pub fn Total.is_usable(self) -> Bool { @qualifies() and @outcomes.any(outcome => outcome.right > 0) }
+pub fn Total.is_usable(self) -> Bool {
+  @qualifies() and @outcomes.any(outcome => outcome.right > 0)
+}

@@ -1,4 +1,4 @@
-// The recording that the person is working on.
+// The recordings that the person is working on.
 import json { Json }
 import storage
 import ../rules/computers { Computer }
@@ -9,6 +9,7 @@ import ../rules/press { Press, letters_of }
 import ../rules/recorder { Recorder }
 import ../rules/sample { Sample }
 import ./keys
+import ./shelf { Refusal }
 
 // This is many times any passage. Without it, a stuck key would make the page slower and slower.
 const most_letters = 1500
@@ -25,6 +26,8 @@ pub Step is Json
 data Saved is Json {
   step: Step = :typing,
   passage: Passage = :garden,
+  // Until a sentence is picked or begun, it's the one after the last kept recording's.
+  is_passage_settled: Bool = true,
   presses: List<Press> = [],
   corrections: Map<Size, Label> = Map(),
   is_example: Bool = false,
@@ -32,22 +35,44 @@ data Saved is Json {
 }
 
 // Each tab keeps its own work, which outlasts a reload and goes when the tab is closed.
-live saved = storage.slot("session", Saved {}, area: :tab)
+live saved = storage.slot("session", Saved { is_passage_settled: false }, area: :tab)
 
 pub var step = @saved.value.step
-var passage = @saved.value.passage
+var settled: Passage? = if @saved.value.is_passage_settled { @saved.value.passage } else { none }
 var recorder = Recorder(presses: @saved.value.presses)
 var corrections = @saved.value.corrections
 pub var is_example = @saved.value.is_example
 pub var computer = @saved.value.computer
 pub var tried_to_erase = false
 
+live passage = @settled else shelf.next_passage
+
+// The current typing, or the example.
 pub live sample = if @is_example {
   Sample(example.passage.text, example.presses, @corrections)
 } else {
   Sample(@passage.text, @recorder.presses, @corrections)
 }
 
+// `kept_at` is none for the current typing and the example.
+pub data Recording { key id: Text, title: Text, kept_at: Moment? = none, sample: Sample }
+
+// This is apart from `recordings`, so that typing doesn't label the kept ones over again.
+live kept = List.filled_by(shelf.kept.size, i => {
+  (id, it) = shelf.kept[i]
+  labeled = Sample(it.passage.text, it.presses, it.corrections)
+  Recording { id, title: "Recording {i + 1}", kept_at: it.kept_at, sample: labeled }
+})
+
+pub live recordings: List<Recording> = if @is_example {
+  [Recording { id: "example", title: "The example", sample: @sample }]
+} else if @can_keep {
+  @kept + [Recording { id: "current", title: "Recording {@kept.size + 1}", sample: @sample }]
+} else {
+  @kept
+}
+
+pub live can_keep = not @is_example and not @recorder.presses.is_empty()
 pub live is_full = letters_of(@recorder.presses).size >= most_letters
 
 pub fn show(next: Step) {
@@ -80,6 +105,7 @@ pub fn key_down(event: KeyEvent) {
   if event.key is "Backspace" | "Delete" { @tried_to_erase = true }
   if keys.is_part_of_typing(@recorder, event) { event.prevent_default() }
   if not @is_full { keys.record_down(edit @recorder, event) }
+  if @can_keep { @settled = @passage }
 }
 
 pub fn key_up(event: KeyEvent) { keys.record_up(edit @recorder, event) }
@@ -93,15 +119,27 @@ pub fn start_over() {
 
 pub fn change_passage() {
   start_over()
-  @passage = @passage.next()
+  @settled = @passage.next()
+}
+
+// If it's refused, it stays as the current typing.
+pub fn keep() -> Refusal? {
+  refusal = shelf.keep(@passage, @recorder.presses_at(keys.now()), @corrections)
+  if refusal is none {
+    start_over()
+    @settled = none
+  }
+
+  refusal
 }
 
 task save {
-  restart on @step, @passage, @recorder.presses, @corrections, @is_example, @computer
+  restart on @step, @settled, @recorder.presses, @corrections, @is_example, @computer
 
   @saved.set(Saved {
     step: @step,
     passage: @passage,
+    is_passage_settled: @settled is not none,
     presses: @recorder.presses,
     corrections: @corrections,
     is_example: @is_example,

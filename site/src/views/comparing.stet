@@ -8,6 +8,7 @@ import ../state/session
 import ./advice { Advice }
 import ./button { Button }
 import ./grid { Grid }
+import ./keeping { Keep }
 import ./reasons { Reasons }
 import ./replay { Replay }
 
@@ -27,6 +28,7 @@ pub view Comparing(sample: Sample) {
       </Button>
     </header>
     <Advice sample={sample} best={@advice.best.outcomes[0]}/>
+    if session.can_keep { <div class="actions"><Keep/></div> }
     <Explorer sample={sample} totals={@advice.totals} best={@advice.best.filter}/>
   </div>
 }

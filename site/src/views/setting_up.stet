@@ -10,6 +10,7 @@ import ../state/steady
 import ./advice { Advice }
 import ./button { Button }
 import ./directions { Directions, limits }
+import ./keeping { Keep }
 import ./practice { Practice }
 
 pub view SettingUp(sample: Sample) {
@@ -35,6 +36,7 @@ pub view SettingUp(sample: Sample) {
     <tabs.Panel id="computers" class="step">
       <p class="alert warning">{limits(session.computer)}</p>
       <Advice sample={sample} best={@best}/>
+      if session.can_keep { <div class="actions"><Keep/></div> }
       if @best.filter != no_filter {
         <div class="halves">
           <Practice key={session.computer.name} filter={@best.filter}/>

@@ -5,6 +5,7 @@ import ../rules/press { letters_of, text_of }
 import ../state/keys
 import ../state/session
 import ./button { Button }
+import ./keeping { Keep }
 import ./typed_box { TypedBox }
 
 // The whole page listens, so that a stray click outside the box doesn't lose what's typed next.
@@ -36,6 +37,7 @@ pub view Typing() {
         <Button class="primary" on.press={session.go_to(:checking)}>
           "I’m done typing"<Icon name={icons.arrow_right}/>
         </Button>
+        <Keep/>
         <StartOver/>
       }
     </div>

@@ -1,7 +1,9 @@
-// How the page speaks of keys, labels and settings.
+// How the page speaks of keys, labels, settings and recordings.
+import locale
 import ../rules/filter { Filter }
 import ../rules/label { Label }
 import ../rules/press { Ms }
+import ../state/session { Recording }
 
 pub table label_title(label: Label) -> Str {
   :meant  => "Meant"
@@ -39,4 +41,12 @@ pub fn describe(filter: Filter) -> Text {
   (hold, delay) = (setting(filter.hold_ms).lower_ascii(), setting(filter.delay_ms).lower_ascii())
   held = if filter.stops_repeats { ", held keys type once" } else { "" }
   "Hold {hold}, delay {delay}{held}"
+}
+
+pub fn when_typed(recording: Recording) -> Text {
+  if recording.kept_at is some(at) {
+    "Kept {locale.date_time(at)}"
+  } else {
+    "Current typing, not kept"
+  }
 }

@@ -1,0 +1,1 @@
+.refusal { order: 1; flex-basis: 100% }

@@ -1,0 +1,131 @@
+import test_tabs { css, open_blank_tab, open_tab, role, wait }
+import ../hands { choose, keep, keep_each, listed, read_all, type_shakily, type_slowly }
+
+with test_tabs
+
+const keep_button = "Keep this and type another"
+
+test "Type, Compare and Set up keep the typing, and open an empty one on the next sentence" {
+  step = each("1. Type", "3. Compare", "4. Set up")
+  tab = open_tab("/")
+  expect not tab.is_visible(keep_button)
+  type_shakily(tab)
+  choose(tab, step)
+  keep(tab)
+  expect tab.is_visible("Just start typing.") and tab.is_focused("Your typing")
+  expect tab.has_text(css(".passage"), "yellow ferries")
+  expect listed(tab) == ["aall wqeek theee"]
+  expect not tab.is_visible(keep_button)
+}
+
+test "the list is numbered from the oldest, with dates and times, and the current typing last" {
+  tab = open_tab("/")
+  keep_each(tab, ["all"])
+  wait(26h)
+  keep_each(tab, ["three"])
+  type_slowly(tab, "add")
+  expect listed(tab) == ["all", "three", "add"]
+  expect read_all(tab, ".recordings .name") == [
+    "Recording 1 Kept Mar 1, 2027, 9:00 AM",
+    "Recording 2 Kept Mar 2, 2027, 11:00 AM",
+    "Recording 3 Current typing, not kept",
+  ]
+}
+
+test "kept recordings outlast the tab, and the current typing doesn't" {
+  first = open_tab("/")
+  choose(first, "Another sentence")
+  keep_each(first, ["three"])
+  type_slowly(first, "add")
+  expect first.has_text(css("footer"), "even after it’s closed")
+  first.close()
+  tab = open_tab("/")
+  expect listed(tab) == ["three"]
+  expect tab.has_text(css(".passage"), "little butter")
+}
+
+test "starting over erases only the current typing, and stays on its sentence" {
+  tab = open_tab("/")
+  keep_each(tab, ["all"])
+  choose(tab, "Another sentence")
+  type_slowly(tab, "add")
+  for target in ["Start over", "Erase it"] { choose(tab, target) }
+  expect listed(tab) == ["all"]
+  expect tab.has_text(css(".passage"), "little butter")
+}
+
+test "a recording that the browser won't store is refused, and stays as the current typing" {
+  tab = open_tab("/")
+  keep_each(tab, ["all"])
+  type_slowly(tab, "three")
+  tab.set_storage_full(true)
+  keep(tab)
+  expect tab.has_text(css(".refusal"), "the browser wouldn’t store it")
+  expect read_all(tab, ".typed-text") == ["three"]
+  expect listed(open_tab("/")) == ["all"]
+
+  tab.set_storage_full(false)
+  type_slowly(tab, " y")
+  keep(tab)
+  expect listed(open_tab("/")) == ["all", "three y"] and tab.count(css(".refusal")) == 0
+}
+
+test "two tabs that type at once keep both recordings, each with its own sentence" {
+  (one, other) = (open_tab("/"), open_tab("/"))
+  type_slowly(one, "all")
+  type_slowly(other, "all week")
+  keep(one)
+  expect other.has_text(css(".passage"), "all week the bees")
+  other.click(keep_button)
+  for tab in [one, other] {
+    expect listed(tab) == ["all", "all week"]
+    expect tab.has_text(css(".passage"), "yellow ferries")
+  }
+}
+
+// A kept "a", as this version stores it.
+fn stored(turn: Int, year: Int) -> Text {
+  `{"turn":`
+    + "{turn}"
+    + `,"kept_at":"`
+    + "{year}"
+    + `-01-01T00:00:00Z","passage":"garden",`
+    + `"presses":[{"code":"KeyA","letter":"a","down_ms":0,"hold_ms":120,"repeats":[]}],`
+    + `"corrections":[]}`
+}
+
+test "a tab that hasn't heard of the others' recordings loses none, and refuses a seventh" {
+  count = each(5, 6)
+  tab = open_tab("/")
+  type_slowly(tab, "all")
+  for turn in 1..=count {
+    tab.store(:unsent, "kept/{turn}", stored(turn, 2026), is_heard: false)
+  }
+
+  keep(tab)
+  expect listed(tab) == List<Text>.filled(count, "a") + ["all"]
+  expect tab.count(role(:alert), showing: "only 6 recordings can be") == count - 5
+  expect listed(open_tab("/")).size == 6
+}
+
+test "a recording comes last though the clock was set back, and a damaged one is left alone" {
+  tab = open_tab("/")
+  tab.store(:unsent, "kept/early", stored(1, 2099))
+  tab.store(:unsent, "kept/damaged", "\{")
+  keep_each(tab, ["three"])
+  expect listed(tab) == ["a", "three"]
+  expect tab.stored(:unsent, "kept/damaged") == "\{"
+}
+
+test "work that was saved before recordings could be kept opens as the current typing" {
+  tab = open_blank_tab()
+  saved = `{"step":"typing","passage":"kitchen","presses":[`
+    + `{"code":"KeyA","letter":"a","down_ms":750,"hold_ms":120,"repeats":[]}],`
+    + `"corrections":[],"is_example":false,"computer":"windows"}`
+  tab.store(:tab, "session", saved)
+  tab.visit("/")
+  expect read_all(tab, ".recordings .name") == ["Recording 1 Current typing, not kept"]
+  expect read_all(tab, ".typed-text") == ["a"] and tab.has_text(css(".passage"), "little butter")
+  keep(tab)
+  expect listed(tab) == ["a"] and tab.has_text(css(".passage"), "all week the bees")
+}
