@@ -27,8 +27,8 @@ view Page() {
         match session.step {
           :typing => <Typing/>
           :checking => <Checking sample={session.sample}/>
-          :comparing => <Comparing sample={session.sample}/>
-          :setting_up => <SettingUp sample={session.sample}/>
+          :comparing => <Comparing recordings={session.recordings}/>
+          :setting_up => <SettingUp recordings={session.recordings}/>
         }
       </tabs.Panel>
       if not session.is_example and not session.recordings.is_empty() {

@@ -1,5 +1,6 @@
 // A person at the page, for the page tests.
 import test_tabs { BrowserTab, css, wait }
+import ./rules/passages { Passage }
 
 // Clicks after a pause, since the page takes two quick clicks for a bounce.
 pub fn choose(tab: BrowserTab, target: Str) {
@@ -74,3 +75,26 @@ pub fn keep_each(tab: BrowserTab, texts: [Str]) {
     keep(tab)
   }
 }
+
+// The first sentence, with ten bounces.
+pub fn type_with_bounces(tab: BrowserTab) {
+  type_slowly(tab, "a+ll w+eek+ t+h+e b+ees+ h+a+v+e been" + Passage.garden.text[27..])
+}
+
+// The second sentence, with an x that's down for 40 ms after each of its first four spaces.
+pub fn type_with_light_slips(tab: BrowserTab) {
+  for word in ["three ", "yellow ", "ferries ", "pass "] {
+    type_slowly(tab, word)
+    type_slowly(tab, "x", hold: 40ms)
+  }
+
+  type_slowly(tab, Passage.harbor.text[26..])
+}
+
+// The second sentence with no strays, though the second e of "three" is as quick as a bounce.
+pub fn type_with_a_quick_double(tab: BrowserTab) {
+  type_slowly(tab, "thre+" + Passage.harbor.text[5..])
+}
+
+// The advice's headline, and then its settings.
+pub fn advised(tab: BrowserTab) -> Text { read_all(tab, ".advice :is(h3, .figure)").join(" | ") }

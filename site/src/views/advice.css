@@ -16,3 +16,6 @@ h3 { font-size: 1.5rem }
 dt { color: var(--ink); font-size: 1.125rem; font-weight: 600 }
 dd { font-size: 1rem }
 .figure { color: var(--ink); font: 700 2.25rem/1.35 var(--font-heading) }
+
+.lost { display: grid; grid-template-columns: minmax(0, 1fr); gap: 0.25rem }
+h4 { margin: 0; font-size: 1.125rem; break-after: avoid }

@@ -1,33 +1,61 @@
 // A recommendation, together with its price.
 import ../rules/filter { Filter, no_filter }
-import ../rules/outcome { Outcome }
-import ../rules/sample { Sample }
-import ./swallowed { Swallowed }
-import ./words { setting }
+import ../rules/recommend { Recommendation }
+import ../rules/total { Total }
+import ../state/session { Recording }
+import ./fixes { Fixes }
+import ./swallowed { Spared, Swallowed }
+import ./words { fixes_instead_of, setting }
 
-pub view Advice(sample: Sample, best: Outcome) {
-  live unfiltered = Outcome(sample, no_filter).fixes()
+pub view Advice(recordings: [Recording], advice: Recommendation) {
+  is_several = recordings.size > 1
 
   <section class="sheet advice" aria-label="Recommendation">
-    <h3>{verdict(@unfiltered, best)}</h3>
-    <Settings filter={best.filter}/>
-    <Swallowed sample={sample} outcome={best}/>
-    if sample.is_thin() {
+    <h3>{verdict(advice)}</h3>
+    <Settings filter={advice.best.filter}/>
+    if is_several {
+      <Fixes recordings={recordings} total={advice.best} heading="With this advice"/>
+    }
+    <AllSwallowed recordings={recordings} total={advice.best}/>
+    if recordings.all(recording => recording.sample.is_thin()) {
       <p class="alert warning">
-        "Less than half of the sentence was copied, so this is only a rough guess."
+        "Less than half of {if is_several { "each" } else { "the" }} sentence was copied, "
+        "so this is only a rough guess."
+      </p>
+    }
+    if not is_several and not session.is_example {
+      <p class="invitation">
+        "This rests on one recording, and a tremor changes from day to day. "
+        if session.can_keep { "Keep it, and come" } else { "Come" }
+        " back to type on another day, for advice that suits both."
       </p>
     }
   </section>
 }
 
-fn verdict(unfiltered: Int, best: Outcome) -> Text {
-  if unfiltered == 0 { return "There were no stray letters, so you need no filter." }
+fn verdict(advice: Recommendation) -> Text {
+  best = advice.best
+  if best.unfiltered() == 0 { return "There were no stray letters, so you need no filter." }
+  if advice.none_suits_all {
+    return "No setting suits all your recordings, so leave them off."
+  }
+
   if best.filter == no_filter {
     return "None of the settings we tried would help, so leave them off."
   }
 
-  left = if best.fixes() == 0 { "nothing" } else { best.fixes().with_noun("letter", "letters") }
-  "These settings leave {left} to fix, instead of {unfiltered}."
+  "These settings leave {fixes_instead_of(best.fixes(), best.unfiltered())}."
+}
+
+view AllSwallowed(recordings: [Recording], total: Total) {
+  if total.swallowed() == 0 { <Spared/> }
+  for i, recording in recordings {
+    if total.outcomes[i].swallowed.is_empty() { continue }
+    <div class="lost">
+      if recordings.size > 1 { <h4>{recording.title}</h4> }
+      <Swallowed sample={recording.sample} outcome={total.outcomes[i]}/>
+    </div>
+  }
 }
 
 view Settings(filter: Filter) {

@@ -2,18 +2,18 @@
 import icons { Icon }
 import ../rules/filter { Filter, no_filter }
 import ../rules/recommend { all_filters, recommend }
-import ../rules/sample { Sample }
 import ../rules/total { Total }
-import ../state/session
+import ../state/session { Recording }
 import ./advice { Advice }
 import ./button { Button }
-import ./grid { Grid }
+import ./fixes { Fixes }
+import ./grid { Grid, total_for }
 import ./keeping { Keep }
 import ./reasons { Reasons }
 import ./replay { Replay }
 
-pub view Comparing(sample: Sample) {
-  live advice = recommend([sample], all_filters)
+pub view Comparing(recordings: [Recording]) {
+  live advice = recommend(recordings.map(recording => recording.sample), all_filters)
 
   <div class="step">
     <header>
@@ -27,21 +27,24 @@ pub view Comparing(sample: Sample) {
         "Set up my computer"<Icon name={icons.arrow_right}/>
       </Button>
     </header>
-    <Advice sample={sample} best={@advice.best.outcomes[0]}/>
+    <Advice recordings={recordings} advice={@advice}/>
     if session.can_keep { <div class="actions"><Keep/></div> }
-    <Explorer sample={sample} totals={@advice.totals} best={@advice.best.filter}/>
+    <Explorer recordings={recordings} totals={@advice.totals} best={@advice.best.filter}/>
   </div>
 }
 
-view Explorer(sample: Sample, totals: [Total], best: Filter) {
+view Explorer(recordings: [Recording], totals: [Total], best: Filter) {
   var chosen = best
+  sample = recordings.last()?.sample else return
 
   <div class="halves">
     <section class="sheet">
       <div>
         <h3>"Try any other pair"</h3>
         <p class="muted">
-          "Letters left to fix, "
+          "Letters left to fix"
+          if recordings.size > 1 { " in all your recordings" }
+          ", "
           if @chosen.stops_repeats {
             "with held keys typing once."
           } else {
@@ -53,12 +56,13 @@ view Explorer(sample: Sample, totals: [Total], best: Filter) {
       <div class="presets">
         <Button on.press={@chosen = no_filter}>"Every filter off"</Button>
         <Button on.press={@chosen = best}>"Recommended"</Button>
-        if sample.presses.any(press => not press.repeats.is_empty()) {
+        if recordings.any(it => it.sample.presses.any(press => not press.repeats.is_empty())) {
           <Button on.press={@chosen.stops_repeats = not @chosen.stops_repeats}>
             if @chosen.stops_repeats { "Let held keys repeat" } else { "Make held keys type once" }
           </Button>
         }
       </div>
+      <Fixes recordings={recordings} total={total_for(totals, @chosen)} heading="With this pair"/>
     </section>
     <Replay sample={sample} filter={@chosen}/>
   </div>

@@ -55,8 +55,8 @@ test "a pair that blocks everything isn't shaded as better, though its number is
 test "the legend explains the dark green, which ends at a quarter of the fixes" {
   tab = open_comparing()
   expect read_all(tab, ".legend .shade-good") == ["Much better: at most a quarter as many to fix"]
-  expect read_all(tab, "tbody tr:first-child .shade-good") == ["1", "1", "1", "1"]
-  expect read_all(tab, "tbody tr:first-child .shade-better") == ["2", "3", "3"]
+  expect read_all(tab, ".grid tbody tr:first-child .shade-good") == ["1", "1", "1", "1"]
+  expect read_all(tab, ".grid tbody tr:first-child .shade-better") == ["2", "3", "3"]
 }
 
 test "another pair shows what it swallows, and leaves the advice as it was" {

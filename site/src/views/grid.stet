@@ -23,8 +23,7 @@ pub view Grid(totals: [Total], best: Filter, edit chosen: Filter) {
       view cell(row, field) {
         if delay_choices.first_where(delay => field == "{delay}") is some(delay_ms) {
           filter = Filter { hold_ms: row.hold_ms, delay_ms, stops_repeats: @chosen.stops_repeats }
-          total = totals.first_where(it => it.filter == filter) else panic("every pair was tried")
-          <Cell total={total} is_best={filter == best} chosen={edit @chosen}/>
+          <Cell total={total_for(totals, filter)} is_best={filter == best} chosen={edit @chosen}/>
         } else {
           {setting(row.hold_ms)}
         }
@@ -34,12 +33,17 @@ pub view Grid(totals: [Total], best: Filter, edit chosen: Filter) {
       <span>"★ Recommended"</span>
       <span class="shade-good">"Much better: at most a quarter as many to fix"</span>
       <span class="shade-better">"Better than no filter"</span>
-      <span class="shade-worse">"Worse"</span>
+      <span class="shade-worse">"Worse, or ruled out"</span>
     </p>
     <p class="muted">
-      "A pair is never recommended if you’d have to retype more than one in five of the letters you meant."
+      "A pair is ruled out if, in any one recording, it’s worse than no filter, "
+      "or you’d have to retype more than one in five of the letters you meant."
     </p>
   </div>
+}
+
+pub fn total_for(totals: [Total], filter: Filter) -> Total {
+  totals.first_where(total => total.filter == filter) else panic("every pair was tried")
 }
 
 fn columns() -> List<data_table.Column> {

@@ -4,8 +4,7 @@ import icons { Icon }
 import widgets/tabs
 import ../rules/computers { Computer }
 import ../rules/filter { no_filter }
-import ../rules/sample { Sample }
-import ../state/session
+import ../state/session { Recording }
 import ../state/steady
 import ./advice { Advice }
 import ./button { Button }
@@ -13,8 +12,9 @@ import ./directions { Directions, limits }
 import ./keeping { Keep }
 import ./practice { Practice }
 
-pub view SettingUp(sample: Sample) {
-  live best = session.computer.advice([sample]).best.outcomes[0]
+pub view SettingUp(recordings: [Recording]) {
+  live advice = session.computer.advice(recordings.map(recording => recording.sample))
+  live best = @advice.best
 
   <div class="step">
     <header>
@@ -35,7 +35,7 @@ pub view SettingUp(sample: Sample) {
     </header>
     <tabs.Panel id="computers" class="step">
       <p class="alert warning">{limits(session.computer)}</p>
-      <Advice sample={sample} best={@best}/>
+      <Advice recordings={recordings} advice={@advice}/>
       if session.can_keep { <div class="actions"><Keep/></div> }
       if @best.filter != no_filter {
         <div class="halves">

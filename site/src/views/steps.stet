@@ -4,8 +4,8 @@ import ../state/session { Step }
 import ../state/steady
 
 pub view Steps() {
-  // Until something is typed, the later steps have nothing to show.
-  live closed = Step.all.filter(step => step != :typing and session.sample.presses.is_empty())
+  // Until there's a recording, the later steps have nothing to show.
+  live closed = Step.all.filter(step => step != :typing and session.recordings.is_empty())
 
   <tabs.Tabs
     id="steps"

@@ -8,10 +8,10 @@ import ./words { glyph, letter_name }
 pub view Swallowed(sample: Sample, outcome: Outcome) {
   count = outcome.swallowed.size
 
-  <div class="swallowed" class.spared={count == 0}>
-    if count == 0 {
-      <p><b>"Every letter you meant gets through."</b></p>
-    } else {
+  if count == 0 {
+    <Spared/>
+  } else {
+    <div class="swallowed">
       <p><b>"This would swallow {count.with_noun("letter", "letters")} that you meant:"</b></p>
       <ul>
         for i, stroke in outcome.swallowed key i {
@@ -26,8 +26,12 @@ pub view Swallowed(sample: Sample, outcome: Outcome) {
       if count > outcome.to_retype {
         <p>"A stray press happens to fill in for {count - outcome.to_retype} of these."</p>
       }
-    }
-  </div>
+    </div>
+  }
+}
+
+pub view Spared() {
+  <div class="swallowed spared"><p><b>"Every letter you meant gets through."</b></p></div>
 }
 
 fn reason(stroke: Stroke, press: Press) -> Text {

@@ -50,3 +50,9 @@ pub fn when_typed(recording: Recording) -> Text {
     "Current typing, not kept"
   }
 }
+
+pub fn fixes_instead_of(fixes: Int, unfiltered: Int) -> Text {
+  left = if fixes == 0 { "nothing" } else { fixes.with_noun("letter", "letters") }
+  before = if unfiltered == 0 { "none" } else { "{unfiltered}" }
+  "{left} to fix, instead of {before}"
+}
