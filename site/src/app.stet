@@ -24,11 +24,11 @@ view Page() {
     <main>
       if session.is_example { <ExampleNotice/> }
       <tabs.Panel id="steps">
-        match session.step {
-          :typing => <Typing/>
-          :checking => <Checking sample={session.sample}/>
-          :comparing => <Comparing recordings={session.recordings}/>
-          :setting_up => <SettingUp recordings={session.recordings}/>
+        match (session.step, session.chosen) {
+          (:typing, _) | (_, none) => <Typing/>
+          (:checking, some(chosen)) => <Checking recordings={session.recordings} chosen={chosen}/>
+          (:comparing, some(chosen)) => <Comparing recordings={session.recordings} shown={chosen}/>
+          (:setting_up, _) => <SettingUp recordings={session.recordings}/>
         }
       </tabs.Panel>
       if not session.is_example and not session.recordings.is_empty() {

@@ -32,6 +32,7 @@ data Saved is Json {
   corrections: Map<Size, Label> = Map(),
   is_example: Bool = false,
   computer: Computer = :windows,
+  chosen_id: Text? = none,
 }
 
 // Each tab keeps its own work, which outlasts a reload and goes when the tab is closed.
@@ -43,6 +44,7 @@ var recorder = Recorder(presses: @saved.value.presses)
 var corrections = @saved.value.corrections
 pub var is_example = @saved.value.is_example
 pub var computer = @saved.value.computer
+var chosen_id = @saved.value.chosen_id
 pub var tried_to_erase = false
 
 live passage = @settled else shelf.next_passage
@@ -72,6 +74,9 @@ pub live recordings: List<Recording> = if @is_example {
   @kept
 }
 
+// The one that's being corrected or replayed.
+pub live chosen = @recordings.first_where(it => @chosen_id == it.id) else @recordings.last()
+
 pub live can_keep = not @is_example and not @recorder.presses.is_empty()
 pub live is_full = letters_of(@recorder.presses).size >= most_letters
 
@@ -82,6 +87,9 @@ pub fn show(next: Step) {
     @is_example = false
     @corrections = Map()
   }
+
+  // After Type comes the last recording, which then stays chosen even if another tab keeps one.
+  @chosen_id = if next == :typing { none } else { @chosen?.id }
 }
 
 // Shows a step, and takes the reader to the top of it.
@@ -97,7 +105,14 @@ pub fn show_example() {
   go_to(:checking)
 }
 
-pub fn relabel(at: Size, label: Label) { @corrections[at] = label }
+pub fn choose(id: Str) { @chosen_id = id }
+
+// Returns false if the correction to a kept recording couldn't be stored.
+pub fn relabel(recording: Recording, at: Size, label: Label) -> Bool {
+  if recording.kept_at is not none { return shelf.relabel(recording.id, at, label) }
+  @corrections[at] = label
+  true
+}
 
 pub fn choose_computer(choice: Computer) { @computer = choice }
 
@@ -134,7 +149,7 @@ pub fn keep() -> Refusal? {
 }
 
 task save {
-  restart on @step, @settled, @recorder.presses, @corrections, @is_example, @computer
+  restart on @step, @settled, @recorder.presses, @corrections, @is_example, @computer, @chosen_id
 
   @saved.set(Saved {
     step: @step,
@@ -144,6 +159,7 @@ task save {
     corrections: @corrections,
     is_example: @is_example,
     computer: @computer,
+    chosen_id: @chosen_id,
   })
 }
 

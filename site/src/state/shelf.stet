@@ -40,6 +40,15 @@ pub fn keep(passage: Passage, presses: [Press], corrections: Map<Size, Label>) -
   if write(prefix + page.uuid(), recording) { none } else { :not_stored }
 }
 
+// Returns false if the browser won't store the correction, or another tab has removed the
+// recording.
+pub fn relabel(key: Str, at: Size, label: Label) -> Bool {
+  @kept = read_all()
+  var recording = read(key) else return false
+  recording.corrections[at] = label
+  write(key, recording)
+}
+
 fn write(key: Str, recording: Kept) -> Bool {
   is_stored = Storage.set(:unsent, key, json.encode(recording))
   @kept = read_all()

@@ -2,14 +2,13 @@
 import icons { Icon }
 import ../rules/label { Label }
 import ../rules/sample { Sample }
-import ../state/session
+import ../state/session { Recording }
 import ./button { Button }
+import ./choosing { Choosing }
 import ./inspector { Inspector }
 import ./words { glyph, label_title, letter_name }
 
-pub view Checking(sample: Sample) {
-  var chosen: Size = sample.flagged().first() else 0
-
+pub view Checking(recordings: [Recording], chosen: Recording) {
   <div class="step">
     <header>
       <div>
@@ -22,29 +21,38 @@ pub view Checking(sample: Sample) {
         "Find my settings"<Icon name={icons.arrow_right}/>
       </Button>
     </header>
-    <div class="workbench">
-      <Inspector sample={sample} at={edit @chosen}/>
-      <section class="sheet presses" aria-label="Your presses">
-        <Tally labels={sample.labels}/>
-        <div class="words">
-          for number, word in sample.words() key number {
-            <div class="word">
-              for at in word {
-                <PressKey
-                  sample={sample}
-                  at={at}
-                  is_chosen={at == @chosen}
-                  on.press={
-                    @chosen = at
-                    Window.scroll_into_view("inspector")
-                  }
-                />
-              }
-            </div>
-          }
-        </div>
-      </section>
-    </div>
+    <Choosing recordings={recordings} chosen={chosen}>
+      <Workbench key={chosen.id} recording={chosen}/>
+    </Choosing>
+  </div>
+}
+
+view Workbench(recording: Recording) {
+  var chosen: Size = recording.sample.flagged().first() else 0
+  sample = recording.sample
+
+  <div class="workbench">
+    <Inspector recording={recording} at={edit @chosen}/>
+    <section class="sheet presses" aria-label="Your presses">
+      <Tally labels={sample.labels}/>
+      <div class="words">
+        for number, word in sample.words() key number {
+          <div class="word">
+            for at in word {
+              <PressKey
+                sample={sample}
+                at={at}
+                is_chosen={at == @chosen}
+                on.press={
+                  @chosen = at
+                  Window.scroll_into_view("inspector")
+                }
+              />
+            }
+          </div>
+        }
+      </div>
+    </section>
   </div>
 }
 

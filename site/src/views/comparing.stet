@@ -6,13 +6,14 @@ import ../rules/total { Total }
 import ../state/session { Recording }
 import ./advice { Advice }
 import ./button { Button }
+import ./choosing { Choosing }
 import ./fixes { Fixes }
 import ./grid { Grid, total_for }
 import ./keeping { Keep }
 import ./reasons { Reasons }
 import ./replay { Replay }
 
-pub view Comparing(recordings: [Recording]) {
+pub view Comparing(recordings: [Recording], shown: Recording) {
   live advice = recommend(recordings.map(recording => recording.sample), all_filters)
 
   <div class="step">
@@ -29,13 +30,17 @@ pub view Comparing(recordings: [Recording]) {
     </header>
     <Advice recordings={recordings} advice={@advice}/>
     if session.can_keep { <div class="actions"><Keep/></div> }
-    <Explorer recordings={recordings} totals={@advice.totals} best={@advice.best.filter}/>
+    <Explorer
+      recordings={recordings}
+      shown={shown}
+      totals={@advice.totals}
+      best={@advice.best.filter}
+    />
   </div>
 }
 
-view Explorer(recordings: [Recording], totals: [Total], best: Filter) {
+view Explorer(recordings: [Recording], shown: Recording, totals: [Total], best: Filter) {
   var chosen = best
-  sample = recordings.last()?.sample else return
 
   <div class="halves">
     <section class="sheet">
@@ -64,7 +69,12 @@ view Explorer(recordings: [Recording], totals: [Total], best: Filter) {
       </div>
       <Fixes recordings={recordings} total={total_for(totals, @chosen)} heading="With this pair"/>
     </section>
-    <Replay sample={sample} filter={@chosen}/>
+    <Choosing recordings={recordings} chosen={shown}>
+      <Replay key={shown.id} sample={shown.sample} filter={@chosen}/>
+    </Choosing>
   </div>
-  <Reasons sample={sample} filter={@chosen}/>
+  if recordings.size > 1 {
+    <h3 class="plotted">"The timings of {shown.title.lower_ascii()}"</h3>
+  }
+  <Reasons sample={shown.sample} filter={@chosen}/>
 }

@@ -2,15 +2,16 @@
 import icons { Icon }
 import ../rules/label { Label }
 import ../rules/press { Press }
-import ../rules/sample { Sample }
 import ../rules/tremor
-import ../state/session
+import ../state/session { Recording }
 import ./button { Button }
 import ./timeline { Timeline }
 import ./words { label_meaning, label_title, letter_name }
 
-pub view Inspector(sample: Sample, edit at: Size) {
-  live flagged = sample.flagged()
+pub view Inspector(recording: Recording, edit at: Size) {
+  var was_refused = false
+  live flagged = recording.sample.flagged()
+  sample = recording.sample
   press = sample.presses.get(@at) else return
 
   <section class="sheet inspector" id="inspector" aria-label="The chosen press">
@@ -26,7 +27,7 @@ pub view Inspector(sample: Sample, edit at: Size) {
           aria-label={label_title(label)}
           aria-description={label_meaning(label)}
           aria-pressed={sample.labels[@at] == label}
-          on.press={session.relabel(@at, label)}
+          on.press={@was_refused = not session.relabel(recording, @at, label)}
         >
           <span>{label_title(label)}</span>
           <small>{label_meaning(label)}</small>
@@ -47,6 +48,11 @@ pub view Inspector(sample: Sample, edit at: Size) {
         "Next press"<Icon name={icons.chevron_right}/>
       </Move>
     </div>
+    if @was_refused {
+      <p class="alert warning" role="alert">
+        "The browser wouldn’t store your last correction, so that label hasn’t changed."
+      </p>
+    }
   </section>
 }
 
