@@ -36,7 +36,7 @@ view Page() {
       }
     </main>
     <footer class="muted">
-      "Kept recordings stay in this browser, even after it’s closed. "
+      "Your kept recordings and your choice of computer stay in this browser, even after it’s closed. "
       "Typing that you haven’t kept goes when this tab is closed. Nothing is sent anywhere."
     </footer>
   </div>

@@ -31,6 +31,7 @@ data Saved is Json {
   presses: List<Press> = [],
   corrections: Map<Size, Label> = Map(),
   is_example: Bool = false,
+  // Only an earlier version saved the computer here.
   computer: Computer = :windows,
   chosen_id: Text? = none,
 }
@@ -38,12 +39,15 @@ data Saved is Json {
 // Each tab keeps its own work, which outlasts a reload and goes when the tab is closed.
 live saved = storage.slot("session", Saved { is_passage_settled: false }, area: :tab)
 
+// Every tab has the same computer, which outlasts closing the browser.
+live saved_computer = storage.slot("computer", Computer.windows, area: :unsent)
+pub live computer = @saved_computer.value
+
 pub var step = @saved.value.step
 var settled: Passage? = if @saved.value.is_passage_settled { @saved.value.passage } else { none }
 var recorder = Recorder(presses: @saved.value.presses)
 var corrections = @saved.value.corrections
 pub var is_example = @saved.value.is_example
-pub var computer = @saved.value.computer
 var chosen_id = @saved.value.chosen_id
 pub var tried_to_erase = false
 
@@ -114,7 +118,7 @@ pub fn relabel(recording: Recording, at: Size, label: Label) -> Bool {
   true
 }
 
-pub fn choose_computer(choice: Computer) { @computer = choice }
+pub fn choose_computer(choice: Computer) { @saved_computer.set(choice) }
 
 pub fn key_down(event: KeyEvent) {
   if event.key is "Backspace" | "Delete" { @tried_to_erase = true }
@@ -148,8 +152,14 @@ pub fn keep() -> Refusal? {
   refusal
 }
 
+// This comes before `save`, which drops the earlier version's choice.
+task adopt_earlier_computer {
+  earlier = @saved.value.computer
+  if earlier != :windows and @saved_computer.found is none { choose_computer(earlier) }
+}
+
 task save {
-  restart on @step, @settled, @recorder.presses, @corrections, @is_example, @computer, @chosen_id
+  restart on @step, @settled, @recorder.presses, @corrections, @is_example, @chosen_id
 
   @saved.set(Saved {
     step: @step,
@@ -158,7 +168,6 @@ task save {
     presses: @recorder.presses,
     corrections: @corrections,
     is_example: @is_example,
-    computer: @computer,
     chosen_id: @chosen_id,
   })
 }

@@ -118,3 +118,34 @@ test "work that was saved without a computer still opens, on Windows" {
   expect read_all(tab, "[aria-selected=true]") == ["4. Set up", "Windows"]
   expect read_all(tab, ".advice h3") == ["These settings leave nothing to fix, instead of 1."]
 }
+
+fn computer_in_a_new_tab() -> Text {
+  tab = open_tab("/")
+  for target in ["See an example", "4. Set up"] { choose(tab, target) }
+  read_all(tab, "[aria-selected=true]")[1]
+}
+
+test "the chosen computer outlasts its tab" {
+  tab = open_setting_up()
+  choose(tab, "Mac")
+  tab.close()
+  expect computer_in_a_new_tab() == "Mac"
+}
+
+test "a computer that was saved with a tab's work is taken over, unless one was chosen since" {
+  (later, expected) = each((none, "Mac"), (some("Linux"), "Linux"))
+  if later is some(choice) { choose(open_setting_up(), choice) }
+  tab = open_blank_tab()
+  tab.store(:tab, "session", `{"step":"setting_up","is_example":true,"computer":"mac"}`)
+  tab.visit("/")
+  expect read_all(tab, "[aria-selected=true]") == ["4. Set up", expected]
+  tab.close()
+  expect computer_in_a_new_tab() == expected
+}
+
+test "a computer can be chosen even if the browser won't store it" {
+  tab = open_setting_up()
+  tab.set_storage_full(true)
+  choose(tab, "Mac")
+  expect read_all(tab, ".advice .figure") == ["100 ms", "Off", "Type once"]
+}
