@@ -98,3 +98,16 @@ pub fn type_with_a_quick_double(tab: BrowserTab) {
 
 // The advice's headline, and then its settings.
 pub fn advised(tab: BrowserTab) -> Text { read_all(tab, ".advice :is(h3, .figure)").join(" | ") }
+
+// The key repeats every 50 ms, once it has been down for half a second.
+pub fn hold_down(tab: BrowserTab, key: Str, repeats: Int) {
+  wait(500ms)
+  tab.key_down(key)
+  wait(500ms)
+  for _ in 0..repeats {
+    tab.key_repeat(key)
+    wait(50ms)
+  }
+
+  tab.key_up(key)
+}

@@ -103,6 +103,11 @@ pub fn go_to(next: Step) {
   Window.scroll("html", 0, 0)
 }
 
+// Left on a button, the focus would make the next space press it again.
+pub fn resume_typing() {
+  if @step == :typing { Window.focus("typed") }
+}
+
 // This is only offered while nothing has been typed, so there are no corrections to mix up.
 pub fn show_example() {
   @is_example = true
@@ -150,6 +155,20 @@ pub fn keep() -> Refusal? {
   }
 
   refusal
+}
+
+pub fn forget_everything() {
+  shelf.remove_all()
+  choose_computer(:windows)
+  start_over()
+  @settled = none
+}
+
+// The last recording may be removed on any step, or in another tab.
+task leave_empty_step {
+  run while @step != :typing and @recordings.is_empty()
+
+  go_to(:typing)
 }
 
 // This comes before `save`, which drops the earlier version's choice.

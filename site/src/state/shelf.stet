@@ -49,6 +49,18 @@ pub fn relabel(key: Str, at: Size, label: Label) -> Bool {
   write(key, recording)
 }
 
+pub fn remove(key: Str) {
+  // If the browser refuses, the recording is still listed.
+  _ = Storage.set(:unsent, key, none)
+  @kept = read_all()
+}
+
+// This takes any that are damaged too.
+pub fn remove_all() {
+  for key in keys() { remove(key) }
+  @kept = read_all()
+}
+
 fn write(key: Str, recording: Kept) -> Bool {
   is_stored = Storage.set(:unsent, key, json.encode(recording))
   @kept = read_all()

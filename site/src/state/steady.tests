@@ -1,5 +1,5 @@
 import test_tabs { BrowserTab, css, open_tab, role, wait }
-import ../hands { choose, read_all, strike, type_shakily, type_steadily }
+import ../hands { choose, hold_down, read_all, strike, type_shakily, type_steadily }
 
 with test_tabs
 
@@ -98,19 +98,6 @@ test "Tab leaves the box from 0.4 seconds after a letter, even if its release ne
   wait(10ms)
   tab.press("tab")
   expect tab.is_focused("I’m done typing")
-}
-
-// The key repeats every 50 ms, once it has been down for half a second.
-fn hold_down(tab: BrowserTab, key: Str, repeats: Int) {
-  wait(500ms)
-  tab.key_down(key)
-  wait(500ms)
-  for _ in 0..repeats {
-    tab.key_repeat(key)
-    wait(50ms)
-  }
-
-  tab.key_up(key)
 }
 
 test "an arrow key that's held for a second moves one step, or one computer" {

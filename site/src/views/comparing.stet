@@ -12,6 +12,7 @@ import ./grid { Grid, total_for }
 import ./keeping { Keep }
 import ./reasons { Reasons }
 import ./replay { Replay }
+import ./words { describe }
 
 pub view Comparing(recordings: [Recording], shown: Recording) {
   live advice = recommend(recordings.map(recording => recording.sample), all_filters)
@@ -31,6 +32,7 @@ pub view Comparing(recordings: [Recording], shown: Recording) {
     <Advice recordings={recordings} advice={@advice}/>
     if session.can_keep { <div class="actions"><Keep/></div> }
     <Explorer
+      key={describe(@advice.best.filter)}
       recordings={recordings}
       shown={shown}
       totals={@advice.totals}

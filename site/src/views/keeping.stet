@@ -9,9 +9,7 @@ pub view Keep() {
 
   fn keep() {
     @refusal = session.keep()
-
-    // Left on the button, the focus would make the next space try again.
-    if session.step == :typing { Window.focus("typed") }
+    session.resume_typing()
   }
 
   <Button on.press={keep()}><Icon name={icons.save}/>"Keep this and type another"</Button>

@@ -1,5 +1,5 @@
 .recordings { margin-top: 1.5rem }
-ol { padding: 0; list-style: none }
+ol { padding: 0; list-style: none; outline: none }
 
 li {
   display: grid;

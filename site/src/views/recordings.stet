@@ -1,6 +1,9 @@
 // The person's list of recordings.
+import icons { Icon }
 import ../rules/press { letters_of, text_of }
 import ../state/session { Recording }
+import ../state/shelf
+import ./asking { Asking }
 import ./words { when_typed }
 
 // This much of the typing is enough to know a recording by.
@@ -9,9 +12,20 @@ const most_presses_shown = 30
 pub view Recordings(recordings: [Recording]) {
   <section class="sheet recordings" aria-label="Your recordings">
     <h3>"Your recordings"</h3>
-    <ol>
+    <ol tabindex="-1">
       for recording in recordings { <Row recording={recording}/> }
     </ol>
+    <div class="actions">
+      <Asking
+        name="Forget everything"
+        question="Forget all your recordings, your current typing and your choice of computer?"
+        refusal="Keep them"
+        consent="Forget them"
+        on.consent={session.forget_everything()}
+      >
+        <Icon name={icons.eraser}/>"Forget everything"
+      </Asking>
+    </div>
   </section>
 }
 
@@ -28,5 +42,18 @@ view Row(recording: Recording) {
         {start} if presses.size > most_presses_shown { "…" }
       </p>
     </div>
+    if recording.kept_at is not none {
+      name = "Remove {recording.title.lower_ascii()}"
+      <Asking
+        name={name}
+        aria-label={name}
+        question="{name} for good?"
+        refusal="Keep it"
+        consent="Remove it"
+        on.consent={shelf.remove(recording.id)}
+      >
+        <Icon name={icons.trash}/>"Remove"
+      </Asking>
+    }
   </li>
 }

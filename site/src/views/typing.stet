@@ -1,9 +1,9 @@
 // The first step: copying the passage.
 import icons { Icon }
-import widgets/dialog
 import ../rules/press { letters_of, text_of }
 import ../state/keys
 import ../state/session
+import ./asking { Asking }
 import ./button { Button }
 import ./keeping { Keep }
 import ./typed_box { TypedBox }
@@ -95,24 +95,13 @@ view Copybook() {
 }
 
 view StartOver() {
-  var is_asking = false
-
-  // Left on the button, the focus would make the next space ask again.
-  fn keep_typing() {
-    @is_asking = false
-    Window.focus("typed")
-  }
-
-  <Button on.press={@is_asking = true}><Icon name={icons.rotate_ccw}/>"Start over"</Button>
-  if @is_asking {
-    <dialog.AlertDialog aria-label="Start over?" on.close={keep_typing()}>
-      <div class="step">
-        <h3>"Erase your typing and start over?"</h3>
-        <div class="actions">
-          <Button autofocus on.press={keep_typing()}>"Keep it"</Button>
-          <Button class="danger" on.press={session.start_over()}>"Erase it"</Button>
-        </div>
-      </div>
-    </dialog.AlertDialog>
-  }
+  <Asking
+    name="Start over"
+    question="Erase your current typing and start over?"
+    refusal="Keep it"
+    consent="Erase it"
+    on.consent={session.start_over()}
+  >
+    <Icon name={icons.rotate_ccw}/>"Start over"
+  </Asking>
 }
