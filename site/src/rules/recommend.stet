@@ -22,6 +22,8 @@ pub type Recommendation {
   pub readonly best: Total,
   // Whether filters lower the total of several recordings, but none of those qualifies.
   pub readonly none_suits_all: Bool,
+  // How the advice from all but the last recording does on the last.
+  pub readonly trial: Outcome?,
 }
 
 pub fn recommend(samples: [Sample], filters: [Filter]) -> Recommendation {
@@ -52,14 +54,30 @@ pub fn recommend(samples: [Sample], filters: [Filter]) -> Recommendation {
         lowers_total(samples, filter) and qualifies(samples, filter)
       }))
 
+  // The trial's filter is chosen without the recording that it's tried on.
+  claim (result.trial is none) == (samples.size < 2)
+  claim if result.trial is some(trial) {
+    last = samples.size - 1
+    is_the_advice(trial.filter, samples[..last], filters)
+      and trial == Outcome(samples[last], trial.filter)
+  }
+
   totals = filters.map(filter => Total(samples, filter))
   Recommendation {
     best: best_of(samples, totals),
     none_suits_all: samples.size > 1
       and totals.any(total => total.is_lower())
       and not totals.any(total => total.is_lower() and total.qualifies()),
+    trial: trial_of(samples, totals),
     totals,
   }
+}
+
+fn trial_of(samples: [Sample], totals: [Total]) -> Outcome? {
+  if samples.size < 2 { return none }
+  last = samples.size - 1
+  earlier = best_of(samples[..last], totals.map(total => total.of_first(last)))
+  Outcome(samples[last], earlier.filter)
 }
 
 fn best_of(samples: [Sample], totals: [Total]) -> Total {

@@ -156,3 +156,14 @@ test "the advice is what the plain model picks, for any recordings" (days: Days)
   found = recommend(samples, filters)
   expect (found.best.filter, found.none_suits_all) == model.advise(days, filters)
 }
+
+test "the trial is the plain model's advice for all but the last, marked on the last" (days: Days) {
+  set_time_limit(120s)
+  samples = days.map(day => Sample("sad", model.presses_of(day), model.labels_of(day)))
+  filters = pairs([0, 50, 100], [0, 50, 150])
+  found = recommend(samples, filters).trial.map(it => (it.filter, it.fixes(), it.unfiltered))
+  last = days.size - 1
+  (filter, _) = model.advise(days[..last], filters)
+  marks = (filter, model.mark(days[last], filter).fixes, model.mark(days[last], no_filter).fixes)
+  expect found == if last == 0 { none } else { some(marks) }
+}

@@ -18,6 +18,13 @@ pub fn Total.new(samples: [Sample], filter: Filter) -> Total {
   Total { filter, outcomes: samples.map(sample => Outcome(sample, filter)) }
 }
 
+// The total for just the first few recordings, which needn't be replayed again.
+pub fn Total.of_first(self, count: Size) -> Total {
+  require count <= @outcomes.size
+
+  Total { filter: @filter, outcomes: @outcomes[..count] }
+}
+
 pub fn Total.fixes(self) -> Int { @outcomes.sum(outcome => outcome.fixes()) }
 
 pub fn Total.unfiltered(self) -> Int { @outcomes.sum(outcome => outcome.unfiltered) }

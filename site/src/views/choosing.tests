@@ -102,7 +102,7 @@ test "the example is shown alone, can't be kept, and leaves a kept recording as 
   for target in ["See an example", "4. Set up", "3. Compare"] {
     choose(tab, target)
     expect not tab.is_visible("Keep this and type another")
-    expect tab.count(css(".recordings, .choosing, .invitation")) == 0
+    expect tab.count(css(".recordings, .choosing, .invitation, .trial")) == 0
   }
 
   expect read_all(tab, ".advice h3") == ["These settings leave 1 letter to fix, instead of 24."]

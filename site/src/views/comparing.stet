@@ -12,6 +12,7 @@ import ./grid { Grid, total_for }
 import ./keeping { Keep }
 import ./reasons { Reasons }
 import ./replay { Replay }
+import ./trial { Trial }
 import ./words { describe }
 
 pub view Comparing(recordings: [Recording], shown: Recording) {
@@ -31,6 +32,7 @@ pub view Comparing(recordings: [Recording], shown: Recording) {
     </header>
     <Advice recordings={recordings} advice={@advice}/>
     if session.can_keep { <div class="actions"><Keep/></div> }
+    <Trial recordings={recordings} trial={@advice.trial}/>
     <Explorer
       key={describe(@advice.best.filter)}
       recordings={recordings}

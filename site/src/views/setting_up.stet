@@ -11,6 +11,7 @@ import ./button { Button }
 import ./directions { Directions, limits }
 import ./keeping { Keep }
 import ./practice { Practice }
+import ./trial { Trial }
 
 pub view SettingUp(recordings: [Recording]) {
   live advice = session.computer.advice(recordings.map(recording => recording.sample))
@@ -50,6 +51,7 @@ pub view SettingUp(recordings: [Recording]) {
           </section>
         </div>
       }
+      <Trial recordings={recordings} trial={@advice.trial}/>
     </tabs.Panel>
   </div>
 }

@@ -1,0 +1,1 @@
+.trial { border: 2px dashed var(--rule); background: none }
