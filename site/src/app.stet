@@ -24,16 +24,17 @@ view Page() {
     <main>
       if session.is_example { <ExampleNotice/> }
       <tabs.Panel id="steps">
-        match (session.step, session.chosen) {
-          (:typing, _) | (_, none) => <Typing/>
-          (:checking, some(chosen)) => <Checking recordings={session.recordings} chosen={chosen}/>
-          (:comparing, some(chosen)) => <Comparing recordings={session.recordings} shown={chosen}/>
-          (:setting_up, _) => <SettingUp recordings={session.recordings}/>
+        if session.step != :typing and session.chosen is some(chosen) {
+          match session.step {
+            :checking => <Checking recordings={session.recordings} chosen={chosen}/>
+            :comparing => <Comparing recordings={session.recordings} shown={chosen}/>
+            else => <SettingUp recordings={session.recordings}/>
+          }
+        } else {
+          <Typing/>
         }
       </tabs.Panel>
-      if not session.is_example and not session.recordings.is_empty() {
-        <Recordings recordings={session.recordings}/>
-      }
+      if session.has_recordings and not session.is_example { <Recordings/> }
     </main>
     <footer class="muted">
       "Your kept recordings and your choice of computer stay in this browser, even after it’s closed. "

@@ -63,17 +63,23 @@ pub live sample = if @is_example {
 // `kept_at` is none for the current typing and the example.
 pub data Recording { key id: Text, title: Text, kept_at: Moment? = none, sample: Sample }
 
-// This is apart from `recordings`, so that typing doesn't label the kept ones over again.
-live kept = List.filled_by(shelf.kept.size, i => {
+// Type reads these two and never `recordings`, so that a key does no work on the kept ones.
+pub live kept = List.filled_by(shelf.kept.size, i => {
   (id, it) = shelf.kept[i]
   labeled = Sample(it.passage.text, it.presses, it.corrections)
   Recording { id, title: "Recording {i + 1}", kept_at: it.kept_at, sample: labeled }
 })
 
+pub live current = Recording {
+  id: "current",
+  title: "Recording {shelf.kept.size + 1}",
+  sample: @sample,
+}
+
 pub live recordings: List<Recording> = if @is_example {
   [Recording { id: "example", title: "The example", sample: @sample }]
 } else if @can_keep {
-  @kept + [Recording { id: "current", title: "Recording {@kept.size + 1}", sample: @sample }]
+  @kept + [@current]
 } else {
   @kept
 }
@@ -81,6 +87,7 @@ pub live recordings: List<Recording> = if @is_example {
 // The one that's being corrected or replayed.
 pub live chosen = @recordings.first_where(it => @chosen_id == it.id) else @recordings.last()
 
+pub live has_recordings = @is_example or @can_keep or not shelf.kept.is_empty()
 pub live can_keep = not @is_example and not @recorder.presses.is_empty()
 pub live is_full = letters_of(@recorder.presses).size >= most_letters
 
@@ -166,7 +173,7 @@ pub fn forget_everything() {
 
 // The last recording may be removed on any step, or in another tab.
 task leave_empty_step {
-  run while @step != :typing and @recordings.is_empty()
+  run while @step != :typing and not @has_recordings
 
   go_to(:typing)
 }

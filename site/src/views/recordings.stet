@@ -9,11 +9,12 @@ import ./words { when_typed }
 // This much of the typing is enough to know a recording by.
 const most_presses_shown = 30
 
-pub view Recordings(recordings: [Recording]) {
+pub view Recordings() {
   <section class="sheet recordings" aria-label="Your recordings">
     <h3>"Your recordings"</h3>
     <ol tabindex="-1">
-      for recording in recordings { <Row recording={recording}/> }
+      for recording in session.kept { <Row recording={recording}/> }
+      if session.can_keep { <Row recording={session.current}/> }
     </ol>
     <div class="actions">
       <Asking

@@ -5,7 +5,7 @@ import ../state/steady
 
 pub view Steps() {
   // Until there's a recording, the later steps have nothing to show.
-  live closed = Step.all.filter(step => step != :typing and session.recordings.is_empty())
+  live closed = Step.all.filter(step => step != :typing and not session.has_recordings)
 
   <tabs.Tabs
     id="steps"
