@@ -1,5 +1,5 @@
 import test_tabs { BrowserTab, css, open_blank_tab, open_tab, wait }
-import ./hands { choose, read_all, strike, type_shakily, type_steadily }
+import ./hands { choose, keep, keep_each, listed, read_all, strike, type_shakily, type_steadily }
 
 with test_tabs
 
@@ -149,6 +149,41 @@ test "no step has a slider, or anything else to drag" {
 test "random use never breaks the page" {
   set_time_limit(120s)
   tab = open_tab("/")
+  type_shakily(tab)
+  tab.run_random_steps(120)
+}
+
+test "with seven recordings, every step still fits the screen, and every button is large" {
+  set_time_limit(120s)
+  tab = open_tab("/")
+  tab.resize(each(390, 1280), 800)
+  keep_each(tab, ["a+l", "t+h", "a+d", "a+", "t+", "a+"])
+  type_shakily(tab)
+  keep(tab)
+  for next in ["2. Check", "3. Compare", "4. Set up", "1. Type"] {
+    expect not tab.overflows_horizontally(css("html, .grid > div, .fixes > div"))
+    expect tab.bounding_boxes(css("button")).all(box => box.width >= 44.0 and box.height >= 50.0)
+    choose(tab, next)
+  }
+}
+
+test "the keyboard alone keeps, chooses and removes a recording" {
+  set_time_limit(120s)
+  tab = open_tab("/")
+  type_steadily(tab, "all")
+  use(tab, "Keep this and type another", key: "space")
+  type_steadily(tab, "three")
+  use(tab, "I’m done typing")
+  use(tab, "Recording 2", key: "left")
+  expect read_all(tab, ".inspector h3") == ["Press 1 of 3: “a”"]
+  for target in ["Remove recording 1", "Remove it"] { use(tab, target) }
+  expect listed(tab) == ["three"]
+}
+
+test "random use never breaks the page, with recordings kept" {
+  set_time_limit(120s)
+  tab = open_tab("/")
+  keep_each(tab, ["a+ll", "thre+"])
   type_shakily(tab)
   tab.run_random_steps(120)
 }

@@ -1,5 +1,11 @@
+import json { Json }
 import test_tabs { css, open_blank_tab, open_tab, role, wait }
 import ../hands { choose, keep, keep_each, listed, read_all, type_shakily, type_slowly }
+import ../rules/filter { no_filter }
+import ../rules/label { Label }
+import ../rules/model { Touch, labels_of, presses_of, send }
+import ../rules/press { Press, text_of }
+import ../state/shelf { Kept }
 
 with test_tabs
 
@@ -128,4 +134,37 @@ test "work that was saved before recordings could be kept opens as the current t
   expect read_all(tab, ".typed-text") == ["a"] and tab.has_text(css(".passage"), "little butter")
   keep(tab)
   expect listed(tab) == ["a"] and tab.has_text(css(".passage"), "all week the bees")
+}
+
+test "a kept recording replays in a later tab just as it was typed, with any key still down" {
+  tab = open_tab("/")
+  for key in ["é", "ctrl+alt+@", "ж", "shift+a", `"`, `\`] { tab.press(key) }
+  type_shakily(tab)
+  tab.key_down("k")
+  keep(tab)
+  tab.key_repeat("k")
+  expect tab.is_visible("Just start typing.")
+  tab.close()
+  later = open_tab("/")
+  for target in ["3. Compare", "Every filter off"] { choose(later, target) }
+  expect read_all(later, ".screen") == [`é@жA"\aall wqeek theeek`]
+  for target in ["2. Check", "Press 21, “k”, Other slip"] { choose(later, target) }
+  expect later.has_text(css(".evidence"), "Down for 500 ms")
+}
+
+data Saved is Json { presses: List<Press>, corrections: Map<Size, Label> }
+type Touches = List<Touch> where 1 <= it.size <= 12
+
+test "any typing is stored with every press, time and correction as it was" (touches: Touches) {
+  set_time_limit(5m)
+  typing = Saved { presses: presses_of(touches), corrections: labels_of(touches) }
+  tab = open_blank_tab()
+  tab.store(:tab, "session", json.encode(typing))
+  tab.visit("/")
+  keep(tab)
+  tab.reload()
+  texts = tab.stored_keys(:unsent).filter_map(key => tab.stored(:unsent, key))
+  expect texts.map(text => json.decode<Kept>(text)).map(it => (it.presses, it.corrections))
+    == [(typing.presses, typing.corrections)]
+  expect listed(tab) == [text_of(send(typing.presses, no_filter).map(it => it.letter))]
 }

@@ -18,4 +18,11 @@ ul {
 }
 
 .in-word { display: block; font: 1.3rem var(--font-typed); overflow-wrap: anywhere }
-mark { padding: 0 0.1em; border-radius: 0.2em; background: var(--destructive); color: var(--sheet) }
+
+mark {
+  padding: 0 0.1em;
+  border-radius: 0.2em;
+  background: var(--destructive);
+  color: var(--sheet);
+  print-color-adjust: exact;
+}

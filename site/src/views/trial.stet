@@ -15,8 +15,8 @@ pub view Trial(recordings: [Recording], trial: Outcome?) {
     <div>
       <h3>"A trial on fresh typing"</h3>
       <p class="muted">
-        "This isn’t your advice, so don’t set your computer by it. "
-        "It shows how well advice from earlier typing holds up later."
+        "This isn’t your advice, which is above. "
+        "It only checks how well settings from your earlier typing would have held up."
       </p>
     </div>
     <p class="finding">
