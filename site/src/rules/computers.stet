@@ -39,8 +39,8 @@ pub fn Computer.advice(self, samples: [Sample]) -> Recommendation {
 
   // On each recording, it's never worse than no filtering, and nobody has to retype more than one
   // in five of the letters that they meant.
-  claim every sample in samples {
-    outcome = Outcome(sample, result.best.filter)
+  claim every i, sample in samples {
+    outcome = result.best.outcomes[i]
     outcome.fixes() <= Outcome(sample, no_filter).fixes()
       and 5 * outcome.to_retype <= outcome.strokes.count(stroke => sample.intends(stroke))
   }

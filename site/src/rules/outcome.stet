@@ -30,6 +30,7 @@ pub type Outcome {
   // How many letters there are to fix with no filter, which is one for each stray.
   pub readonly unfiltered: Int,
 }
+  claim @right >= 0 and @to_retype >= 0
 
 pub fn Outcome.fixes(self) -> Int { @to_delete + @to_retype }
 
@@ -97,4 +98,18 @@ proof fn kept_letters_pair_off(sample: Sample, strokes: [Stroke]) {
   claim most_in_common(shown, wanted) >= wanted.size - swallowed.size
 
   if strokes.size > 0 { kept_letters_pair_off(sample, strokes[..strokes.size - 1]) }
+}
+
+// Whichever filter an outcome is for, its `unfiltered` is what no filter would leave to fix.
+pub proof fn knows_unfiltered(sample: Sample, filter: Filter) {
+  claim Outcome(sample, filter).unfiltered == Outcome(sample, no_filter).fixes()
+
+  as_many_are_meant(sample, replay(sample.presses, filter), replay(sample.presses, no_filter))
+}
+
+proof fn as_many_are_meant(sample: Sample, a: [Stroke], b: [Stroke]) {
+  require a.map(it => (Int(it.at), Int(it.nth))) == b.map(it => (Int(it.at), Int(it.nth)))
+  claim a.count(it => sample.intends(it)) == b.count(it => sample.intends(it))
+
+  if a.size > 0 { as_many_are_meant(sample, a[..a.size - 1], b[..b.size - 1]) }
 }

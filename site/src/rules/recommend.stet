@@ -1,6 +1,6 @@
 // Chooses the filter that leaves the least to fix, of those that a person could type through.
 import ./filter { Filter, no_filter, output }
-import ./outcome { Outcome }
+import ./outcome { Outcome, knows_unfiltered }
 import ./press { Ms }
 import ./sample { Sample }
 import ./total { Total }
@@ -27,120 +27,143 @@ pub type Recommendation {
 }
 
 pub fn recommend(samples: [Sample], filters: [Filter]) -> Recommendation {
-  spec advised = result.best.filter
-  claim is_the_advice(advised, samples, filters)
-
   // Its figures and its swallowed letters are those of its own filter, on these samples.
-  claim result.best == Total(samples, advised)
+  claim result.best == Total(samples, result.best.filter)
   claim result.totals == filters.map(filter => Total(samples, filter))
+  claim result.best.filter == no_filter or filters.has(result.best.filter)
+  claim is_the_advice(result.best, Total(samples, no_filter), result.totals)
 
   // No day is sacrificed to the others. On each, it's never worse than no filtering, and nobody has
   // to retype more than one in five of the letters that they meant.
-  claim every sample in samples {
-    outcome = Outcome(sample, advised)
+  claim every i, sample in samples {
+    outcome = result.best.outcomes[i]
     outcome.fixes() <= Outcome(sample, no_filter).fixes()
       and 5 * outcome.to_retype <= outcome.strokes.count(stroke => sample.intends(stroke))
   }
 
   // Nobody is left unable to type.
-  claim if advised != no_filter {
-    any sample in samples { not output(Outcome(sample, advised).strokes).is_empty() }
+  claim if result.best.filter != no_filter {
+    any outcome in result.best.outcomes { not output(outcome.strokes).is_empty() }
   }
 
   claim result.none_suits_all
-    == (samples.size > 1
-      and (any filter in filters { lowers_total(samples, filter) })
-      and not (any filter in filters {
-        lowers_total(samples, filter) and qualifies(samples, filter)
-      }))
+    == (samples.size > 1 and none_that_lowers_qualifies(Total(samples, no_filter), result.totals))
 
   // The trial's filter is chosen without the recording that it's tried on.
   claim (result.trial is none) == (samples.size < 2)
   claim if result.trial is some(trial) {
-    last = samples.size - 1
-    is_the_advice(trial.filter, samples[..last], filters)
-      and trial == Outcome(samples[last], trial.filter)
+    trial == Outcome(samples[samples.size - 1], trial.filter)
+      and is_advised_by_first(
+        samples.size - 1,
+        trial.filter,
+        Total(samples, no_filter),
+        result.totals,
+      )
   }
 
+  off = Total(samples, no_filter)
   totals = filters.map(filter => Total(samples, filter))
+  best = best_of(off, totals)
+  prove every i, sample in samples { best.outcomes[i].unfiltered == off.outcomes[i].fixes() } by {
+    knows_unfiltered(sample, best.filter)
+  }
+
   Recommendation {
-    best: best_of(samples, totals),
-    none_suits_all: samples.size > 1
-      and totals.any(total => total.is_lower())
-      and not totals.any(total => total.is_lower() and total.qualifies()),
-    trial: trial_of(samples, totals),
+    best,
+    none_suits_all: samples.size > 1 and has_no_fit(off, totals),
+    trial: trial_of(samples, off, totals),
     totals,
   }
 }
 
-fn trial_of(samples: [Sample], totals: [Total]) -> Outcome? {
+fn has_no_fit(off: Total, totals: [Total]) -> Bool {
+  claim result == none_that_lowers_qualifies(off, totals)
+
+  totals.any(total => total.fixes() < off.fixes())
+    and not totals.any(total => total.fixes() < off.fixes() and total.qualifies())
+}
+
+fn trial_of(samples: [Sample], off: Total, totals: [Total]) -> Outcome? {
+  proved require off.filter == no_filter and off.outcomes.all(it => it.swallowed.is_empty())
+  claim (result is none) == (samples.size < 2)
+  claim if result is some(trial) {
+    trial == Outcome(samples[samples.size - 1], trial.filter)
+      and is_advised_by_first(samples.size - 1, trial.filter, off, totals)
+  }
+
   if samples.size < 2 { return none }
   last = samples.size - 1
-  earlier = best_of(samples[..last], totals.map(total => total.of_first(last)))
+  earlier = best_of(off.of_first(last), totals.map(total => total.of_first(last)))
   Outcome(samples[last], earlier.filter)
 }
 
-fn best_of(samples: [Sample], totals: [Total]) -> Total {
-  var best = Total(samples, no_filter)
-  for total in totals {
+fn best_of(off: Total, totals: [Total]) -> Total {
+  proved require off.filter == no_filter and off.outcomes.all(it => it.swallowed.is_empty())
+  claim is_the_advice(result, off, totals)
+
+  var best = off
+  for at, total in totals {
+    // No filter is the gentlest and swallows nothing, so it takes fewer fixes to beat it.
+    invariant is_the_advice(best, off, totals[..at])
+
     if total.is_usable() and is_better(total, best) { best = total }
   }
 
   best
 }
 
-pub spec fn is_the_advice(advised: Filter, samples: [Sample], filters: [Filter]) -> Bool {
+// `off` is the total for no filter, and `totals` has those for the filters that were tried.
+pub spec fn is_the_advice(best: Total, off: Total, totals: [Total]) -> Bool {
   // Nobody is told to change a setting for nothing.
-  is_worthwhile = advised == no_filter
-    or (filters.has(advised) and is_open(samples, advised) and lowers_total(samples, advised))
+  is_worthwhile =
+    best == off or (totals.has(best) and is_open(best) and all_fixes(best) < all_fixes(off))
 
-  is_worthwhile and every other in filters {
-    if is_open(samples, other) { is_as_good(samples, advised, other) }
+  is_worthwhile and every other in totals { not is_open(other) or is_as_good(best, other) }
+}
+
+// Whether a filter would be the advice, if only the first `count` recordings had been made.
+pub spec fn is_advised_by_first(count: Size, filter: Filter, off: Total, totals: [Total]) -> Bool {
+  any best: Total {
+    best.filter == filter
+      and is_the_advice(best, off.of_first(count), totals.map(total => total.of_first(count)))
   }
 }
 
+pub spec fn none_that_lowers_qualifies(off: Total, totals: [Total]) -> Bool {
+  (any total in totals { all_fixes(total) < all_fixes(off) })
+    and every total in totals { all_fixes(total) >= all_fixes(off) or not qualifies(total) }
+}
+
 // Whether a filter may be advised at all.
-pub spec fn is_open(samples: [Sample], filter: Filter) -> Bool {
-  qualifies(samples, filter) and any sample in samples { count_meant(sample, filter) > 0 }
+pub spec fn is_open(total: Total) -> Bool {
+  qualifies(total) and any outcome in total.outcomes { count_meant(outcome) > 0 }
 }
 
 // Whether, on every recording, a filter leaves no more to fix than none does, and at least four
 // fifths of what was meant needs no retyping.
-pub spec fn qualifies(samples: [Sample], filter: Filter) -> Bool {
-  every sample in samples {
-    (outcome, meant) = (Outcome(sample, filter), count_meant(sample, filter))
-    outcome.fixes() <= Outcome(sample, no_filter).fixes()
-      and 5 * (meant - outcome.to_retype) >= 4 * meant
+pub spec fn qualifies(total: Total) -> Bool {
+  every outcome in total.outcomes {
+    outcome.to_delete + outcome.to_retype <= outcome.unfiltered
+      and 5 * (count_meant(outcome) - outcome.to_retype) >= 4 * count_meant(outcome)
   }
 }
 
-pub spec fn count_meant(sample: Sample, filter: Filter) -> Int {
-  Outcome(sample, filter).strokes.count(stroke => sample.intends(stroke))
+// `Outcome.new` claims that this is how many letters the labels say were meant.
+pub spec fn count_meant(outcome: Outcome) -> Int { outcome.right + outcome.to_retype }
+
+pub spec fn all_fixes(total: Total) -> Int {
+  total.outcomes.sum(outcome => outcome.to_delete + outcome.to_retype)
 }
 
-pub spec fn all_fixes(samples: [Sample], filter: Filter) -> Int {
-  samples.sum(sample => Outcome(sample, filter).fixes())
-}
-
-pub spec fn all_swallowed(samples: [Sample], filter: Filter) -> Int {
-  samples.sum(sample => Outcome(sample, filter).swallowed.size)
-}
-
-pub spec fn lowers_total(samples: [Sample], filter: Filter) -> Bool {
-  all_fixes(samples, filter) < all_fixes(samples, no_filter)
+pub spec fn all_swallowed(total: Total) -> Int {
+  total.outcomes.sum(outcome => outcome.swallowed.size)
 }
 
 // Whether `a` leaves less to fix, or as little while swallowing fewer letters, or else is gentler.
-pub spec fn is_as_good(samples: [Sample], a: Filter, b: Filter) -> Bool {
-  if all_fixes(samples, a) != all_fixes(samples, b) {
-    return all_fixes(samples, a) < all_fixes(samples, b)
-  }
-
-  if all_swallowed(samples, a) != all_swallowed(samples, b) {
-    return all_swallowed(samples, a) < all_swallowed(samples, b)
-  }
-
-  is_as_gentle(a, b)
+pub spec fn is_as_good(a: Total, b: Total) -> Bool {
+  if all_fixes(a) != all_fixes(b) { return all_fixes(a) < all_fixes(b) }
+  if all_swallowed(a) != all_swallowed(b) { return all_swallowed(a) < all_swallowed(b) }
+  is_as_gentle(a.filter, b.filter)
 }
 
 pub spec fn is_as_gentle(a: Filter, b: Filter) -> Bool {

@@ -21,6 +21,7 @@ pub fn Total.new(samples: [Sample], filter: Filter) -> Total {
 // The total for just the first few recordings, which needn't be replayed again.
 pub fn Total.of_first(self, count: Size) -> Total {
   require count <= @outcomes.size
+  claim result.filter == @filter and result.outcomes == @outcomes[..count]
 
   Total { filter: @filter, outcomes: @outcomes[..count] }
 }
@@ -30,8 +31,6 @@ pub fn Total.fixes(self) -> Int { @outcomes.sum(outcome => outcome.fixes()) }
 pub fn Total.unfiltered(self) -> Int { @outcomes.sum(outcome => outcome.unfiltered) }
 
 pub fn Total.swallowed(self) -> Int { @outcomes.sum(outcome => outcome.swallowed.size) }
-
-pub fn Total.is_lower(self) -> Bool { @fixes() < @unfiltered() }
 
 pub fn Total.qualifies(self) -> Bool { @outcomes.all(outcome => not outcome.rules_out()) }
 

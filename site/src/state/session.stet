@@ -142,6 +142,8 @@ pub fn key_down(event: KeyEvent) {
 pub fn key_up(event: KeyEvent) { keys.record_up(edit @recorder, event) }
 
 pub fn start_over() {
+  claim Storage.set never called
+
   @recorder = Recorder()
   @corrections = Map()
   @tried_to_erase = false
@@ -155,6 +157,8 @@ pub fn change_passage() {
 
 // If it's refused, it stays as the current typing.
 pub fn keep() -> Refusal? {
+  claim before start_over() { shelf.keep returned none }
+
   refusal = shelf.keep(@passage, @recorder.presses_at(keys.now()), @corrections)
   if refusal is none {
     start_over()

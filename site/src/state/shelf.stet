@@ -32,6 +32,10 @@ pub live is_full = @kept.size >= most_kept
 pub live next_passage = @kept.last().map(((_, last)) => last.passage.next()) else Passage.garden
 
 pub fn keep(passage: Passage, presses: [Press], corrections: Map<Size, Label>) -> Refusal? {
+  // A recording is only said to be kept if the browser stored it, and none is erased to make room.
+  claim if result is none { Storage.set returned true }
+  claim before Storage.set(_, _, text) { text is not none }
+
   // A tab that was asleep may not have heard what the others kept.
   @kept = read_all()
   if @is_full { return :too_many }
@@ -43,6 +47,8 @@ pub fn keep(passage: Passage, presses: [Press], corrections: Map<Size, Label>) -
 // Returns false if the browser won't store the correction, or another tab has removed the
 // recording.
 pub fn relabel(key: Str, at: Size, label: Label) -> Bool {
+  claim before Storage.set(_, written, text) { written == key and text is not none }
+
   @kept = read_all()
   var recording = read(key) else return false
   recording.corrections[at] = label
@@ -50,6 +56,8 @@ pub fn relabel(key: Str, at: Size, label: Label) -> Bool {
 }
 
 pub fn remove(key: Str) {
+  claim before Storage.set(_, erased, _) { erased == key }
+
   // If the browser refuses, the recording is still listed.
   _ = Storage.set(:unsent, key, none)
   @kept = read_all()
