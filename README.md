@@ -28,31 +28,38 @@ The proofs are about values, and about calls that finish. None says what the pag
 - Left out: the repeats of a key that the recorder doesn't hold as down, as when it went down before recording began, or with Ctrl. A letter with Alt is always recorded, since a Mac types that way, though on Windows and Linux it's a shortcut.
 - Only tested: that the page hands its events to the recorder, the limit of 1,500 letters, the events' times, telling keys apart when the browser doesn't name them, and the saving. Other layouts were tested with made-up events, and not with real keyboards.
 
-**The recommendation is never worse on the recorded sample than no filtering.**
+**A kept recording replays as it was typed, and only goes when the person says so.**
 
-- Proved, for any recording and any labels: that rule itself, on the Compare step and for each computer. A filter is only advised if it's strictly better than none.
-- Proved: a filter is only advised if at least four fifths of what was meant needs no retyping, on the Compare step and for each computer.
-- Proved: the search advises no filter if nothing was meant. Otherwise, of the filters that it's given and that spare four fifths, none leaves less to fix, and a tie goes as described below.
+- Proved: the current typing is only cleared by keeping once the browser has said that it's stored. Keeping, correcting and starting over never delete anything from the browser's storage, and correcting or removing a recording touches no other's key. These rest on Stet's experimental model of a page.
+- Only tested: that what's stored has every press, time and correction, on generated typing, and that it replays in a later tab. So are the limit of six, the order, that a new recording gets a key of its own, that both ways of removing ask first, and two tabs at once.
+- Tried by hand in Chromium: killing the browser, really filling its storage, and two tabs keeping at the same instant.
+
+**The recommendation is never worse on any one recording than no filtering.**
+
+- Proved, for any recordings and any labels: that rule itself, on the Compare step and for each computer. A filter is only advised if its total is strictly better than none's. Each recording's figures are those that it would have alone.
+- Proved: a filter is only advised if at least four fifths of what was meant in each recording needs no retyping, on the Compare step and for each computer.
+- Proved: the search advises no filter if nothing was meant in any recording. Otherwise, of the filters that it's given and that qualify, none leaves less to fix in total, and a tie goes as described below. It finds that no setting suits them all just when the rule below says so.
+- Proved: there's a trial just when there are several recordings. Its filter is what the search would advise without the last, and its figures and swallowed letters are that filter's on the last.
 - Proved: "to fix" is the fewest letters to delete or type, to turn what reaches the screen into what the labels say was meant. A corrected label always overrides the page's guess.
 - Proved: a computer is only advised settings that it offers, going by the list below.
 - Only tested: following the typing past skipped words. That's tried for every stretch of words in each sentence, and on generated shaky copies that skip none, which it mustn't misread more.
-- Only tested: that the search is given every choice, the quality of the guesses, the grid's shading, and the plots. So is that following a computer's directions gives just the advised filter, which is tried for every filter that can be advised.
+- Only tested: that the search is given every choice, the quality of the guesses, the grid's shading, the marks on recordings that rule a pair out, the warning of a rough guess, and the plots. The advice and the trial are also compared with a plain model, on generated recordings. It's only tested, too, that following a computer's directions gives just the advised filter, which is tried for every filter that can be advised.
 
 **Intended letters that it would swallow are always shown.**
 
 - Proved: each replayed letter is tied to its own press, as that press's first letter or a particular repeat. The intended letters are all those of a "meant" press, the first two of one that was "held for a double", and the first of one that was "held too long".
 - Proved: a letter is blocked just when one of the three settings calls for it, and the cause that's kept with it is true. A press that's held long enough, and comes late enough after the same key, always types its letter.
-- Proved: a recommendation lists exactly the intended letters that its replay blocks, and the replay leaves no more letters to retype than it lists.
+- Proved: for each recording, a recommendation lists exactly the intended letters that its replay blocks, and the replay leaves no more letters to retype than it lists.
 - Proved: the page never guesses three "other slips" in one run of presses that have no place in the sentence. What it guesses for them instead is only tested.
 - "Intended" goes by the labels, in the sentence or out of it. A letter that's wrongly guessed to be a stray isn't listed until its label is corrected.
-- Only tested: that the page draws the whole list, on a phone, a desktop and paper, and the word and the reason that it gives for each letter. The replay and its list are also compared with a plain filter, on generated recordings.
+- Only tested: that the page draws the whole list, each letter under its own recording, on a phone, a desktop and paper, and the word and the reason that it gives for each letter. The replay and its list are also compared with a plain filter, on generated recordings.
 
-**Nothing requires dragging or double-clicking.** This is only tested: the tests go through every step by single clicks, and again by keyboard alone. Once a button or a tab has acted, all of them ignore clicks for 0.4 seconds, which is tried with each kind of control on every step. That a brushed key or a second click doesn't take the focus from the typing is tested too. So is that one press of an arrow key moves one tab, however long it's held, and that the focus stays with that tab.
+**Nothing requires dragging or double-clicking.** This is only tested: the tests go through every step by single clicks, and again by keyboard alone. Once a button or a tab has acted, all of them ignore clicks for 0.4 seconds, which is tried with each kind of control on every step. That a brushed key or a second click doesn't take the focus from the typing is tested too. So is that one press of an arrow key moves one tab, however long it's held, and that the focus stays with that tab. Stet's pages press a button just once for a held Enter or Space, which is tested too.
 
 ## Several recordings
 
 - **Six can be kept,** each with its corrections and the date and time of keeping. A seventh is refused with the reason, and so is one that the browser won't store. Either stays as the current typing. The example is shown alone, and can't be kept.
-- **The list** numbers them in the order that they were kept, with any current typing last. Any can be corrected on Check, or replayed and plotted on Compare. Every step is open while there's any.
+- **The list** is at the foot of every step. It numbers them in the order that they were kept, with any current typing last. Any can be corrected on Check, or replayed and plotted on Compare. Every step is open while there's any.
 - **An empty recording is on the sentence after the last kept one's,** even if another tab kept that. The first letter, or "Another sentence", settles its sentence, and "Start over" stays on it.
 - **A kept recording only goes** by "Remove" or "Forget everything", which both ask first. Forgetting also takes this tab's current typing and the chosen computer, but not another tab's current typing. "Start over" erases only the current typing.
 - **A filter qualifies** if, on every recording, it leaves no more to fix than no filter, and spares four fifths of what was meant. A recording in which nothing was meant passes that floor. Each is labeled and replayed by itself.
@@ -80,6 +87,9 @@ The proofs are about values, and about calls that finish. None says what the pag
 
 ## Limits
 
+- **Recordings are kept in one browser,** and go if its site data is cleared, or a private window is closed. A correction that the browser won't store is refused, and the page says so.
+- **A browser has no lock on its storage.** If two tabs each keep a sixth recording within a few milliseconds, both stay, and no more can be kept until there are five.
+- **Compare opens in about 0.2 seconds** with seven ordinary sentences. With all seven at the limit of 1,500 letters, it takes about 6, and so does Set up for Linux.
 - **The computers' choices haven't been checked on real machines.** They and their directions were written from memory, and the real filters may differ in detail from the one modeled here. A Mac's slider has no numbers, so its hold can only be set roughly.
 - **The repeats of a key that went down with Ctrl** aren't recorded, even once Ctrl has come up.
 - **A key that repeats after another has come between** starts a new press, to keep the letters in order. That press is usually guessed to be a bounce.
@@ -92,4 +102,4 @@ The page uses the look, icons, tabs, dialog and extra/data_table. It leaves thes
 - extra/diff_view marks words and lines, and the replay has to mark each press with its fate.
 - Tooltips need a pointer that rests, and toasts go away by themselves. Neither suits a tremor.
 - extra/zoomable is worked mainly by dragging, and shortcuts would be set off by stray presses.
-- `dialog.confirm` has its own buttons, which a bouncing click could press, so the one question is an `AlertDialog`.
+- `dialog.confirm` has its own buttons, which a bouncing click could press, so each question is an `AlertDialog`.
