@@ -30,9 +30,9 @@ The proofs are about values, and about calls that finish. None says what the pag
 
 **A kept recording replays as it was typed, and only goes when the person says so.**
 
-- Proved: the current typing is only cleared by keeping once the browser has said that it's stored. Keeping, correcting and starting over never delete anything from the browser's storage, and correcting or removing a recording touches no other's key. These rest on Stet's experimental model of a page.
+- Proved: keeping only clears the current typing once the browser has said that it's stored. Keeping, correcting and starting over never delete anything from the browser's storage, and correcting or removing a recording touches no other's key. These rest on Stet's experimental model of a page.
 - Only tested: that what's stored has every press, time and correction, on generated typing, and that it replays in a later tab. So are the limit of six, the order, that a new recording gets a key of its own, that both ways of removing ask first, and two tabs at once.
-- Tried by hand in Chromium: killing the browser, really filling its storage, and two tabs keeping at the same instant.
+- Tried once in Chromium, outside the tests: killing the browser, really filling its storage, and two tabs keeping at the same instant.
 
 **The recommendation is never worse on any one recording than no filtering.**
 

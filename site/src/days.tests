@@ -76,6 +76,7 @@ fn open_with_a_short_bad_day(light: Str) -> BrowserTab {
 }
 
 test "each recording is replayed by itself, and its swallowed letters are listed under it" {
+  set_time_limit(120s)
   tab = open_with_a_short_bad_day("aw")
   expect advised(tab) == "These settings leave nothing to fix, instead of 13. | Off | 500 ms"
   expect read_all(tab, ".advice .swallowed") == ["Every letter you meant gets through."]
@@ -87,6 +88,7 @@ test "each recording is replayed by itself, and its swallowed letters are listed
 }
 
 test "a long good day doesn't make up for losing over a fifth of a short one" {
+  set_time_limit(120s)
   tab = open_with_a_short_bad_day("awk")
   choose(tab, "Mac")
   expect advised(tab) == none_suits

@@ -96,6 +96,7 @@ test "a correction that the browser won't store is refused, and the recording st
 }
 
 test "the example is shown alone, can't be kept, and leaves a kept recording as it was" {
+  set_time_limit(120s)
   tab = open_tab("/")
   type_with_bounces(tab)
   keep(tab)

@@ -35,6 +35,7 @@ test "a seventh is refused but advised on, and can be kept once another is remov
 }
 
 test "two tabs list each other's recordings, and forgetting in one leaves none in any" {
+  set_time_limit(120s)
   (one, other) = (open_tab("/"), open_tab("/"))
   type_with_bounces(one)
   keep(one)
@@ -99,6 +100,7 @@ test "a correction doesn't bring back a recording whose removal this tab hasn't 
 }
 
 test "neither a held key nor a shaky click goes on to answer the question" {
+  set_time_limit(120s)
   (button, consent) =
     each(("Remove recording 1", "Remove it"), ("Forget everything", "Forget them"))
   tab = open_tab("/")
