@@ -1,13 +1,13 @@
 # Meant and Typed
 
-A page for someone whose hands shake. It finds the keyboard filter settings that remove their stray presses while sparing their double letters. It needs a keyboard with real keys. There's no server. Kept recordings and the chosen computer stay in the browser, and outlast closing it. The current typing stays in its tab, where it outlasts a reload.
+A page for someone whose hands shake. It finds the keyboard filter settings that remove their stray presses while sparing their double letters. It needs a keyboard with real keys. There's no server. Kept recordings, the chosen computer and the switch that favors the newest recording stay in the browser, and outlast closing it. The current typing stays in its tab, where it outlasts a reload.
 
 1. **Type** a sentence, leaving the mistakes in. Or press "See an example".
 2. **Check** the labels that the page gave your presses, and correct any with the large buttons.
 3. **Compare** the recommended minimum hold and repeat delay with every other pair, and watch your typing replayed through each.
 4. **Set up** your computer with the best of the settings that it offers, after trying them in a practice box.
 
-A tremor changes daily, so press "Keep this and type another", and come back on other days. One advice then covers all the recordings.
+A tremor changes daily, so press "Keep this and type another", and come back on other days. One advice then covers all the recordings. If your hands have changed, turn on "Favor my newest recording".
 
 It's written in Stet, whose pages are experimental. It has only been tried in Chromium, with simulated typing.
 
@@ -61,11 +61,20 @@ The proofs are about values, and about calls that finish. None says what the pag
 - **Six can be kept,** each with its corrections and the date and time of keeping. A seventh is refused with the reason, and so is one that the browser won't store. Either stays as the current typing. The example is shown alone, and can't be kept.
 - **The list** is at the foot of every step. It numbers them in the order that they were kept, with any current typing last. Any can be corrected on Check, or replayed and plotted on Compare. Every step is open while there's any.
 - **An empty recording is on the sentence after the last kept one's,** even if another tab kept that. The first letter, or "Another sentence", settles its sentence, and "Start over" stays on it.
-- **A kept recording only goes** by "Remove" or "Forget everything", which both ask first. Forgetting also takes this tab's current typing and the chosen computer, but not another tab's current typing. "Start over" erases only the current typing.
+- **A kept recording only goes** by "Remove" or "Forget everything", which both ask first. Forgetting also takes this tab's current typing and the chosen computer, and turns the switch off, but leaves another tab's current typing. "Start over" erases only the current typing, and its question is declined by "Don't erase".
 - **A filter qualifies** if, on every recording, it leaves no more to fix than no filter, and spares four fifths of what was meant. A recording in which nothing was meant passes that floor. Each is labeled and replayed by itself.
-- **The advice** is the qualifying filter with the least to fix in total, if that beats no filter and something was meant. With several recordings, if filters lower the total but none of those qualifies, the page says that no setting suits them all. It's called a rough guess only if every recording is under half copied.
+- **The advice** is the qualifying filter with the least to fix in total, unless the newest is favored, if that beats no filter and something was meant. With several recordings, if filters lower the total but none of those qualifies, the page says that no setting suits them all. It's called a rough guess only if every recording is under half copied.
 - **The grid** gives totals, and never shades a pair as better unless it qualifies. Dark green leaves at most a quarter of the fixes. Any recording that rules out the chosen pair is marked.
 - **The trial** takes the advice from all but the last recording, and shows how it does on the last. With one recording there's no trial, and the page invites another day's typing.
+
+## Favoring the newest recording
+
+- **The switch** "Favor my newest recording" is just above the advice on Compare and Set up, when there are two or more recordings. It starts off, and says "On" or "Off". Every tab shares it, and it outlasts closing the browser. With one recording or the example it's hidden and has no effect, but keeps its setting. It changes no recording and no label.
+- **The newest** is the last in the list, whether it's kept or is the current typing, and whichever is being replayed.
+- **While it's on,** the advice is the qualifying filter with the least to fix on the newest recording, on Compare and for each computer. A tie goes to the least in total, and then as any other tie does. So it never leaves more to fix on the newest than with the switch off. The older recordings still decide which filters qualify.
+- **The star, "Recommended", the practice box and the directions** follow that advice, while the headline and the grid still give totals. What's already in the practice box is filtered afresh.
+- **A line under the headline** names the favored recording, and gives its fixes with and without the advice, even if the advice is no filter. The line is printed, and the switch isn't.
+- **The trial** favors the last recording but one.
 
 ## What was decided
 
