@@ -47,7 +47,7 @@ test "a shaky click on Start over can't go on to erase the typing" {
   choose(tab, "Start over")
   tab.click("Erase it")
   expect tab.count(role(:dialog)) == 1
-  choose(tab, "Keep it")
+  choose(tab, "Don’t erase")
   expect read_all(tab, ".typed-text") == ["aall wqeek theee"]
 }
 
@@ -81,7 +81,7 @@ test "no brushed key or shaky click makes either box lose the typing that follow
       expect_typing_goes_on(tab, next)
     }
 
-    detour: List<Text> = if is_practice { ["Clear"] } else { ["Start over", "Keep it"] }
+    detour: List<Text> = if is_practice { ["Clear"] } else { ["Start over", "Don’t erase"] }
     for target in detour { click(tab, target, is_shaky) }
     expect_typing_goes_on(tab, next)
   }

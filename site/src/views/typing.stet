@@ -98,7 +98,7 @@ view StartOver() {
   <Asking
     name="Start over"
     question="Erase your current typing and start over?"
-    refusal="Keep it"
+    refusal="Don’t erase"
     consent="Erase it"
     on.consent={session.start_over()}
   >

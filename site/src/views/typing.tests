@@ -57,7 +57,7 @@ test "after keeping the typing, a space is typed, and doesn't ask again" {
   tab = open_tab("/")
   type_steadily(tab, "all")
   choose(tab, "Start over")
-  choose(tab, "Keep it")
+  choose(tab, "Don’t erase")
   wait(1s)
   type_steadily(tab, " week")
   expect read_all(tab, ".typed-text") == ["all week"]
@@ -76,7 +76,7 @@ test "starting over asks first" {
   tab = open_tab("/")
   type_steadily(tab, "all")
   choose(tab, "Start over")
-  choose(tab, "Keep it")
+  choose(tab, "Don’t erase")
   expect read_all(tab, ".typed-text") == ["all"]
   choose(tab, "Start over")
   choose(tab, "Erase it")
