@@ -4,7 +4,7 @@ import json { Json }
 import ./filter { Filter, no_filter }
 import ./outcome { Outcome }
 import ./press { Ms }
-import ./recommend { Recommendation, all_filters, hold_choices, pairs, recommend }
+import ./recommend { Favor, Recommendation, all_filters, hold_choices, pairs, recommend }
 import ./sample { Sample }
 import ./total { Total }
 
@@ -32,17 +32,21 @@ pub spec fn offers(computer: Computer, filter: Filter) -> Bool {
 
 pub fn Computer.advice(self, samples: [Sample]) -> Recommendation {
   // Nobody is sent looking for a setting that their computer doesn't have.
-  claim offers(self, result.best.filter)
+  claim every favor: Favor { offers(self, result.best(favor).filter) }
 
   // It has its own filter's swallowed letters, for every recording.
-  claim result.best == Total(samples, result.best.filter)
+  claim every favor: Favor {
+    result.best(favor) == Total(samples, result.best(favor).filter)
+  }
 
   // On each recording, it's never worse than no filtering, and nobody has to retype more than one
   // in five of the letters that they meant.
-  claim every i, sample in samples {
-    outcome = result.best.outcomes[i]
-    outcome.fixes() <= Outcome(sample, no_filter).fixes()
-      and 5 * outcome.to_retype <= outcome.strokes.count(stroke => sample.intends(stroke))
+  claim every favor: Favor {
+    every i, sample in samples {
+      outcome = result.best(favor).outcomes[i]
+      outcome.fixes() <= Outcome(sample, no_filter).fixes()
+        and 5 * outcome.to_retype <= outcome.strokes.count(stroke => sample.intends(stroke))
+    }
   }
 
   recommend(samples, @filters())

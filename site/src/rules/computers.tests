@@ -22,7 +22,7 @@ fn advised_hold(computer: Computer, meant_ms: Ms) -> Ms {
     tap('r', 50, hold_ms: 180),
     tap('e', 900, hold_ms: meant_ms),
   ]
-  computer.advice([Sample("te", presses)]).best.filter.hold_ms
+  computer.advice([Sample("te", presses)]).best(:everything).filter.hold_ms
 }
 
 test "a hold that Windows lacks gives way to its next one, unless that would swallow the typing" {

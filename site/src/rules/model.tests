@@ -119,7 +119,7 @@ pub fn mark(touches: [Touch], filter: Filter) -> Marks {
 }
 
 // The advice for several days' typing, and whether to say that no setting suits them all.
-pub fn advise(days: [List<Touch>], filters: [Filter]) -> (Filter, Bool) {
+pub fn advise(days: [List<Touch>], filters: [Filter], favors_newest: Bool = false) -> (Filter, Bool) {
   off = Filter {}
   if days.all(day => mark(day, off).meant == 0) { return (off, false) }
   lowering =
@@ -131,6 +131,7 @@ pub fn advise(days: [List<Touch>], filters: [Filter]) -> (Filter, Bool) {
 
   best = qualifying.min_by(
     filter => (
+      if favors_newest { mark(days[days.size - 1], filter).fixes } else { 0 },
       days.sum(day => mark(day, filter).fixes),
       days.sum(day => lost(day, filter).size),
       filter.stops_repeats,

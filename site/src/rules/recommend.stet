@@ -16,64 +16,95 @@ pub fn pairs(holds: [Ms], delays: [Ms], stops_repeats: Bool = false) -> List<Fil
   holds.flat_map(hold_ms => delays.map(delay_ms => Filter { hold_ms, delay_ms, stops_repeats }))
 }
 
+// Whether the advice goes by the least to fix in all the recordings, or on the newest, which is
+// last.
+pub type Favor = everything | newest
+
+// It has the advice for either favor, so that changing that replays nothing. A page that was busy
+// replaying would hear the bounce of a click too late to ignore it, and change straight back.
 pub type Recommendation {
   // What each of the filters that were tried would do.
   pub readonly totals: List<Total>,
-  pub readonly best: Total,
   // Whether filters lower the total of several recordings, but none of those qualifies.
   pub readonly none_suits_all: Bool,
-  // How the advice from all but the last recording does on the last.
-  pub readonly trial: Outcome?,
+  for_everything: Pick,
+  for_newest: Pick,
+}
+
+type Pick { best: Total, trial: Outcome? }
+
+pub fn Recommendation.best(self, favor: Favor) -> read Total {
+  if favor == :newest { @for_newest.best } else { @for_everything.best }
+}
+
+// How the advice from all but the last recording does on the last.
+pub fn Recommendation.trial(self, favor: Favor) -> read Outcome? {
+  if favor == :newest { @for_newest.trial } else { @for_everything.trial }
 }
 
 pub fn recommend(samples: [Sample], filters: [Filter]) -> Recommendation {
+  spec unfiltered = Total(samples, no_filter)
+
   // Its figures and its swallowed letters are those of its own filter, on these samples.
-  claim result.best == Total(samples, result.best.filter)
   claim result.totals == filters.map(filter => Total(samples, filter))
-  claim result.best.filter == no_filter or filters.has(result.best.filter)
-  claim is_the_advice(result.best, Total(samples, no_filter), result.totals)
+  claim every favor: Favor {
+    best = result.best(favor)
+    best == Total(samples, best.filter) and (best.filter == no_filter or filters.has(best.filter))
+  }
+
+  claim every favor: Favor {
+    is_the_advice(result.best(favor), favor, unfiltered, result.totals)
+  }
 
   // No day is sacrificed to the others. On each, it's never worse than no filtering, and nobody has
   // to retype more than one in five of the letters that they meant.
-  claim every i, sample in samples {
-    outcome = result.best.outcomes[i]
-    outcome.fixes() <= Outcome(sample, no_filter).fixes()
-      and 5 * outcome.to_retype <= outcome.strokes.count(stroke => sample.intends(stroke))
+  claim every favor: Favor {
+    every i, sample in samples {
+      outcome = result.best(favor).outcomes[i]
+      outcome.fixes() <= Outcome(sample, no_filter).fixes()
+        and 5 * outcome.to_retype <= outcome.strokes.count(stroke => sample.intends(stroke))
+    }
   }
 
   // Nobody is left unable to type.
-  claim if result.best.filter != no_filter {
-    any outcome in result.best.outcomes { not output(outcome.strokes).is_empty() }
+  claim every favor: Favor {
+    if result.best(favor).filter != no_filter {
+      any outcome in result.best(favor).outcomes { not output(outcome.strokes).is_empty() }
+    }
   }
 
   claim result.none_suits_all
-    == (samples.size > 1 and none_that_lowers_qualifies(Total(samples, no_filter), result.totals))
+    == (samples.size > 1 and none_that_lowers_qualifies(unfiltered, result.totals))
 
   // The trial's filter is chosen without the recording that it's tried on.
-  claim (result.trial is none) == (samples.size < 2)
-  claim if result.trial is some(trial) {
-    trial == Outcome(samples[samples.size - 1], trial.filter)
-      and is_advised_by_first(
-        samples.size - 1,
-        trial.filter,
-        Total(samples, no_filter),
-        result.totals,
-      )
+  claim every favor: Favor { (result.trial(favor) is none) == (samples.size < 2) }
+  claim every favor: Favor {
+    if result.trial(favor) is some(trial) {
+      trial == Outcome(samples[samples.size - 1], trial.filter)
+        and is_advised_by_first(samples.size - 1, trial.filter, favor, unfiltered, result.totals)
+    }
   }
 
   off = Total(samples, no_filter)
   totals = filters.map(filter => Total(samples, filter))
-  best = best_of(off, totals)
-  prove every i, sample in samples { best.outcomes[i].unfiltered == off.outcomes[i].fixes() } by {
-    knows_unfiltered(sample, best.filter)
+  for_everything = pick(samples, :everything, off, totals)
+  for_newest = pick(samples, :newest, off, totals)
+  prove every i, sample in samples {
+    for_everything.best.outcomes[i].unfiltered == off.outcomes[i].fixes()
+      and for_newest.best.outcomes[i].unfiltered == off.outcomes[i].fixes()
+  } by {
+    knows_unfiltered(sample, for_everything.best.filter)
+    knows_unfiltered(sample, for_newest.best.filter)
   }
 
-  Recommendation {
-    best,
-    none_suits_all: samples.size > 1 and has_no_fit(off, totals),
-    trial: trial_of(samples, off, totals),
-    totals,
-  }
+  none_suits_all = samples.size > 1 and has_no_fit(off, totals)
+  Recommendation { totals, none_suits_all, for_everything, for_newest }
+}
+
+fn pick(samples: [Sample], favor: Favor, off: Total, totals: [Total]) -> Pick {
+  proved require off.filter == no_filter and off.outcomes.all(it => it.swallowed.is_empty())
+
+  Pick { best: best_of(favor, off, totals), trial: trial_of(samples, favor, off, totals) }
 }
 
 fn has_no_fit(off: Total, totals: [Total]) -> Bool {
@@ -83,49 +114,60 @@ fn has_no_fit(off: Total, totals: [Total]) -> Bool {
     and not totals.any(total => total.fixes() < off.fixes() and total.qualifies())
 }
 
-fn trial_of(samples: [Sample], off: Total, totals: [Total]) -> Outcome? {
+fn trial_of(samples: [Sample], favor: Favor, off: Total, totals: [Total]) -> Outcome? {
   proved require off.filter == no_filter and off.outcomes.all(it => it.swallowed.is_empty())
   claim (result is none) == (samples.size < 2)
   claim if result is some(trial) {
     trial == Outcome(samples[samples.size - 1], trial.filter)
-      and is_advised_by_first(samples.size - 1, trial.filter, off, totals)
+      and is_advised_by_first(samples.size - 1, trial.filter, favor, off, totals)
   }
 
   if samples.size < 2 { return none }
   last = samples.size - 1
-  earlier = best_of(off.of_first(last), totals.map(total => total.of_first(last)))
+  earlier = best_of(favor, off.of_first(last), totals.map(total => total.of_first(last)))
   Outcome(samples[last], earlier.filter)
 }
 
-fn best_of(off: Total, totals: [Total]) -> Total {
+fn best_of(favor: Favor, off: Total, totals: [Total]) -> Total {
   proved require off.filter == no_filter and off.outcomes.all(it => it.swallowed.is_empty())
-  claim is_the_advice(result, off, totals)
+  claim is_the_advice(result, favor, off, totals)
 
   var best = off
   for at, total in totals {
     // No filter is the gentlest and swallows nothing, so it takes fewer fixes to beat it.
-    invariant is_the_advice(best, off, totals[..at])
+    invariant is_the_advice(best, favor, off, totals[..at])
 
-    if total.is_usable() and is_better(total, best) { best = total }
+    if total.is_usable() and is_better(total, best, favor) { best = total }
   }
 
   best
 }
 
 // `off` is the total for no filter, and `totals` has those for the filters that were tried.
-pub spec fn is_the_advice(best: Total, off: Total, totals: [Total]) -> Bool {
+pub spec fn is_the_advice(best: Total, favor: Favor, off: Total, totals: [Total]) -> Bool {
   // Nobody is told to change a setting for nothing.
   is_worthwhile =
     best == off or (totals.has(best) and is_open(best) and all_fixes(best) < all_fixes(off))
 
-  is_worthwhile and every other in totals { not is_open(other) or is_as_good(best, other) }
+  is_worthwhile and every other in totals { not is_open(other) or is_as_good(best, other, favor) }
 }
 
 // Whether a filter would be the advice, if only the first `count` recordings had been made.
-pub spec fn is_advised_by_first(count: Size, filter: Filter, off: Total, totals: [Total]) -> Bool {
+pub spec fn is_advised_by_first(
+  count: Size,
+  filter: Filter,
+  favor: Favor,
+  off: Total,
+  totals: [Total],
+) -> Bool {
   any best: Total {
     best.filter == filter
-      and is_the_advice(best, off.of_first(count), totals.map(total => total.of_first(count)))
+      and is_the_advice(
+        best,
+        favor,
+        off.of_first(count),
+        totals.map(total => total.of_first(count)),
+      )
   }
 }
 
@@ -159,8 +201,15 @@ pub spec fn all_swallowed(total: Total) -> Int {
   total.outcomes.sum(outcome => outcome.swallowed.size)
 }
 
+pub spec fn last_fixes(total: Total) -> Int {
+  last = total.outcomes.last() else return 0
+  last.to_delete + last.to_retype
+}
+
 // Whether `a` leaves less to fix, or as little while swallowing fewer letters, or else is gentler.
-pub spec fn is_as_good(a: Total, b: Total) -> Bool {
+// If the newest recording is favored, what's left to fix on that comes before all of those.
+pub spec fn is_as_good(a: Total, b: Total, favor: Favor) -> Bool {
+  if favor == :newest and last_fixes(a) != last_fixes(b) { return last_fixes(a) < last_fixes(b) }
   if all_fixes(a) != all_fixes(b) { return all_fixes(a) < all_fixes(b) }
   if all_swallowed(a) != all_swallowed(b) { return all_swallowed(a) < all_swallowed(b) }
   is_as_gentle(a.filter, b.filter)
@@ -171,7 +220,11 @@ pub spec fn is_as_gentle(a: Filter, b: Filter) -> Bool {
   if a.hold_ms != b.hold_ms { a.hold_ms < b.hold_ms } else { a.delay_ms <= b.delay_ms }
 }
 
-fn is_better(a: Total, b: Total) -> Bool {
+fn is_better(a: Total, b: Total, favor: Favor) -> Bool {
+  if favor == :newest and a.newest_fixes() != b.newest_fixes() {
+    return a.newest_fixes() < b.newest_fixes()
+  }
+
   if a.fixes() != b.fixes() { return a.fixes() < b.fixes() }
   if a.swallowed() != b.swallowed() { return a.swallowed() < b.swallowed() }
   (x, y) = (a.filter, b.filter)

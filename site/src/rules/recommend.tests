@@ -7,7 +7,7 @@ import ./press { Press, text_of }
 import ./script { perform }
 
 fn best_for(sample: Sample, filters: [Filter]) -> Outcome {
-  recommend([sample], filters).best.outcomes[0]
+  recommend([sample], filters).best(:everything).outcomes[0]
 }
 
 fn advice(passage: Str, script: Str) -> Filter {
@@ -57,7 +57,7 @@ test "when nothing was meant, blocking all of it isn't advised" {
 
 test "a bounce that stands in for its letter counts as getting through" {
   sample = Sample("a", [tap('a', 0, hold_ms: 20), tap('a', 50)])
-  expect Computer.mac.advice([sample]).best.filter == Filter { hold_ms: 30 }
+  expect Computer.mac.advice([sample]).best(:everything).filter == Filter { hold_ms: 30 }
 }
 
 test "on Windows too, a tie leaves key repeat on, and then goes to the shorter hold" {
@@ -124,7 +124,7 @@ fn samples_of(passage: Str, scripts: [Str]) -> List<Sample> {
 // The advice for several copies of "good tea", and whether it says that none suits them all.
 fn for_all(scripts: [Str]) -> (Filter, Bool) {
   found = recommend(samples_of("good tea", scripts), all_filters)
-  (found.best.filter, found.none_suits_all)
+  (found.best(:everything).filter, found.none_suits_all)
 }
 
 expect for_all([]) == (no_filter, false)
@@ -138,12 +138,40 @@ test "a filter that would cost a good day even one letter isn't advised" {
   samples = samples_of("good tea", ["g[h]o[p]od[s] t[r]ea[s]", "good te'a"])
   found = recommend(samples, [Filter { hold_ms: 50 }])
   expect found.totals[0].outcomes.map(it => (it.fixes(), it.unfiltered)) == [(0, 5), (1, 0)]
-  expect found.best.filter == no_filter and found.none_suits_all
+  expect found.best(:everything).filter == no_filter and found.none_suits_all
 }
 
 test "a recording in which nothing was meant counts, unless nothing was meant in any" {
   expect for_all(["m'x'", "good tea"]) == (Filter { hold_ms: 50 }, false)
   expect for_all(["m'x'", "m'x'"]) == (no_filter, false)
+}
+
+// The advice for several copies of "good tea", going by them all and then favoring the newest.
+fn either_way(scripts: [Str]) -> (Filter, Filter) {
+  found = recommend(samples_of("good tea", scripts), all_filters)
+  (found.best(:everything).filter, found.best(:newest).filter)
+}
+
+// The two slips and the light e are each down for 36 ms, so a hold of 50 ms blocks them all.
+const slipped = "gx'ood tm'ea"
+const light = "g+ood te'a"
+const hold = Filter { hold_ms: 50 }
+
+expect either_way([]) == (no_filter, no_filter)
+expect either_way([slipped]) == (hold, hold)
+
+test "the newest recording outweighs several older ones, and only the last is the newest" {
+  both = Filter { hold_ms: 50, delay_ms: 100 }
+  expect either_way([slipped, slipped, light]) == (both, Filter { delay_ms: 100 })
+  expect either_way([light, slipped, slipped]) == (both, both)
+}
+
+test "of the filters that tie on the newest, the one with the least in total is advised" {
+  expect either_way([slipped, "good tea"]) == (hold, hold)
+}
+
+test "an older recording still rules out the filter that would cure the newest" {
+  expect either_way(["good te'a", slipped]) == (no_filter, no_filter)
 }
 
 type Day = List<model.Touch> where 1 <= it.size <= 8
@@ -154,16 +182,21 @@ test "the advice is what the plain model picks, for any recordings" (days: Days)
   samples = days.map(day => Sample("sad", model.presses_of(day), model.labels_of(day)))
   filters = Computer.windows.filters() + pairs([0, 50, 100], [0, 50, 150])
   found = recommend(samples, filters)
-  expect (found.best.filter, found.none_suits_all) == model.advise(days, filters)
+  expect (found.best(:everything).filter, found.none_suits_all) == model.advise(days, filters)
+  expect (found.best(:newest).filter, found.none_suits_all)
+    == model.advise(days, filters, favors_newest: true)
 }
 
 test "the trial is the plain model's advice for all but the last, marked on the last" (days: Days) {
   set_time_limit(120s)
   samples = days.map(day => Sample("sad", model.presses_of(day), model.labels_of(day)))
   filters = pairs([0, 50, 100], [0, 50, 150])
-  found = recommend(samples, filters).trial.map(it => (it.filter, it.fixes(), it.unfiltered))
+  advised = recommend(samples, filters)
   last = days.size - 1
-  (filter, _) = model.advise(days[..last], filters)
-  marks = (filter, model.mark(days[last], filter).fixes, model.mark(days[last], no_filter).fixes)
-  expect found == if last == 0 { none } else { some(marks) }
+  for favor in Favor.all {
+    found = advised.trial(favor).map(it => (it.filter, it.fixes(), it.unfiltered))
+    (filter, _) = model.advise(days[..last], filters, favors_newest: favor == :newest)
+    marks = (filter, model.mark(days[last], filter).fixes, model.mark(days[last], no_filter).fixes)
+    expect found == if last == 0 { none } else { some(marks) }
+  }
 }

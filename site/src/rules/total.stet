@@ -28,6 +28,8 @@ pub fn Total.of_first(self, count: Size) -> Total {
 
 pub fn Total.fixes(self) -> Int { @outcomes.sum(outcome => outcome.fixes()) }
 
+pub fn Total.newest_fixes(self) -> Int { @outcomes.last().map(outcome => outcome.fixes()) else 0 }
+
 pub fn Total.unfiltered(self) -> Int { @outcomes.sum(outcome => outcome.unfiltered) }
 
 pub fn Total.swallowed(self) -> Int { @outcomes.sum(outcome => outcome.swallowed.size) }

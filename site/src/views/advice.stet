@@ -12,11 +12,11 @@ pub view Advice(recordings: [Recording], advice: Recommendation) {
 
   <section class="sheet advice" aria-label="Recommendation">
     <h3>{verdict(advice)}</h3>
-    <Settings filter={advice.best.filter}/>
+    <Settings filter={advice.best(:everything).filter}/>
     if is_several {
-      <Fixes recordings={recordings} total={advice.best} heading="With this advice"/>
+      <Fixes recordings={recordings} total={advice.best(:everything)} heading="With this advice"/>
     }
-    <AllSwallowed recordings={recordings} total={advice.best}/>
+    <AllSwallowed recordings={recordings} total={advice.best(:everything)}/>
     if recordings.all(recording => recording.sample.is_thin()) {
       <p class="alert warning">
         "Less than half of {if is_several { "each" } else { "the" }} sentence was copied, "
@@ -34,7 +34,7 @@ pub view Advice(recordings: [Recording], advice: Recommendation) {
 }
 
 fn verdict(advice: Recommendation) -> Text {
-  best = advice.best
+  best = advice.best(:everything)
   if best.unfiltered() == 0 { return "There were no stray letters, so you need no filter." }
   if advice.none_suits_all {
     return "No setting suits all your recordings, so leave them off."

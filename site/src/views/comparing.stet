@@ -32,13 +32,13 @@ pub view Comparing(recordings: [Recording], shown: Recording) {
     </header>
     <Advice recordings={recordings} advice={@advice}/>
     if session.can_keep { <div class="actions"><Keep/></div> }
-    <Trial recordings={recordings} trial={@advice.trial}/>
+    <Trial recordings={recordings} trial={@advice.trial(:everything)}/>
     <Explorer
-      key={describe(@advice.best.filter)}
+      key={describe(@advice.best(:everything).filter)}
       recordings={recordings}
       shown={shown}
       totals={@advice.totals}
-      best={@advice.best.filter}
+      best={@advice.best(:everything).filter}
     />
   </div>
 }

@@ -15,7 +15,7 @@ import ./trial { Trial }
 
 pub view SettingUp(recordings: [Recording]) {
   live advice = session.computer.advice(recordings.map(recording => recording.sample))
-  live best = @advice.best
+  live best = @advice.best(:everything)
 
   <div class="step">
     <header>
@@ -51,7 +51,7 @@ pub view SettingUp(recordings: [Recording]) {
           </section>
         </div>
       }
-      <Trial recordings={recordings} trial={@advice.trial}/>
+      <Trial recordings={recordings} trial={@advice.trial(:everything)}/>
     </tabs.Panel>
   </div>
 }
