@@ -96,6 +96,13 @@ pub fn type_with_a_quick_double(tab: BrowserTab) {
   type_slowly(tab, "thre+" + Passage.harbor.text[5..])
 }
 
+// The third sentence with two bounces, and a b that's down for 40 ms.
+pub fn type_with_a_light_b(tab: BrowserTab) {
+  type_slowly(tab, "a+dd a+ little ")
+  type_slowly(tab, "b", hold: 40ms)
+  type_slowly(tab, Passage.kitchen.text[14..])
+}
+
 // The advice's headline, and then its settings.
 pub fn advised(tab: BrowserTab) -> Text { read_all(tab, ".advice :is(h3, .figure)").join(" | ") }
 

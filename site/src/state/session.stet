@@ -6,6 +6,7 @@ import ../rules/example
 import ../rules/label { Label }
 import ../rules/passages { Passage }
 import ../rules/press { Press, letters_of }
+import ../rules/recommend { Favor }
 import ../rules/recorder { Recorder }
 import ../rules/sample { Sample }
 import ./keys
@@ -39,9 +40,11 @@ data Saved is Json {
 // Each tab keeps its own work, which outlasts a reload and goes when the tab is closed.
 live saved = storage.slot("session", Saved { is_passage_settled: false }, area: :tab)
 
-// Every tab has the same computer, which outlasts closing the browser.
+// Every tab has the same computer and favor, which outlast closing the browser.
 live saved_computer = storage.slot("computer", Computer.windows, area: :unsent)
 pub live computer = @saved_computer.value
+live favors_newest = storage.slot("favors_newest", false, area: :unsent)
+pub live favor: Favor = if @favors_newest.value { :newest } else { :everything }
 
 pub var step = @saved.value.step
 var settled: Passage? = if @saved.value.is_passage_settled { @saved.value.passage } else { none }
@@ -132,6 +135,8 @@ pub fn relabel(recording: Recording, at: Size, label: Label) -> Bool {
 
 pub fn choose_computer(choice: Computer) { @saved_computer.set(choice) }
 
+pub fn set_favors_newest(is_on: Bool) { @favors_newest.set(is_on) }
+
 pub fn key_down(event: KeyEvent) {
   if event.key is "Backspace" | "Delete" { @tried_to_erase = true }
   if keys.is_part_of_typing(@recorder, event) { event.prevent_default() }
@@ -171,6 +176,7 @@ pub fn keep() -> Refusal? {
 pub fn forget_everything() {
   shelf.remove_all()
   choose_computer(:windows)
+  set_favors_newest(false)
   start_over()
   @settled = none
 }

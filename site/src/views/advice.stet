@@ -9,14 +9,15 @@ import ./words { fixes_instead_of, setting }
 
 pub view Advice(recordings: [Recording], advice: Recommendation) {
   is_several = recordings.size > 1
+  best = advice.best(session.favor)
 
   <section class="sheet advice" aria-label="Recommendation">
-    <h3>{verdict(advice)}</h3>
-    <Settings filter={advice.best(:everything).filter}/>
+    <h3>{verdict(best, advice.none_suits_all)}</h3>
+    <Settings filter={best.filter}/>
     if is_several {
-      <Fixes recordings={recordings} total={advice.best(:everything)} heading="With this advice"/>
+      <Fixes recordings={recordings} total={best} heading="With this advice"/>
     }
-    <AllSwallowed recordings={recordings} total={advice.best(:everything)}/>
+    <AllSwallowed recordings={recordings} total={best}/>
     if recordings.all(recording => recording.sample.is_thin()) {
       <p class="alert warning">
         "Less than half of {if is_several { "each" } else { "the" }} sentence was copied, "
@@ -33,10 +34,9 @@ pub view Advice(recordings: [Recording], advice: Recommendation) {
   </section>
 }
 
-fn verdict(advice: Recommendation) -> Text {
-  best = advice.best(:everything)
+fn verdict(best: Total, none_suits_all: Bool) -> Text {
   if best.unfiltered() == 0 { return "There were no stray letters, so you need no filter." }
-  if advice.none_suits_all {
+  if none_suits_all {
     return "No setting suits all your recordings, so leave them off."
   }
 

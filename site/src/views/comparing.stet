@@ -7,6 +7,7 @@ import ../state/session { Recording }
 import ./advice { Advice }
 import ./button { Button }
 import ./choosing { Choosing }
+import ./favoring { FavorSwitch }
 import ./fixes { Fixes }
 import ./grid { Grid, total_for }
 import ./keeping { Keep }
@@ -17,6 +18,7 @@ import ./words { describe }
 
 pub view Comparing(recordings: [Recording], shown: Recording) {
   live advice = recommend(recordings.map(recording => recording.sample), all_filters)
+  live best = @advice.best(session.favor).filter
 
   <div class="step">
     <header>
@@ -30,15 +32,16 @@ pub view Comparing(recordings: [Recording], shown: Recording) {
         "Set up my computer"<Icon name={icons.arrow_right}/>
       </Button>
     </header>
+    <FavorSwitch recordings={recordings}/>
     <Advice recordings={recordings} advice={@advice}/>
     if session.can_keep { <div class="actions"><Keep/></div> }
-    <Trial recordings={recordings} trial={@advice.trial(:everything)}/>
+    <Trial recordings={recordings} trial={@advice.trial(session.favor)}/>
     <Explorer
-      key={describe(@advice.best(:everything).filter)}
+      key={describe(@best)}
       recordings={recordings}
       shown={shown}
       totals={@advice.totals}
-      best={@advice.best(:everything).filter}
+      best={@best}
     />
   </div>
 }

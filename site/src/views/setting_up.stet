@@ -9,13 +9,14 @@ import ../state/steady
 import ./advice { Advice }
 import ./button { Button }
 import ./directions { Directions, limits }
+import ./favoring { FavorSwitch }
 import ./keeping { Keep }
 import ./practice { Practice }
 import ./trial { Trial }
 
 pub view SettingUp(recordings: [Recording]) {
   live advice = session.computer.advice(recordings.map(recording => recording.sample))
-  live best = @advice.best(:everything)
+  live best = @advice.best(session.favor)
 
   <div class="step">
     <header>
@@ -36,6 +37,7 @@ pub view SettingUp(recordings: [Recording]) {
     </header>
     <tabs.Panel id="computers" class="step">
       <p class="alert warning">{limits(session.computer)}</p>
+      <FavorSwitch recordings={recordings}/>
       <Advice recordings={recordings} advice={@advice}/>
       if session.can_keep { <div class="actions"><Keep/></div> }
       if @best.filter != no_filter {
@@ -51,7 +53,7 @@ pub view SettingUp(recordings: [Recording]) {
           </section>
         </div>
       }
-      <Trial recordings={recordings} trial={@advice.trial(:everything)}/>
+      <Trial recordings={recordings} trial={@advice.trial(session.favor)}/>
     </tabs.Panel>
   </div>
 }

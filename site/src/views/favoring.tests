@@ -1,0 +1,183 @@
+import test_tabs { BrowserTab, css, open_tab, role, wait }
+import ../hands {
+  advised, choose, hold_down, keep, keep_each, listed, read_all, strike, type_slowly,
+  type_with_a_light_b, type_with_bounces, type_with_light_slips,
+}
+import ../rules/passages { Passage }
+
+with test_tabs
+
+const switch = "Favor my newest recording"
+const hold_and_delay = "These settings leave 1 letter to fix, instead of 16. | 50 ms | 100 ms"
+const delay_alone = "These settings leave 4 letters to fix, instead of 16. | Off | 100 ms"
+
+// What the switch says, which is nothing if it isn't shown.
+fn state(tab: BrowserTab) -> Text {
+  words = read_all(tab, "[role=switch] .state").join(" ")
+  expect tab.count(css("[role=switch][aria-checked=true]")) == if words == "On" { 1 } else { 0 }
+  words
+}
+
+fn starred(tab: BrowserTab) -> Text? { tab.attribute(css(".cell.best"), "aria-label") }
+
+// The last of them is still the current typing.
+fn open_with_three_days() -> BrowserTab {
+  tab = open_tab("/")
+  type_with_bounces(tab)
+  keep(tab)
+  type_with_light_slips(tab)
+  keep(tab)
+  type_with_a_light_b(tab)
+  tab
+}
+
+// As above, a hold removes the first's slips, and loses a letter of the newest, which has a bounce.
+fn open_with_two_short_days() -> BrowserTab {
+  tab = open_tab("/")
+  for word in ["all ", "week "] {
+    type_slowly(tab, word)
+    type_slowly(tab, "x", hold: 40ms)
+  }
+
+  type_slowly(tab, "the")
+  keep(tab)
+  type_slowly(tab, "t+hree ")
+  type_slowly(tab, "y", hold: 40ms)
+  tab
+}
+
+test "the switch comes with the second recording, and starts off" {
+  set_time_limit(120s)
+  tab = open_tab("/")
+  type_with_bounces(tab)
+  keep(tab)
+  for step in ["3. Compare", "4. Set up"] {
+    choose(tab, step)
+    expect state(tab) == ""
+  }
+
+  choose(tab, "1. Type")
+  type_with_light_slips(tab)
+  choose(tab, "3. Compare")
+  expect state(tab) == "Off"
+  choose(tab, switch)
+  expect state(tab) == "On"
+  expect advised(tab) == "These settings leave nothing to fix, instead of 14. | 50 ms | 100 ms"
+}
+
+test "the advice and the grid follow the switch on either step, whichever is being replayed" {
+  set_time_limit(120s)
+  tab = open_with_three_days()
+  choose(tab, "3. Compare")
+  expect advised(tab) == hold_and_delay and read_all(tab, ".advice mark") == ["b"]
+  expect starred(tab) == "Hold 50 ms, delay 100 ms: 1 to fix"
+
+  choose(tab, switch)
+  expect advised(tab) == delay_alone
+  expect read_all(tab, ".advice .swallowed") == ["Every letter you meant gets through."]
+  expect read_all(tab, ".advice tbody tr")
+    == ["Recording 1 10 0", "Recording 2 4 4", "Recording 3 2 0"]
+  expect starred(tab) == "Hold off, delay 100 ms: 4 to fix"
+  expect read_all(tab, ".cell.best[aria-current=true]") == ["4"]
+  for target in ["Every filter off", "Recommended"] { choose(tab, target) }
+  expect read_all(tab, ".cell.best[aria-current=true]") == ["4"]
+
+  choose(tab, "Recording 2")
+  expect advised(tab) == delay_alone
+  for target in ["4. Set up", "Linux"] { choose(tab, target) }
+  expect state(tab) == "On" and advised(tab) == delay_alone
+  for target in [switch, "3. Compare"] { choose(tab, target) }
+  expect state(tab) == "Off" and advised(tab) == hold_and_delay
+}
+
+test "the favored advice follows a correction to the newest recording" {
+  set_time_limit(120s)
+  tab = open_with_three_days()
+  for target in ["3. Compare", switch, "2. Check", "Press 16, “b”, Meant", "Other slip"] {
+    choose(tab, target)
+  }
+
+  choose(tab, "3. Compare")
+  expect advised(tab) == "These settings leave nothing to fix, instead of 17. | 50 ms | 100 ms"
+}
+
+test "each computer's advice and directions follow the switch" {
+  set_time_limit(120s)
+  tab = open_tab("/")
+  type_with_bounces(tab)
+  keep(tab)
+  for (text, hold) in [
+    ("three ", 120ms), ("x", 40ms), ("y", 60ms), ("ellow ", 120ms), ("x", 40ms),
+    ("ferries ", 120ms), ("x", 40ms), ("pass ", 120ms), ("x", 40ms),
+  ] {
+    type_slowly(tab, text, hold: hold)
+  }
+
+  type_slowly(tab, Passage.harbor.text[26..])
+  on_windows = "These settings leave 4 letters to fix, instead of 14. | Off | 500 ms"
+  choose(tab, "4. Set up")
+  expect advised(tab) == on_windows
+  choose(tab, "Mac")
+  expect advised(tab) == "These settings leave 1 letter to fix, instead of 14. | 70 ms | Off"
+  expect read_all(tab, ".advice mark") == ["y"]
+  expect read_all(tab, ".directions b") == ["on, about 70 ms"]
+
+  choose(tab, switch)
+  expect advised(tab) == "These settings leave 10 letters to fix, instead of 14. | 50 ms | Off"
+  expect read_all(tab, ".directions b") == ["on, about 50 ms"]
+  choose(tab, "Windows")
+  expect advised(tab) == on_windows
+}
+
+test "the practice box follows the switch" {
+  tab = open_with_two_short_days()
+  for target in ["4. Set up", "Linux", "Practice typing"] { choose(tab, target) }
+  type_slowly(tab, "o+")
+  type_slowly(tab, "k", hold: 40ms)
+  expect read_all(tab, ".typed-text, .ignored") == ["o", "Ignored: o k"]
+  for target in [switch, "Practice typing"] { choose(tab, target) }
+  type_slowly(tab, "s", hold: 40ms)
+  expect read_all(tab, ".typed-text, .ignored") == ["oks", "Ignored: o"]
+}
+
+test "the trial favors the last recording but one" {
+  set_time_limit(120s)
+  tab = open_with_three_days()
+  keep(tab)
+  type_slowly(tab, "a+ll w+ee")
+  type_slowly(tab, "k+", hold: 40ms)
+  type_slowly(tab, " t+h+e b+ees+ h+a+v+e been" + Passage.garden.text[27..])
+  picked = "Going by recordings 1 to 3 alone, we would have picked"
+  choose(tab, "3. Compare")
+  expect read_all(tab, ".trial :is(.finding, mark)") == [
+    "{picked} hold 50 ms, delay 100 ms. On recording 4, that leaves 1 letter to fix, instead of 10.",
+    "k",
+  ]
+
+  favored =
+    "{picked} hold off, delay 100 ms. On recording 4, that leaves nothing to fix, instead of 10."
+  choose(tab, switch)
+  expect read_all(tab, ".trial :is(.finding, mark)") == [favored]
+  for target in ["4. Set up", "Linux"] { choose(tab, target) }
+  expect read_all(tab, ".trial :is(.finding, mark)") == [favored]
+
+  for target in ["1. Type", "Start over", "Don’t erase"] { choose(tab, target) }
+  expect listed(tab).size == 4
+}
+
+test "one press turns the switch once, however shaky or long it is, and the focus stays on it" {
+  tab = open_with_two_short_days()
+  choose(tab, each("3. Compare", "4. Set up"))
+  choose(tab, switch)
+  wait(100ms)
+  tab.click(switch)
+  expect state(tab) == "On"
+  for (key, after) in [("enter", "Off"), ("space", "On")] {
+    hold_down(tab, key, 25)
+    expect state(tab) == after and tab.is_focused(switch)
+  }
+
+  strike(tab, "space", after: 500ms)
+  strike(tab, "space", after: 60ms, hold: 60ms)
+  expect state(tab) == "Off"
+}
