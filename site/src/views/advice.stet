@@ -13,6 +13,14 @@ pub view Advice(recordings: [Recording], advice: Recommendation) {
 
   <section class="sheet advice" aria-label="Recommendation">
     <h3>{verdict(best, advice.none_suits_all)}</h3>
+    if is_several and session.favor == :newest {
+      newest = recordings.size - 1
+      outcome = best.outcomes[newest]
+      <p class="favored">
+        "This favors your newest, "<b>{recordings[newest].title.lower_ascii()}</b>". "
+        "On that one, it leaves {fixes_instead_of(outcome.fixes(), outcome.unfiltered)}."
+      </p>
+    }
     <Settings filter={best.filter}/>
     if is_several {
       <Fixes recordings={recordings} total={best} heading="With this advice"/>

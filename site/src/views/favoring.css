@@ -1,4 +1,4 @@
-.favoring :global(button) { min-height: 4.5rem; gap: 1.25rem; text-align: start }
+.favoring :global(button) { max-width: 100%; min-height: 4.5rem; gap: 1.25rem; text-align: start }
 .favoring :global([aria-checked="true"]) { border-color: var(--primary); background: var(--selected) }
 
 /* Its width is fixed, so that the switch doesn't move under the pointer. */

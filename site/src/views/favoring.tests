@@ -18,6 +18,12 @@ fn state(tab: BrowserTab) -> Text {
   words
 }
 
+fn favored(tab: BrowserTab) -> Text { read_all(tab, ".advice h3 + .favored").join(" ") }
+
+fn line(number: Int, fixes: Str) -> Text {
+  "This favors your newest, recording {number}. On that one, it leaves {fixes}."
+}
+
 fn starred(tab: BrowserTab) -> Text? { tab.attribute(css(".cell.best"), "aria-label") }
 
 // The last of them is still the current typing.
@@ -59,9 +65,9 @@ test "the switch comes with the second recording, and starts off" {
   choose(tab, "1. Type")
   type_with_light_slips(tab)
   choose(tab, "3. Compare")
-  expect state(tab) == "Off"
+  expect state(tab) == "Off" and favored(tab) == ""
   choose(tab, switch)
-  expect state(tab) == "On"
+  expect state(tab) == "On" and favored(tab) == line(2, "nothing to fix, instead of 4")
   expect advised(tab) == "These settings leave nothing to fix, instead of 14. | 50 ms | 100 ms"
 }
 
@@ -73,7 +79,7 @@ test "the advice and the grid follow the switch on either step, whichever is bei
   expect starred(tab) == "Hold 50 ms, delay 100 ms: 1 to fix"
 
   choose(tab, switch)
-  expect advised(tab) == delay_alone
+  expect advised(tab) == delay_alone and favored(tab) == line(3, "nothing to fix, instead of 2")
   expect read_all(tab, ".advice .swallowed") == ["Every letter you meant gets through."]
   expect read_all(tab, ".advice tbody tr")
     == ["Recording 1 10 0", "Recording 2 4 4", "Recording 3 2 0"]
@@ -83,7 +89,7 @@ test "the advice and the grid follow the switch on either step, whichever is bei
   expect read_all(tab, ".cell.best[aria-current=true]") == ["4"]
 
   choose(tab, "Recording 2")
-  expect advised(tab) == delay_alone
+  expect advised(tab) == delay_alone and favored(tab) == line(3, "nothing to fix, instead of 2")
   for target in ["4. Set up", "Linux"] { choose(tab, target) }
   expect state(tab) == "On" and advised(tab) == delay_alone
   for target in [switch, "3. Compare"] { choose(tab, target) }
@@ -125,8 +131,9 @@ test "each computer's advice and directions follow the switch" {
   choose(tab, switch)
   expect advised(tab) == "These settings leave 10 letters to fix, instead of 14. | 50 ms | Off"
   expect read_all(tab, ".directions b") == ["on, about 50 ms"]
+  expect favored(tab) == line(2, "nothing to fix, instead of 4")
   choose(tab, "Windows")
-  expect advised(tab) == on_windows
+  expect advised(tab) == on_windows and favored(tab) == line(2, "4 letters to fix, instead of 4")
 }
 
 test "the practice box follows the switch" {
@@ -154,12 +161,12 @@ test "the trial favors the last recording but one" {
     "k",
   ]
 
-  favored =
+  finding =
     "{picked} hold off, delay 100 ms. On recording 4, that leaves nothing to fix, instead of 10."
   choose(tab, switch)
-  expect read_all(tab, ".trial :is(.finding, mark)") == [favored]
+  expect read_all(tab, ".trial :is(.finding, mark)") == [finding]
   for target in ["4. Set up", "Linux"] { choose(tab, target) }
-  expect read_all(tab, ".trial :is(.finding, mark)") == [favored]
+  expect read_all(tab, ".trial :is(.finding, mark)") == [finding]
 
   for target in ["1. Type", "Start over", "Don’t erase"] { choose(tab, target) }
   expect listed(tab).size == 4
@@ -180,4 +187,34 @@ test "one press turns the switch once, however shaky or long it is, and the focu
   strike(tab, "space", after: 500ms)
   strike(tab, "space", after: 60ms, hold: 60ms)
   expect state(tab) == "Off"
+}
+
+test "the newest is named even when no filter is advised" {
+  tab = open_tab("/")
+  keep_each(tab, ["a+l+l", "thre+"])
+  for target in ["3. Compare", switch] { choose(tab, target) }
+  expect advised(tab) == "No setting suits all your recordings, so leave them off. | Off | Off"
+  expect favored(tab) == line(2, "nothing to fix, instead of none")
+}
+
+test "the switch is large and stays put just above the advice, and only the line is printed" {
+  set_time_limit(120s)
+  tab = open_with_two_short_days()
+  for step in ["3. Compare", "4. Set up"] {
+    choose(tab, step)
+    for width in [390, 1280] {
+      tab.resize(width, 1200)
+      before = tab.bounding_box(switch)
+      gap = tab.bounding_box(css(".advice")).y - (before.y + before.height)
+      expect before.width >= 300.0 and before.height >= 60.0 and 0.0 < gap < 40.0
+      choose(tab, switch)
+      expect tab.bounding_box(switch) == before and not tab.overflows_horizontally(css("html"))
+      choose(tab, switch)
+    }
+  }
+
+  for target in ["Linux", switch] { choose(tab, target) }
+  expect tab.is_visible(switch)
+  tab.set_printing(true)
+  expect favored(tab) == line(2, "nothing to fix, instead of 1") and not tab.is_visible(switch)
 }
