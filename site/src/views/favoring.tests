@@ -218,3 +218,90 @@ test "the switch is large and stays put just above the advice, and only the line
   tab.set_printing(true)
   expect favored(tab) == line(2, "nothing to fix, instead of 1") and not tab.is_visible(switch)
 }
+
+test "the switch outlasts its tab, leaves the example alone, and is forgotten with everything" {
+  set_time_limit(120s)
+  first = open_with_three_days()
+  keep(first)
+  for target in ["3. Compare", switch] { choose(first, target) }
+  first.close()
+
+  tab = open_tab("/")
+  choose(tab, "3. Compare")
+  expect state(tab) == "On" and advised(tab) == delay_alone
+  for target in ["1. Type", "See an example", "3. Compare"] { choose(tab, target) }
+  expect state(tab) == "" and favored(tab) == ""
+  expect read_all(tab, ".advice h3") == ["These settings leave 1 letter to fix, instead of 24."]
+
+  for target in ["Type it yourself", "3. Compare", "Remove recording 3", "Remove it"] {
+    choose(tab, target)
+  }
+
+  expect advised(tab) == "These settings leave nothing to fix, instead of 14. | 50 ms | 100 ms"
+  expect favored(tab) == line(2, "nothing to fix, instead of 4")
+
+  for target in ["Forget everything", "Forget them"] { choose(tab, target) }
+  type_with_bounces(tab)
+  keep(tab)
+  type_with_light_slips(tab)
+  choose(tab, "3. Compare")
+  expect state(tab) == "Off"
+  tab.reload()
+  expect state(tab) == "Off"
+}
+
+test "with one recording left, the switch and its line go, and they come back with another" {
+  tab = open_with_two_short_days()
+  for target in ["3. Compare", switch, "Remove recording 1", "Remove it"] { choose(tab, target) }
+  expect state(tab) == "" and favored(tab) == ""
+  keep(tab)
+  type_slowly(tab, "a+dd")
+  choose(tab, "3. Compare")
+  expect state(tab) == "On" and favored(tab) == line(2, "nothing to fix, instead of 1")
+}
+
+test "two tabs share the switch, and each favors the last in its own list" {
+  one = open_with_two_short_days()
+  other = open_tab("/")
+  keep_each(other, ["t+h+ree"])
+  for tab in [one, other] { choose(tab, "3. Compare") }
+  choose(other, switch)
+  expect favored(one) == line(3, "nothing to fix, instead of 1")
+  expect favored(other) == line(2, "nothing to fix, instead of 2")
+  choose(one, switch)
+  expect state(one) == "Off" and state(other) == "Off"
+}
+
+test "the switch works even if the browser won't store it" {
+  tab = open_with_two_short_days()
+  choose(tab, "3. Compare")
+  tab.set_storage_full(true)
+  choose(tab, switch)
+  expect state(tab) == "On" and favored(tab) == line(2, "nothing to fix, instead of 1")
+}
+
+// The kept recordings, and then the current typing, each with its corrections.
+fn saved_work(tab: BrowserTab) -> List<Text?> {
+  kept = tab.stored_keys(:unsent).filter(key => key.starts_with("kept/"))
+  kept.map(key => tab.stored(:unsent, key)) + [tab.stored(:tab, "session")]
+}
+
+test "the switch changes no recording and no label" {
+  tab = open_with_two_short_days()
+
+  // Check opens on the first stray, so it's opened again after the corrections.
+  for target in ["2. Check", "Other slip", "Recording 1", "Meant", "3. Compare", "2. Check"] {
+    choose(tab, target)
+  }
+
+  labels = tab.screen()
+  for (step, after) in [("3. Compare", "On"), ("4. Set up", "Off")] {
+    choose(tab, step)
+    before = saved_work(tab)
+    expect before.count(text => text is not none) == 2
+    choose(tab, switch)
+    expect state(tab) == after and saved_work(tab) == before
+    choose(tab, "2. Check")
+    expect tab.screen() == labels
+  }
+}
