@@ -28,7 +28,9 @@ pub fn Total.of_first(self, count: Size) -> Total {
 
 pub fn Total.fixes(self) -> Int { @outcomes.sum(outcome => outcome.fixes()) }
 
-pub fn Total.newest_fixes(self) -> Int { @outcomes.last().map(outcome => outcome.fixes()) else 0 }
+pub fn Total.newest_fixes(self) -> Int {
+  if @outcomes.is_empty() { 0 } else { @outcomes[@outcomes.size - 1].fixes() }
+}
 
 pub fn Total.unfiltered(self) -> Int { @outcomes.sum(outcome => outcome.unfiltered) }
 
