@@ -49,6 +49,12 @@ pub fn Computer.advice(self, samples: [Sample]) -> Recommendation {
     }
   }
 
+  // Favoring the newest recording never leaves more to fix on it.
+  claim if samples.last() is some(newest) {
+    Outcome(newest, result.best(:newest).filter).fixes()
+      <= Outcome(newest, result.best(:everything).filter).fixes()
+  }
+
   recommend(samples, @filters())
 }
 

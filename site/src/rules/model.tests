@@ -119,7 +119,11 @@ pub fn mark(touches: [Touch], filter: Filter) -> Marks {
 }
 
 // The advice for several days' typing, and whether to say that no setting suits them all.
-pub fn advise(days: [List<Touch>], filters: [Filter], favors_newest: Bool = false) -> (Filter, Bool) {
+pub fn advise(
+  days: [List<Touch>],
+  filters: [Filter],
+  favors_newest: Bool = false,
+) -> (Filter, Bool) {
   off = Filter {}
   if days.all(day => mark(day, off).meant == 0) { return (off, false) }
   lowering =

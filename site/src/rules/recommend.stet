@@ -73,6 +73,17 @@ pub fn recommend(samples: [Sample], filters: [Filter]) -> Recommendation {
     }
   }
 
+  // Favoring the newest recording never leaves more to fix on it, and does nothing if it's alone.
+  claim if samples.last() is some(newest) {
+    Outcome(newest, result.best(:newest).filter).fixes()
+      <= Outcome(newest, result.best(:everything).filter).fixes()
+  }
+
+  claim if samples.size == 1 { result.best(:newest) == result.best(:everything) }
+
+  // It never takes away a filter that helps, or finds one where there was none.
+  claim (result.best(:newest).filter == no_filter) == (result.best(:everything).filter == no_filter)
+
   claim result.none_suits_all
     == (samples.size > 1 and none_that_lowers_qualifies(unfiltered, result.totals))
 
@@ -87,22 +98,22 @@ pub fn recommend(samples: [Sample], filters: [Filter]) -> Recommendation {
 
   off = Total(samples, no_filter)
   totals = filters.map(filter => Total(samples, filter))
-  for_everything = pick(samples, :everything, off, totals)
-  for_newest = pick(samples, :newest, off, totals)
-  prove every i, sample in samples {
-    for_everything.best.outcomes[i].unfiltered == off.outcomes[i].fixes()
-      and for_newest.best.outcomes[i].unfiltered == off.outcomes[i].fixes()
-  } by {
-    knows_unfiltered(sample, for_everything.best.filter)
-    knows_unfiltered(sample, for_newest.best.filter)
+  prove every k, filter in filters { is_measured_against(totals[k].outcomes, off.outcomes) } by {
+    is_measured(samples, filter)
   }
 
+  for_everything = pick(samples, :everything, off, totals)
+  for_newest = pick(samples, :newest, off, totals)
+  proof does_no_harm(samples, for_everything.best)
+  proof does_no_harm(samples, for_newest.best)
+  proof compare_picks(for_everything.best, for_newest.best, off, totals)
   none_suits_all = samples.size > 1 and has_no_fit(off, totals)
   Recommendation { totals, none_suits_all, for_everything, for_newest }
 }
 
 fn pick(samples: [Sample], favor: Favor, off: Total, totals: [Total]) -> Pick {
   proved require off.filter == no_filter and off.outcomes.all(it => it.swallowed.is_empty())
+  proved require every total in totals { is_measured_against(total.outcomes, off.outcomes) }
 
   Pick { best: best_of(favor, off, totals), trial: trial_of(samples, favor, off, totals) }
 }
@@ -116,6 +127,7 @@ fn has_no_fit(off: Total, totals: [Total]) -> Bool {
 
 fn trial_of(samples: [Sample], favor: Favor, off: Total, totals: [Total]) -> Outcome? {
   proved require off.filter == no_filter and off.outcomes.all(it => it.swallowed.is_empty())
+  proved require every total in totals { is_measured_against(total.outcomes, off.outcomes) }
   claim (result is none) == (samples.size < 2)
   claim if result is some(trial) {
     trial == Outcome(samples[samples.size - 1], trial.filter)
@@ -130,6 +142,7 @@ fn trial_of(samples: [Sample], favor: Favor, off: Total, totals: [Total]) -> Out
 
 fn best_of(favor: Favor, off: Total, totals: [Total]) -> Total {
   proved require off.filter == no_filter and off.outcomes.all(it => it.swallowed.is_empty())
+  proved require every total in totals { is_measured_against(total.outcomes, off.outcomes) }
   claim is_the_advice(result, favor, off, totals)
 
   var best = off
@@ -137,6 +150,7 @@ fn best_of(favor: Favor, off: Total, totals: [Total]) -> Total {
     // No filter is the gentlest and swallows nothing, so it takes fewer fixes to beat it.
     invariant is_the_advice(best, favor, off, totals[..at])
 
+    proof gains_add_up(total.outcomes, off.outcomes)
     if total.is_usable() and is_better(total, best, favor) { best = total }
   }
 
@@ -229,4 +243,59 @@ fn is_better(a: Total, b: Total, favor: Favor) -> Bool {
   if a.swallowed() != b.swallowed() { return a.swallowed() < b.swallowed() }
   (x, y) = (a.filter, b.filter)
   (x.stops_repeats, x.hold_ms, x.delay_ms) < (y.stops_repeats, y.hold_ms, y.delay_ms)
+}
+
+// Whether each outcome's `unfiltered` is what no filter leaves to fix on the same recording.
+spec fn is_measured_against(outcomes: [Outcome], off: [Outcome]) -> Bool {
+  outcomes.size == off.size
+    and every i, outcome in outcomes { outcome.unfiltered == off[i].to_delete + off[i].to_retype }
+}
+
+proof fn is_measured(samples: [Sample], filter: Filter) {
+  claim is_measured_against(Total(samples, filter).outcomes, Total(samples, no_filter).outcomes)
+
+  prove every sample in samples {
+    Outcome(sample, filter).unfiltered == Outcome(sample, no_filter).fixes()
+  } by {
+    knows_unfiltered(sample, filter)
+  }
+}
+
+// A filter that's worse on no recording lowers the total by at least what it gains on the newest.
+proof fn gains_add_up(outcomes: [Outcome], off: [Outcome]) {
+  require is_measured_against(outcomes, off)
+
+  spec last = off.size - 1
+  spec gain =
+    off.sum(it => it.to_delete + it.to_retype) - outcomes.sum(it => it.to_delete + it.to_retype)
+  claim if last >= 0 and outcomes.all(it => it.to_delete + it.to_retype <= it.unfiltered) {
+    gain >= outcomes[last].unfiltered - (outcomes[last].to_delete + outcomes[last].to_retype)
+  }
+
+  if off.size > 0 { gains_add_up(outcomes[..off.size - 1], off[..off.size - 1]) }
+}
+
+proof fn does_no_harm(samples: [Sample], best: Total) {
+  require best == Total(samples, best.filter) and (best.filter == no_filter or is_open(best))
+  claim every i, sample in samples {
+    outcome = best.outcomes[i]
+    outcome.fixes() <= Outcome(sample, no_filter).fixes()
+      and 5 * outcome.to_retype <= outcome.strokes.count(stroke => sample.intends(stroke))
+  }
+
+  claim if best.filter != no_filter {
+    any outcome in best.outcomes { not output(outcome.strokes).is_empty() }
+  }
+
+  is_measured(samples, best.filter)
+}
+
+proof fn compare_picks(even: Total, favoring: Total, off: Total, totals: [Total]) {
+  require off.filter == no_filter
+  require every total in totals { is_measured_against(total.outcomes, off.outcomes) }
+  require is_the_advice(even, :everything, off, totals)
+  require is_the_advice(favoring, :newest, off, totals)
+  claim last_fixes(favoring) <= last_fixes(even)
+  claim (favoring == off) == (even == off)
+  claim if off.outcomes.size == 1 { favoring.filter == even.filter }
 }
