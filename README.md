@@ -36,14 +36,19 @@ The proofs are about values, and about calls that finish. None says what the pag
 
 **The recommendation is never worse on any one recording than no filtering.**
 
-- Proved, for any recordings and any labels: that rule itself, on the Compare step and for each computer. A filter is only advised if its total is strictly better than none's. Each recording's figures are those that it would have alone.
+- Proved, for any recordings and any labels, and with the switch on or off: that rule itself, on the Compare step and for each computer. A filter is only advised if its total is strictly better than none's. Each recording's figures are those that it would have alone.
 - Proved: a filter is only advised if at least four fifths of what was meant in each recording needs no retyping, on the Compare step and for each computer.
-- Proved: the search advises no filter if nothing was meant in any recording. Otherwise, of the filters that it's given and that qualify, none leaves less to fix in total, and a tie goes as described below. It finds that no setting suits them all just when the rule below says so.
-- Proved: there's a trial just when there are several recordings. Its filter is what the search would advise without the last, and its figures and swallowed letters are that filter's on the last.
+- Proved: the search advises no filter if nothing was meant in any recording. Otherwise, of the filters that it's given and that qualify, none leaves less to fix in total, or with the switch on, less on the newest recording, and a tie goes as described below. It finds that no setting suits them all just when the rule below says so.
+- Proved: there's a trial just when there are several recordings. Its filter is what the search would advise without the last, with the switch as it is, and its figures and swallowed letters are that filter's on the last.
 - Proved: "to fix" is the fewest letters to delete or type, to turn what reaches the screen into what the labels say was meant. A corrected label always overrides the page's guess.
 - Proved: a computer is only advised settings that it offers, going by the list below.
 - Only tested: following the typing past skipped words. That's tried for every stretch of words in each sentence, and on generated shaky copies that skip none, which it mustn't misread more.
 - Only tested: that the search is given every choice, the quality of the guesses, the grid's shading, the marks on recordings that rule a pair out, the warning of a rough guess, and the plots. The advice and the trial are also compared with a plain model, on generated recordings. It's only tested, too, that following a computer's directions gives just the advised filter, which is tried for every filter that can be advised.
+
+**The advice never leaves more to fix on the newest recording with the switch on than with it off.**
+
+- Proved: that rule itself, on the Compare step and for each computer. The switch never decides whether a filter is advised, only which, and with one recording it has no effect.
+- Only tested: that the page puts the newest recording last, that each part of it follows the switch, and the line under the headline. So are remembering and forgetting the switch, sharing it between tabs, and that it changes no recording and no label.
 
 **Intended letters that it would swallow are always shown.**
 
@@ -63,7 +68,7 @@ The proofs are about values, and about calls that finish. None says what the pag
 - **An empty recording is on the sentence after the last kept one's,** even if another tab kept that. The first letter, or "Another sentence", settles its sentence, and "Start over" stays on it.
 - **A kept recording only goes** by "Remove" or "Forget everything", which both ask first. Forgetting also takes this tab's current typing and the chosen computer, and turns the switch off, but leaves another tab's current typing. "Start over" erases only the current typing, and its question is declined by "Don't erase".
 - **A filter qualifies** if, on every recording, it leaves no more to fix than no filter, and spares four fifths of what was meant. A recording in which nothing was meant passes that floor. Each is labeled and replayed by itself.
-- **The advice** is the qualifying filter with the least to fix in total, unless the newest is favored, if that beats no filter and something was meant. With several recordings, if filters lower the total but none of those qualifies, the page says that no setting suits them all. It's called a rough guess only if every recording is under half copied.
+- **The advice** is the qualifying filter with the least to fix in total, if that beats no filter and something was meant. The switch below puts the newest recording first. With several recordings, if filters lower the total but none of those qualifies, the page says that no setting suits them all. It's called a rough guess only if every recording is under half copied.
 - **The grid** gives totals, and never shades a pair as better unless it qualifies. Dark green leaves at most a quarter of the fixes. Any recording that rules out the chosen pair is marked.
 - **The trial** takes the advice from all but the last recording, and shows how it does on the last. With one recording there's no trial, and the page invites another day's typing.
 
@@ -98,7 +103,7 @@ The proofs are about values, and about calls that finish. None says what the pag
 
 - **Recordings are kept in one browser,** and go if its site data is cleared, or a private window is closed. A correction that the browser won't store is refused, and the page says so.
 - **A browser has no lock on its storage.** If two tabs each keep a sixth recording within a few milliseconds, both stay, and no more can be kept until there are five.
-- **Compare opens in about 0.2 seconds** with seven ordinary sentences. With all seven at the limit of 1,500 letters, it takes about 6, and so does Set up for Linux.
+- **Compare opens in about 0.2 seconds** with seven ordinary sentences. With all seven at the limit of 1,500 letters, it takes 6 to 9, and so does Set up for Linux. Turning the switch takes about a tenth of a second even then.
 - **The computers' choices haven't been checked on real machines.** They and their directions were written from memory, and the real filters may differ in detail from the one modeled here. A Mac's slider has no numbers, so its hold can only be set roughly.
 - **The repeats of a key that went down with Ctrl** aren't recorded, even once Ctrl has come up.
 - **A key that repeats after another has come between** starts a new press, to keep the letters in order. That press is usually guessed to be a bounce.
@@ -111,4 +116,5 @@ The page uses the look, icons, tabs, dialog and extra/data_table. It leaves thes
 - extra/diff_view marks words and lines, and the replay has to mark each press with its fate.
 - Tooltips need a pointer that rests, and toasts go away by themselves. Neither suits a tremor.
 - extra/zoomable is worked mainly by dragging, and shortcuts would be set off by stray presses.
+- The look's switch is a checkbox, which a bouncing click would turn back, and which Enter doesn't work. So the switch is one of the page's own large buttons.
 - `dialog.confirm` has its own buttons, which a bouncing click could press, so each question is an `AlertDialog`.
