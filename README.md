@@ -20,43 +20,48 @@ In site/src, rules/ has the plain functions and their claims, state/ has what th
 
 ## The rules
 
-The proofs are about values, and about calls that finish. None says what the page draws, or that a view passes on the right recording, so that's always only tested.
+The proofs cover what the page works out, whenever that work finishes. The rules share three gaps:
+
+- **"Meant", "intended" and "to fix" go by the labels,** which are guesses until they're corrected. How good the guesses are is only tested. If a letter is wrongly taken for a stray, the advice may swallow it without listing it, and may really be worse than no filter. That's likeliest with double letters typed outside the sentence, so look at the labels on Check.
+- **What the page shows is only tested.** That includes the totals in the headline and the grid, and that each part of the page uses the right recordings.
+- **On Set up, a rule is only proved where it says "for each computer".** The rest is proved for Compare. Set up chooses its advice and its trial in the same way, but that's only tested.
 
 **Replaying with every filter off reproduces exactly what was typed.**
 
-- Proved: a key event that types one character, on any layout and with AltGr too, adds that character to the recording, under the physical key that the browser names. No release changes the letters, and nor does a shortcut with Ctrl or Command. A replay with no filter gives back just those letters, in order, and turning them into text changes none.
-- Left out: the repeats of a key that the recorder doesn't hold as down, as when it went down before recording began, or with Ctrl. A letter with Alt is always recorded, since a Mac types that way, though on Windows and Linux it's a shortcut.
-- Only tested: that the page hands its events to the recorder, the limit of 1,500 letters, the events' times, telling keys apart when the browser doesn't name them, and the saving. Other layouts were tested with made-up events, and not with real keyboards.
+- Proved: a key that types one character adds that character to the recording, on any layout and with AltGr too. Letting a key go changes no letter, and nor does a shortcut with Ctrl or Command. A replay with no filter gives back just the recorded letters, in order.
+- Exceptions: a held key's repeats aren't recorded if its press wasn't, as when it went down before recording began, or with Ctrl. A letter with Alt, or with Ctrl and Alt, is recorded even where it's a shortcut, since some keyboards type that way.
+- Only tested: that the page hears every key and times it correctly, the limit of 1,500 letters, telling keys apart when the browser doesn't name them, and the saving. Other layouts were tested with made-up events, and not with real keyboards.
 
 **A kept recording replays as it was typed, and only goes when the person says so.**
 
-- Proved: keeping only clears the current typing once the browser has said that it's stored. Keeping, correcting and starting over never delete anything from the browser's storage, and correcting or removing a recording touches no other's key. These rest on Stet's experimental model of a page.
-- Only tested: that what's stored has every press, time and correction, on generated typing, and that it replays in a later tab. So are the limit of six, the order, that a new recording gets a key of its own, that both ways of removing ask first, and two tabs at once.
+- Proved: "Keep this and type another" only moves on once the browser has said that the recording is stored. Keeping, correcting and starting over never delete a kept recording, and correcting or removing one changes no other. These rest on Stet's experimental model of a page.
+- Only tested: that what's stored has every press, time and correction, and replays in a later tab. So are the limit of six, the order, and two tabs at once.
+- Only tested: that a new recording is never stored over an older one, and that a recording only goes by "Remove" or "Forget everything", after asking.
 - Tried once in Chromium, outside the tests: killing the browser, really filling its storage, and two tabs keeping at the same instant.
 
 **The recommendation is never worse on any one recording than no filtering.**
 
-- Proved, for any recordings and any labels, and with the switch on or off: that rule itself, on the Compare step and for each computer. A filter is only advised if its total is strictly better than none's. Each recording's figures are those that it would have alone.
-- Proved: a filter is only advised if at least four fifths of what was meant in each recording needs no retyping, on the Compare step and for each computer.
-- Proved: the search advises no filter if nothing was meant in any recording. Otherwise, of the filters that it's given and that qualify, none leaves less to fix in total, or with the switch on, less on the newest recording, and a tie goes as described below. It finds that no setting suits them all just when the rule below says so.
-- Proved: there's a trial just when there are several recordings. Its filter is what the search would advise without the last, with the switch as it is, and its figures and swallowed letters are that filter's on the last.
-- Proved: "to fix" is the fewest letters to delete or type, to turn what reaches the screen into what the labels say was meant. A corrected label always overrides the page's guess.
+- Proved, on Compare and for each computer, with the switch on or off: that rule itself, and that at least four fifths of what was meant in each recording needs no retyping. Each recording's figures are those that it would have alone.
+- Proved: a filter is only advised if it leaves less to fix in total than no filter, and something was meant.
+- Proved: of the filters that are tried and that qualify, the advice leaves the least to fix in total, or with the switch on, on the newest recording. Qualifying, ties and "no setting suits them all" follow the rules below.
+- Proved: there's a trial whenever there are two or more recordings, and only then. It takes the filter that would be advised without the last recording, and gives that filter's fixes and swallowed letters on the last.
+- Proved: "to fix" is the fewest letters to delete or type, to turn what reaches the screen into what was meant. A corrected label always overrides the page's guess.
 - Proved: a computer is only advised settings that it offers, going by the list below.
 - Only tested: following the typing past skipped words. That's tried for every stretch of words in each sentence, and on generated shaky copies that skip none, which it mustn't misread more.
-- Only tested: that the search is given every choice, the quality of the guesses, the grid's shading, the marks on recordings that rule a pair out, the warning of a rough guess, and the plots. The advice and the trial are also compared with a plain model, on generated recordings. It's only tested, too, that following a computer's directions gives just the advised filter, which is tried for every filter that can be advised.
+- Only tested: that every choice of settings is tried, the grid's shading, the marks on recordings that rule a pair out, the warning of a rough guess, and the plots. The advice and the trial are also compared with a plain model, on generated recordings. It's only tested, too, that following a computer's directions gives just the advised filter, which is tried for every filter that can be advised.
 
 **The advice never leaves more to fix on the newest recording with the switch on than with it off.**
 
-- Proved: that rule itself, on the Compare step and for each computer. The switch never decides whether a filter is advised, only which, and with one recording it has no effect.
+- Proved, on Compare and for each computer: that rule itself.
+- Proved: the switch never decides whether a filter is advised, only which, and with one recording it has no effect.
 - Only tested: that the page puts the newest recording last, that each part of it follows the switch, and the line under the headline. So are remembering and forgetting the switch, sharing it between tabs, and that it changes no recording and no label.
 
 **Intended letters that it would swallow are always shown.**
 
-- Proved: each replayed letter is tied to its own press, as that press's first letter or a particular repeat. The intended letters are all those of a "meant" press, the first two of one that was "held for a double", and the first of one that was "held too long".
-- Proved: a letter is blocked just when one of the three settings calls for it, and the cause that's kept with it is true. A press that's held long enough, and comes late enough after the same key, always types its letter.
-- Proved: for each recording, a recommendation lists exactly the intended letters that its replay blocks, and the replay leaves no more letters to retype than it lists.
-- Proved: the page never guesses three "other slips" in one run of presses that have no place in the sentence. What it guesses for them instead is only tested.
-- "Intended" goes by the labels, in the sentence or out of it. A letter that's wrongly guessed to be a stray isn't listed until its label is corrected.
+- Proved, on Compare and for each computer: the advice lists exactly the intended letters that it blocks in each recording, and leaves no more letters to retype than it lists.
+- Proved: each replayed letter goes by the label of its own press. The intended letters are all those of a "meant" press, the first two of one that was "held for a double", and the first of one that was "held too long".
+- Proved: the replay blocks a letter when one of the three settings calls for it, and only then, and notes a true cause. A press that's held long enough, and comes late enough after the same key, always types its letter.
+- Proved: in one run of presses that aren't in the sentence, at most two are guessed to be "other slips". The rest may still be taken for bounces or brushes.
 - Only tested: that the page draws the whole list, each letter under its own recording, on a phone, a desktop and paper, and the word and the reason that it gives for each letter. The replay and its list are also compared with a plain filter, on generated recordings.
 
 **Nothing requires dragging or double-clicking.** This is only tested: the tests go through every step by single clicks, and again by keyboard alone. Once a button or a tab has acted, all of them ignore clicks for 0.4 seconds, which is tried with each kind of control on every step. That a brushed key or a second click doesn't take the focus from the typing is tested too. So is that one press of an arrow key moves one tab, however long it's held, and that the focus stays with that tab. Stet's pages press a button just once for a held Enter or Space, which is tested too.
