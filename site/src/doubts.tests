@@ -1,0 +1,105 @@
+// The warning that the advice rests on guesses about typing that wasn't in the sentence.
+import test_tabs { BrowserTab, open_tab }
+import ./hands {
+  advised, choose, keep, read_all, type_slowly, type_steadily, type_with_bounces,
+  type_with_light_slips,
+}
+import ./rules/passages { Passage }
+
+with test_tabs
+
+const sentence = Passage.garden.text
+
+const caution = "typing wasn’t in the sentence. This advice may be wrong, "
+  + "and may swallow letters that aren’t listed. Look at the labels on Check."
+
+// This only finds a warning that's just under the headline.
+fn warning(tab: BrowserTab) -> Text { read_all(tab, ".advice h3 + .warning").join(" ") }
+
+fn expect_everywhere(tab: BrowserTab, expected: Str) {
+  for target in ["4. Set up", "Mac", "Linux", "Windows", "3. Compare"] {
+    choose(tab, target)
+    expect warning(tab) == expected
+  }
+}
+
+fn type_with_doubles(tab: BrowserTab, text: Str, gap: Duration, within: Duration, hold: Duration) {
+  var last: Char? = none
+  for letter in text.chars {
+    type_steadily(tab, "{letter}", after: if last == letter { within } else { gap }, hold: hold)
+    last = letter
+  }
+}
+
+test "the sentence typed twice has the warning, whether or not a filter is advised" {
+  set_time_limit(120s)
+  tab = open_tab("/")
+  type_with_doubles(tab, "{sentence} {sentence}", 200ms, 160ms, 100ms)
+  expect_everywhere(tab, "Some {caution}")
+  expect read_all(tab, ".advice .figure") == ["Off", "200 ms"]
+  choose(tab, "4. Set up")
+  expect read_all(tab, ".advice .figure") == ["Off", "500 ms"]
+  choose(tab, "Mac")
+  expect read_all(tab, ".advice .figure") == ["Off", "Off"]
+}
+
+test "bounces, single slips and the example have no warning" {
+  set_time_limit(120s)
+  tab = open_tab("/")
+  match each("bounces", "slips", "example") {
+    "bounces" => type_with_bounces(tab)
+    "slips" => {
+      choose(tab, "Another sentence")
+      type_with_light_slips(tab)
+    }
+    else => choose(tab, "See an example")
+  }
+
+  expect_everywhere(tab, "")
+}
+
+test "the warning names just the doubtful recording, on paper too, and goes with it" {
+  set_time_limit(120s)
+  tab = open_tab("/")
+  type_with_bounces(tab)
+  type_with_doubles(tab, " hello from bill", 600ms, 90ms, 120ms)
+  choose(tab, "3. Compare")
+  expect advised(tab) == "These settings leave 2 letters to fix, instead of 14. | Off | 100 ms"
+  expect warning(tab) == "Some {caution}"
+
+  keep(tab)
+  type_with_light_slips(tab)
+  expect_everywhere(tab, "In recording 1, some {caution}")
+  for target in ["Favor my newest recording", "4. Set up"] {
+    choose(tab, target)
+    tab.set_printing(true)
+    expect warning(tab) == "In recording 1, some {caution}"
+    expect read_all(tab, ".advice .favored").size == 1
+    tab.set_printing(false)
+  }
+
+  for target in ["Remove recording 1", "Remove it"] { choose(tab, target) }
+  expect warning(tab) == ""
+}
+
+test "the warning stays until the last doubtful press is corrected" {
+  set_time_limit(120s)
+  tab = open_tab("/")
+  for word in ["all ", "week "] {
+    type_slowly(tab, word)
+    type_slowly(tab, "xxx", hold: 40ms)
+  }
+
+  type_slowly(tab, sentence[9..])
+  choose(tab, "3. Compare")
+  expect advised(tab) == "There were no stray letters, so you need no filter. | Off | Off"
+  for press in [5, 6, 7, 13, 14, 15] {
+    expect warning(tab) == "Some {caution}"
+    for target in ["2. Check", "Press {press}, “x”, Meant", "Other slip", "3. Compare"] {
+      choose(tab, target)
+    }
+  }
+
+  expect warning(tab) == ""
+  expect advised(tab) == "These settings leave nothing to fix, instead of 6. | 50 ms | Off"
+}
