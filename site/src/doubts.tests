@@ -1,10 +1,15 @@
 // The warning that the advice rests on guesses about typing that wasn't in the sentence.
+import json
 import test_tabs { BrowserTab, open_tab }
 import ./hands {
   advised, choose, keep, read_all, type_slowly, type_steadily, type_with_bounces,
   type_with_light_slips,
 }
+import ./rules/helpers { long_press, tap }
+import ./rules/label { Label }
 import ./rules/passages { Passage }
+import ./rules/press { Press }
+import ./state/shelf { Kept }
 
 with test_tabs
 
@@ -102,4 +107,51 @@ test "the warning stays until the last doubtful press is corrected" {
 
   expect warning(tab) == ""
   expect advised(tab) == "These settings leave nothing to fix, instead of 6. | 50 ms | Off"
+}
+
+data Extra { is_held: Bool, correction: Label? }
+type Length = u8 where it <= 4
+type Place = u8 where it <= 8
+
+// The first two words, typed slowly, with a run of digits after `place` of their letters.
+data Day { place: Place, length: Length, extras: [Extra; 4], holds_first_letter: Bool }
+type Days = List<Day> where 1 <= it.size <= 3
+
+fn Day.stored(self, turn: Int) -> Text {
+  var keys = List<(Char, Bool)>(), corrections = Map<Size, Label>()
+  for letter in "all week".chars { keys.push((letter, keys.is_empty() and @holds_first_letter)) }
+  for i, extra in @extras[..@length] {
+    keys.insert(@place + i, (Char("1357"[i]), extra.is_held))
+    if extra.correction is some(label) { corrections[@place + i] = label }
+  }
+
+  var presses = List<Press>()
+  for at, (letter, is_held) in keys {
+    presses.push(
+      if is_held { long_press(letter, at * 2000, [500]) } else { tap(letter, at * 2000) }
+    )
+  }
+
+  json.encode(Kept { turn, kept_at: Clock.now(), passage: :garden, presses, corrections })
+}
+
+// One or two digits are taken for slips, and more are taken as deliberate.
+fn Day.is_guessed_at(self) -> Bool {
+  @length >= 3 and @extras[..@length].any(extra => extra.correction is none)
+}
+
+test "whatever was added and corrected, just the recordings that were guessed at are named" (
+  days: Days,
+) {
+  set_time_limit(5m)
+  tab = open_tab("/")
+  for i, day in days { tab.store(:unsent, "kept/{i}", day.stored(i)) }
+  for step in ["3. Compare", "4. Set up"] {
+    choose(tab, step)
+    said = warning(tab)
+    expect said.ends_with(caution) == days.any(day => day.is_guessed_at())
+    for i, day in days {
+      expect said.contains("recording {i + 1}") == (days.size > 1 and day.is_guessed_at())
+    }
+  }
 }
