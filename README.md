@@ -22,7 +22,7 @@ In site/src, rules/ has the plain functions and their claims, state/ has what th
 
 The proofs cover what the page works out, whenever that work finishes. The rules share three gaps:
 
-- **"Meant", "intended" and "to fix" go by the labels,** which are guesses until they're corrected. How good the guesses are is only tested. If a letter is wrongly taken for a stray, the advice may swallow it without listing it, and may really be worse than no filter. That's likeliest with double letters typed outside the sentence, so look at the labels on Check.
+- **"Meant", "intended" and "to fix" go by the labels,** which are guesses until they're corrected. How good the guesses are is only tested. If a letter is wrongly taken for a stray, the advice may swallow it without listing it, and may really be worse than no filter. That's likeliest with double letters typed outside the sentence. The advice warns of such typing, within the limits given below.
 - **What the page shows is only tested.** That includes the totals in the headline and the grid, and that each part of the page uses the right recordings.
 - **On Set up, a rule is only proved where it says "for each computer".** The rest is proved for Compare. Set up chooses its advice and its trial in the same way, but that's only tested.
 
@@ -64,6 +64,11 @@ The proofs cover what the page works out, whenever that work finishes. The rules
 - Proved: in one run of presses that aren't in the sentence, at most two are guessed to be "other slips". The rest may still be taken for bounces or brushes.
 - Only tested: that the page draws the whole list, each letter under its own recording, on a phone, a desktop and paper, and the word and the reason that it gives for each letter. The replay and its list are also compared with a plain filter, on generated recordings.
 
+**Advice that rests on typing outside the sentence comes with a warning.**
+
+- Proved: a recording is doubtful just when the rule below says so. In one that isn't, every press that counts as wanted has a place in the sentence, or was labeled by the person.
+- Only tested: finding each press's place, and that the page shows the warning and names the right recordings, on Compare, for each computer and on paper.
+
 **Nothing requires dragging or double-clicking.** This is only tested: the tests go through every step by single clicks, and again by keyboard alone. Once a button or a tab has acted, all of them ignore clicks for 0.4 seconds, which is tried with each kind of control on every step. That a brushed key or a second click doesn't take the focus from the typing is tested too. So is that one press of an arrow key moves one tab, however long it's held, and that the focus stays with that tab. Stet's pages press a button just once for a held Enter or Space, which is tested too.
 
 ## Several recordings
@@ -83,8 +88,15 @@ The proofs cover what the page works out, whenever that work finishes. The rules
 - **The newest** is the last in the list, whether it's kept or is the current typing, and whichever is being replayed.
 - **While it's on,** the advice is the qualifying filter with the least to fix on the newest recording, on Compare and for each computer. A tie goes to the least in total, and then as any other tie does. So it never leaves more to fix on the newest than with the switch off. The older recordings still decide which filters qualify.
 - **The star, "Recommended", the practice box and the directions** follow that advice, while the headline and the grid still give totals. What's already in the practice box is filtered afresh.
-- **A line under the headline** names the favored recording, and gives its fixes with and without the advice, even if the advice is no filter. The line is printed, and the switch isn't.
+- **A line under the headline,** below any warning of doubt, names the favored recording, and gives its fixes with and without the advice, even if the advice is no filter. The line is printed, and the switch isn't.
 - **The trial** favors the last recording but one.
+
+## Doubtful recordings
+
+- **A recording is doubtful** while it has an uncorrected press that has no place in the sentence, and is guessed "meant" or "held too long". Choosing any label for a press corrects it, even the label that was guessed.
+- **If any is, the advice has a warning** just under its headline, even when no filter is advised. It says that some typing wasn't in the sentence, that the advice may be wrong and may swallow letters that aren't listed, and to look at the labels on Check. With several recordings, it names the doubtful ones. It changes no guess and no advice.
+- **There's no warning for extra typing that's all taken for strays,** such as one or two deliberate letters, or a quick double letter by itself. Nor is there for extra letters that happen to find places in the sentence. Either can still make the advice wrong.
+- **The warning names recordings, and not presses.** It goes once the doubtful presses are corrected, even if a letter beside them is still wrongly taken for a bounce. It comes for three real slips in a run too.
 
 ## What was decided
 

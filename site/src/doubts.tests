@@ -155,3 +155,15 @@ test "whatever was added and corrected, just the recordings that were guessed at
     }
   }
 }
+
+test "several doubtful recordings are listed, and agreeing with the guesses clears one" {
+  tab = open_tab("/")
+  for i, correction in [none, some(Label.meant), none, none] {
+    extras = [Extra { is_held: i == 2, correction }; 4]
+    day = Day { place: 8, length: 3, extras, holds_first_letter: false }
+    tab.store(:unsent, "kept/{i}", day.stored(i))
+  }
+
+  choose(tab, "3. Compare")
+  expect warning(tab) == "In recording 1, recording 3 and recording 4, some {caution}"
+}

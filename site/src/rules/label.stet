@@ -31,9 +31,13 @@ pub fn guess_labels(passage: [Char], presses: [Press], places: [Size?]) -> List<
     }
   }
 
+  // Only the passage can say that a letter was to be doubled.
+  claim every at, label in result { label != :double or places[at] is not none }
+
   var labels = List<Label>()
   while labels.size < presses.size {
     invariant labels.size <= presses.size and is_between_runs(places, labels.size)
+    invariant every i, label in labels { label != :double or places[i] is not none }
     invariant every from in 0..labels.size {
       every to in from + 1..=labels.size {
         if is_run(places, from, to) { labels[from..to].count(label => label == :slip) < 3 }
@@ -79,6 +83,7 @@ fn is_missing(letter: Char, place: Size, passage: [Char], places: [Size?]) -> Bo
 // The labels for an unbroken run of presses that have no place in the passage.
 fn run_labels(presses: [Press], start: Size, length: Size) -> List<Label> {
   claim result.size == length and result.count(label => label == :slip) < 3
+  claim every label in result { label != :double }
 
   labels = List.filled_by(length, i => stray_label(presses, start + i))
   if labels.count(label => label == :slip) < fewest_deliberate { return labels }

@@ -13,6 +13,8 @@ pub type Sample {
   pub readonly presses: List<Press>,
   pub readonly places: List<Size?>,
   pub readonly labels: List<Label>,
+  // Whether typing that isn't in the passage is only guessed to have been wanted.
+  pub readonly is_doubtful: Bool,
 }
   claim @places.size == @presses.size and @labels.size == @presses.size
 
@@ -25,11 +27,24 @@ pub fn Sample.new(text: Str, presses: [Press], corrections: Map<Size, Label> = M
     if at < presses.size { result.labels[at] == label }
   }
 
+  claim result.is_doubtful == any at in 0..presses.size {
+    result.places[at] is none and not corrections.has(at) and result.labels[at] is :meant | :held
+  }
+
+  // Without a doubt, a press only counts as wanted if it's in the passage, or the person said so.
+  claim every at in 0..presses.size {
+    if not result.is_doubtful and is_intended(result.labels[at], 0) {
+      result.places[at] is not none or corrections.has(at)
+    }
+  }
+
   passage = chars_of(text)
   places = align(passage, presses)
   guesses = guess_labels(passage, presses, places)
   labels = List.filled_by(presses.size, at => corrections.get(at) else guesses[at])
-  Sample { passage, presses, places, labels }
+  is_doubtful = List.filled_by(presses.size, at => Size(at))
+    .any(at => places[at] is none and not corrections.has(at) and guesses[at] is :meant | :held)
+  Sample { passage, presses, places, labels, is_doubtful }
 }
 
 pub fn Sample.intends(self, stroke: Stroke) -> Bool {

@@ -13,6 +13,7 @@ pub view Advice(recordings: [Recording], advice: Recommendation) {
 
   <section class="sheet advice" aria-label="Recommendation">
     <h3>{verdict(best, advice.none_suits_all)}</h3>
+    <Doubts recordings={recordings}/>
     if is_several and session.favor == :newest {
       newest = recordings.size - 1
       outcome = best.outcomes[newest]
@@ -53,6 +54,22 @@ fn verdict(best: Total, none_suits_all: Bool) -> Text {
   }
 
   "These settings leave {fixes_instead_of(best.fixes(), best.unfiltered())}."
+}
+
+view Doubts(recordings: [Recording]) {
+  names = recordings.filter(it => it.sample.is_doubtful).map(it => it.title.lower_ascii())
+  if names.is_empty() { return }
+
+  <p class="alert warning">
+    if recordings.size > 1 { "In {listing(names)}, some" } else { "Some" }
+    " typing wasn’t in the sentence. This advice may be wrong, "
+    "and may swallow letters that aren’t listed. Look at the labels on Check."
+  </p>
+}
+
+fn listing(names: [Text]) -> Text {
+  last = names.size - 1
+  if last == 0 { names[0] } else { "{names[..last].join(", ")} and {names[last]}" }
 }
 
 view AllSwallowed(recordings: [Recording], total: Total) {
