@@ -1,0 +1,101 @@
+// Once a recording is kept, a few stray presses on Type aren't another.
+import test_tabs { BrowserTab, css, open_tab, role }
+import ./hands {
+  advised, choose, hold_down, keep, keep_each, listed, read_all, strike, type_slowly,
+  type_with_a_light_b, type_with_bounces, type_with_light_slips,
+}
+
+with test_tabs
+
+fn says_too_short(tab: BrowserTab) -> Bool { tab.has_text(role(:status), "too short to count") }
+
+fn offered(tab: BrowserTab) -> List<Text> { read_all(tab, ".step > .actions > button") }
+
+fn open_with_two_kept() -> BrowserTab {
+  tab = open_tab("/")
+  type_with_bounces(tab)
+  keep(tab)
+  type_with_light_slips(tab)
+  keep(tab)
+  tab
+}
+
+test "the bounce of the Space that kept a recording doesn't become the newest" {
+  set_time_limit(120s)
+  tab = open_with_two_kept()
+  type_with_a_light_b(tab)
+  for target in ["3. Compare", "Favor my newest recording", "1. Type"] { choose(tab, target) }
+  tab.focus("Keep this and type another")
+  strike(tab, "space", after: 600ms)
+  strike(tab, "space", after: 60ms, hold: 60ms)
+  expect listed(tab).size == 3
+  choose(tab, "3. Compare")
+  expect advised(tab) == "These settings leave 4 letters to fix, instead of 16. | Off | 100 ms"
+  expect tab.has_text(css(".favored"), "your newest, recording 3.")
+}
+
+test "four presses stay in their box without counting, and from the fifth they all count" {
+  set_time_limit(120s)
+  tab = open_with_two_kept()
+  type_slowly(tab, "add ", hold: 40ms)
+  tab.reload()
+  expect read_all(tab, ".typed-text") == ["add"] and listed(tab).size == 2
+  expect says_too_short(tab) and offered(tab) == ["Start over"]
+  choose(tab, "3. Compare")
+  expect advised(tab) == "These settings leave nothing to fix, instead of 14. | 50 ms | 100 ms"
+  expect tab.has_text(css(".trial"), "On recording 2,")
+
+  choose(tab, "1. Type")
+  type_slowly(tab, "a", hold: 40ms)
+  expect listed(tab)[2..] == ["add a"] and not says_too_short(tab)
+  expect offered(tab) == ["I’m done typing", "Keep this and type another", "Start over"]
+  choose(tab, "3. Compare")
+  expect advised(tab) == "These settings leave 4 letters to fix, instead of 14. | Off | 100 ms"
+}
+
+test "with nothing kept, a single press can be checked and kept, and still counts afterward" {
+  tab = open_tab("/")
+  type_slowly(tab, "a")
+  expect not says_too_short(tab)
+  for target in ["I’m done typing", "3. Compare"] { choose(tab, target) }
+  keep(tab)
+  expect listed(tab) == ["a"] and not says_too_short(tab)
+  choose(tab, "2. Check")
+  expect read_all(tab, ".inspector h3") == ["Press 1 of 1: “a”"]
+}
+
+test "short typing goes by Start over, and is still told that Backspace is off" {
+  tab = open_tab("/")
+  keep_each(tab, ["all"])
+  type_slowly(tab, "x")
+  tab.press("backspace")
+  expect says_too_short(tab) and tab.has_text(role(:status), "Backspace is off here")
+  for target in ["Start over", "Erase it"] { choose(tab, target) }
+  expect tab.is_visible("Just start typing.") and not says_too_short(tab)
+  expect offered(tab) == ["See an example", "Another sentence"]
+}
+
+test "short typing keeps its sentence, and counts just while no tab has anything kept" {
+  (one, other) = (open_tab("/"), open_tab("/"))
+  type_slowly(one, "al")
+  choose(one, "2. Check")
+  keep_each(other, ["all"])
+  expect listed(one) == ["all"] and read_all(one, ".inspector h3") == ["Press 1 of 3: “a”"]
+
+  type_slowly(other, "t")
+  for target in ["Remove recording 1", "Remove it"] { choose(one, target) }
+  expect listed(one) == ["al"] and read_all(one, ".inspector h3") == ["Press 1 of 2: “a”"]
+  expect listed(other) == ["t"] and other.has_text(css(".passage"), "yellow ferries")
+}
+
+test "a stuck key is one press, even when it has filled the box" {
+  set_time_limit(120s)
+  tab = open_tab("/")
+  keep_each(tab, ["all"])
+  hold_down(tab, "t", 1510)
+  expect listed(tab) == ["all"]
+  expect tab.texts(role(:status)) == [
+    "This is too short to count. It takes 5 presses, and a held key is one. "
+      + "The box is full, so start over.",
+  ]
+}
