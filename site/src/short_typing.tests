@@ -1,9 +1,10 @@
 // Once a recording is kept, a few stray presses on Type aren't another.
-import test_tabs { BrowserTab, css, open_tab, role }
+import test_tabs { BrowserTab, css, open_tab, role, wait }
 import ./hands {
   advised, choose, hold_down, keep, keep_each, listed, read_all, strike, type_slowly,
   type_with_a_light_b, type_with_bounces, type_with_light_slips,
 }
+import ./rules/model { Repeats, Ticks }
 
 with test_tabs
 
@@ -98,4 +99,56 @@ test "a stuck key is one press, even when it has filled the box" {
     "This is too short to count. It takes 5 presses, and a held key is one. "
       + "The box is full, so start over.",
   ]
+}
+
+type Key = t | h | space
+type Ending = let_go | stays_down | reloads
+data Stray { finger: Key, hold: Ticks, repeats: Repeats, ending: Ending }
+type Few = u8 where 1 <= it <= 4
+
+// A key that stays down goes on repeating, even after others have come between.
+fn touch(tab: BrowserTab, strays: [Stray]) {
+  var down = Set<Text>()
+  for stray in strays {
+    name = stray.finger.name
+    if down.has(name) { tab.key_up(name) }
+    wait(60ms)
+    tab.key_down(name)
+    _ = down.add(name)
+    wait(40ms * Int(stray.hold))
+    for _ in 0..stray.repeats {
+      for held in down { tab.key_repeat(held) }
+    }
+
+    if stray.ending == :stays_down { continue }
+    for held in down { tab.key_up(held) }
+    down = Set()
+    if stray.ending == :reloads { tab.reload() }
+  }
+
+  for held in down { tab.key_up(held) }
+}
+
+fn later_steps(tab: BrowserTab) -> List<Text> {
+  ["2. Check", "3. Compare", "4. Set up"].map(step => {
+    choose(tab, step)
+    tab.screen()
+  })
+}
+
+test "however up to four presses are made, no later step changes until the fifth" (
+  strays: [Stray; 4],
+  count: Few,
+) {
+  set_time_limit(5m)
+  tab = open_tab("/")
+  keep_each(tab, ["a+l"])
+  before = later_steps(tab)
+  for target in ["1. Type", "Your typing"] { choose(tab, target) }
+  touch(tab, strays[..count])
+  expect later_steps(tab) == before
+
+  choose(tab, "1. Type")
+  type_slowly(tab, "x".repeat(5 - count))
+  expect listed(tab).size == 2 and not says_too_short(tab)
 }
