@@ -42,7 +42,8 @@ pub fn Sample.new(text: Str, presses: [Press], corrections: Map<Size, Label> = M
   places = align(passage, presses)
   guesses = guess_labels(passage, presses, places)
   labels = List.filled_by(presses.size, at => corrections.get(at) else guesses[at])
-  is_doubtful = List.filled_by(presses.size, at => Size(at))
+  is_doubtful = List
+    .filled_by(presses.size, at => Size(at))
     .any(at => places[at] is none and not corrections.has(at) and guesses[at] is :meant | :held)
   Sample { passage, presses, places, labels, is_doubtful }
 }

@@ -58,6 +58,7 @@ fn verdict(best: Total, none_suits_all: Bool) -> Text {
 
 view Doubts(recordings: [Recording]) {
   names = recordings.filter(it => it.sample.is_doubtful).map(it => it.title.lower_ascii())
+
   if names.is_empty() { return }
 
   <p class="alert warning">
