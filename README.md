@@ -39,6 +39,11 @@ The proofs cover what the page works out, whenever that work finishes. The rules
 - Only tested: that a new recording is never stored over an older one, and that a recording only goes by "Remove" or "Forget everything", after asking.
 - Tried once in Chromium, outside the tests: killing the browser, really filling its storage, and two tabs keeping at the same instant.
 
+**While a recording is kept, up to four presses in an empty typing box never change the advice.**
+
+- Proved: a key that types a letter counts as one press when it goes down. Its repeats and its release count for nothing, even if other keys come between.
+- Only tested: that the page leaves out typing of fewer than five, which is tried with generated presses and reloads.
+
 **The recommendation is never worse on any one recording than no filtering.**
 
 - Proved, on Compare and for each computer, with the switch on or off: that rule itself, and that at least four fifths of what was meant in each recording needs no retyping. Each recording's figures are those that it would have alone.
@@ -74,7 +79,9 @@ The proofs cover what the page works out, whenever that work finishes. The rules
 ## Several recordings
 
 - **Six can be kept,** each with its corrections and the date and time of keeping. A seventh is refused with the reason, and so is one that the browser won't store. Either stays as the current typing. The example is shown alone, and can't be kept.
-- **The list** is at the foot of every step. It numbers them in the order that they were kept, with any current typing last. Any can be corrected on Check, or replayed and plotted on Compare. Every step is open while there's any.
+- **While any is kept, current typing of fewer than five presses isn't a recording yet.** A held key is one press. That typing stays in its box, outlasts a reload, and goes by "Start over". It isn't listed, checked, advised on, tried on or favored. Type says that it's too short to count, and offers neither "I'm done typing" nor keeping. From the fifth press, it all counts.
+- **That only guards against a few strays.** Five stray presses count as a recording, and a bounce is a press of its own. Strays that are left in the box become the start of the next recording. With none kept, even one press counts, so short typing starts to count when the last kept recording goes. A kept recording counts however short it is.
+- **The list** is at the foot of every step. It numbers them in the order that they were kept, with any current typing that counts last. Any can be corrected on Check, or replayed and plotted on Compare. Every step is open while there's any.
 - **An empty recording is on the sentence after the last kept one's,** even if another tab kept that. The first letter, or "Another sentence", settles its sentence, and "Start over" stays on it.
 - **A kept recording only goes** by "Remove" or "Forget everything", which both ask first. Forgetting also takes this tab's current typing and the chosen computer, and turns the switch off, but leaves another tab's current typing. "Start over" erases only the current typing, and its question is declined by "Don't erase".
 - **A filter qualifies** if, on every recording, it leaves no more to fix than no filter, and spares four fifths of what was meant. A recording in which nothing was meant passes that floor. Each is labeled and replayed by itself.
@@ -123,7 +130,7 @@ The proofs cover what the page works out, whenever that work finishes. The rules
 - **Compare opens in about 0.2 seconds** with seven ordinary sentences. With all seven at the limit of 1,500 letters, it takes 6 to 9, and so does Set up for Linux. Turning the switch takes about a tenth of a second even then.
 - **The computers' choices haven't been checked on real machines.** They and their directions were written from memory, and the real filters may differ in detail from the one modeled here. A Mac's slider has no numbers, so its hold can only be set roughly.
 - **The repeats of a key that went down with Ctrl** aren't recorded, even once Ctrl has come up.
-- **A key that repeats after another has come between** starts a new press, to keep the letters in order. That press is usually guessed to be a bounce.
+- **A key that repeats after another has come between** starts a new press, to keep the letters in order. That press is usually guessed to be a bounce, and doesn't count toward the five.
 - **If the browser doesn't name the keys,** one that's released as another character, such as "!" as "1", isn't seen to come up, and gets too long a hold.
 
 ## Stet's parts

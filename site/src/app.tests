@@ -157,7 +157,7 @@ test "with seven recordings, every step still fits the screen, and every button 
   set_time_limit(120s)
   tab = open_tab("/")
   tab.resize(each(390, 1280), 800)
-  keep_each(tab, ["a+l", "t+h", "a+d", "a+", "t+", "a+"])
+  keep_each(tab, ["a+l", "t+hre", "a+dd ", "a+ll ", "t+hre", "a+dd "])
   type_shakily(tab)
   keep(tab)
   for next in ["2. Check", "3. Compare", "4. Set up", "1. Type"] {

@@ -129,26 +129,38 @@ fn touch(tab: BrowserTab, strays: [Stray]) {
   for held in down { tab.key_up(held) }
 }
 
-fn later_steps(tab: BrowserTab) -> List<Text> {
-  ["2. Check", "3. Compare", "4. Set up"].map(step => {
-    choose(tab, step)
-    tab.screen()
-  })
+table Later | title: Str {
+  check     | "2. Check"
+  compare   | "3. Compare"
+  set_up    | "4. Set up"
 }
 
 test "however up to four presses are made, no later step changes until the fifth" (
   strays: [Stray; 4],
   count: Few,
+  step: Later,
 ) {
   set_time_limit(5m)
   tab = open_tab("/")
   keep_each(tab, ["a+l"])
-  before = later_steps(tab)
+  choose(tab, step.title)
+  before = tab.screen()
   for target in ["1. Type", "Your typing"] { choose(tab, target) }
   touch(tab, strays[..count])
-  expect later_steps(tab) == before
+  choose(tab, step.title)
+  expect tab.screen() == before
 
   choose(tab, "1. Type")
   type_slowly(tab, "x".repeat(5 - count))
   expect listed(tab).size == 2 and not says_too_short(tab)
+}
+
+test "two keys that are held and repeat by turns are two presses, after a reload too" {
+  tab = open_tab("/")
+  keep_each(tab, ["all"])
+  touch(tab, [
+    Stray { finger: :t, hold: 1, repeats: 0, ending: :stays_down },
+    Stray { finger: :h, hold: 1, repeats: 3, ending: :reloads },
+  ])
+  expect read_all(tab, ".typed-text") == ["thththth"] and says_too_short(tab)
 }

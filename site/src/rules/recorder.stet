@@ -5,6 +5,8 @@ const reload_pause_ms = 2000
 
 pub type Recorder {
   pub readonly presses: List<Press> = [],
+  // How many of those only go on with a key that was still down, after another had come between.
+  pub readonly resumed: Size = 0,
   // For each key that is down now, the position of its press.
   held: Map<Text, Size> = Map(),
   // For each such key whose release may have been missed, the time by which it would have come.
@@ -15,12 +17,15 @@ pub type Recorder {
   claim every code, at in @held { at < @presses.size and @presses[at].code == code }
 
 // Starts a recording, or goes on with one from before the page was reloaded.
-pub fn Recorder.new(presses: List<Press> = []) -> Recorder {
+pub fn Recorder.new(presses: List<Press> = [], resumed: Size = 0) -> Recorder {
   claim result.presses == presses
 
   last_release = presses.map(press => press.up_ms()).max() else return Recorder {}
-  Recorder { presses, origin_ms: last_release + reload_pause_ms }
+  Recorder { presses, resumed, origin_ms: last_release + reload_pause_ms }
 }
+
+// How many times a key went down.
+pub fn Recorder.strikes(self) -> Int { @presses.size - @resumed }
 
 pub fn Recorder.is_down(self, code: Str) -> Bool { @held.has(code) }
 
@@ -67,6 +72,7 @@ pub fn Recorder.key_repeat(edit self, code: Str, letter: Char, now: Ms) {
   } else {
     // Another key has come between, so only a new press keeps the letters in order.
     @key_down(code, letter, now)
+    @resumed += 1
   }
 }
 

@@ -15,6 +15,9 @@ import ./shelf { Refusal }
 // This is many times any passage. Without it, a stuck key would make the page slower and slower.
 const most_letters = 1500
 
+// Beside kept recordings, fewer than this may be stray presses, which mustn't sway the advice.
+pub const fewest_presses = 5
+
 pub table Step | title: Str {
   typing       | "Type"
   checking     | "Check"
@@ -30,6 +33,7 @@ data Saved is Json {
   // Until a sentence is picked or begun, it's the one after the last kept recording's.
   is_passage_settled: Bool = true,
   presses: List<Press> = [],
+  resumed: Size = 0,
   corrections: Map<Size, Label> = Map(),
   is_example: Bool = false,
   // Only an earlier version saved the computer here.
@@ -48,7 +52,7 @@ pub live favor: Favor = if @favors_newest.value { :newest } else { :everything }
 
 pub var step = @saved.value.step
 var settled: Passage? = if @saved.value.is_passage_settled { @saved.value.passage } else { none }
-var recorder = Recorder(presses: @saved.value.presses)
+var recorder = Recorder(presses: @saved.value.presses, resumed: @saved.value.resumed)
 var corrections = @saved.value.corrections
 pub var is_example = @saved.value.is_example
 var chosen_id = @saved.value.chosen_id
@@ -91,7 +95,13 @@ pub live recordings: List<Recording> = if @is_example {
 pub live chosen = @recordings.first_where(it => @chosen_id == it.id) else @recordings.last()
 
 pub live has_recordings = @is_example or @can_keep or not shelf.kept.is_empty()
-pub live can_keep = not @is_example and not @recorder.presses.is_empty()
+live has_typing = not @is_example and not @recorder.presses.is_empty()
+
+pub live is_too_short =
+  @has_typing and not shelf.kept.is_empty() and @recorder.strikes() < fewest_presses
+
+// Whether the current typing is a recording.
+pub live can_keep = @has_typing and not @is_too_short
 pub live is_full = letters_of(@recorder.presses).size >= most_letters
 
 pub fn show(next: Step) {
@@ -141,7 +151,7 @@ pub fn key_down(event: KeyEvent) {
   if event.key is "Backspace" | "Delete" { @tried_to_erase = true }
   if keys.is_part_of_typing(@recorder, event) { event.prevent_default() }
   if not @is_full { keys.record_down(edit @recorder, event) }
-  if @can_keep { @settled = @passage }
+  if @has_typing { @settled = @passage }
 }
 
 pub fn key_up(event: KeyEvent) { keys.record_up(edit @recorder, event) }
@@ -202,6 +212,7 @@ task save {
     passage: @passage,
     is_passage_settled: @settled is not none,
     presses: @recorder.presses,
+    resumed: @recorder.resumed,
     corrections: @corrections,
     is_example: @is_example,
     chosen_id: @chosen_id,

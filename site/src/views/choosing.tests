@@ -43,9 +43,9 @@ test "corrections are kept with their recording, and don't land on the next" {
   type_slowly(tab, "all")
   for target in ["2. Check", "Other slip", "1. Type"] { choose(tab, target) }
   keep(tab)
-  type_slowly(tab, "thr")
+  type_slowly(tab, "three")
   choose(tab, "2. Check")
-  expect tally(tab) == "3 0 0 0 0 0"
+  expect tally(tab) == "5 0 0 0 0 0"
   choose(tab, "Recording 1")
   expect tally(tab) == "2 0 0 0 0 1"
 }

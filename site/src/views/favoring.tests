@@ -255,7 +255,7 @@ test "with one recording left, the switch and its line go, and they come back wi
   for target in ["3. Compare", switch, "Remove recording 1", "Remove it"] { choose(tab, target) }
   expect state(tab) == "" and favored(tab) == ""
   keep(tab)
-  type_slowly(tab, "a+dd")
+  type_slowly(tab, "a+dd a")
   choose(tab, "3. Compare")
   expect state(tab) == "On" and favored(tab) == line(2, "nothing to fix, instead of 1")
 }

@@ -29,8 +29,8 @@ test "the list is numbered from the oldest, with dates and times, and the curren
   keep_each(tab, ["all"])
   wait(26h)
   keep_each(tab, ["three"])
-  type_slowly(tab, "add")
-  expect listed(tab) == ["all", "three", "add"]
+  type_slowly(tab, "add a")
+  expect listed(tab) == ["all", "three", "add a"]
   expect read_all(tab, ".recordings .name") == [
     "Recording 1 Kept Mar 1, 2027, 9:00 AM",
     "Recording 2 Kept Mar 2, 2027, 11:00 AM",
@@ -42,7 +42,7 @@ test "kept recordings outlast the tab, and the current typing doesn't" {
   first = open_tab("/")
   choose(first, "Another sentence")
   keep_each(first, ["three"])
-  type_slowly(first, "add")
+  type_slowly(first, "add a")
   expect first.has_text(css("footer"), "even after it’s closed")
   first.close()
   tab = open_tab("/")
@@ -54,7 +54,7 @@ test "starting over erases only the current typing, and stays on its sentence" {
   tab = open_tab("/")
   keep_each(tab, ["all"])
   choose(tab, "Another sentence")
-  type_slowly(tab, "add")
+  type_slowly(tab, "add a")
   for target in ["Start over", "Erase it"] { choose(tab, target) }
   expect listed(tab) == ["all"]
   expect tab.has_text(css(".passage"), "little butter")
@@ -103,13 +103,13 @@ fn stored(turn: Int, year: Int) -> Text {
 test "a tab that hasn't heard of the others' recordings loses none, and refuses a seventh" {
   count = each(5, 6)
   tab = open_tab("/")
-  type_slowly(tab, "all")
+  type_slowly(tab, "all w")
   for turn in 1..=count {
     tab.store(:unsent, "kept/{turn}", stored(turn, 2026), is_heard: false)
   }
 
   keep(tab)
-  expect listed(tab) == List<Text>.filled(count, "a") + ["all"]
+  expect listed(tab) == List<Text>.filled(count, "a") + ["all w"]
   expect tab.count(role(:alert), showing: "only 6 recordings can be") == count - 5
   expect listed(open_tab("/")).size == 6
 }

@@ -14,9 +14,9 @@ fn offers_only_type(tab: BrowserTab) -> Bool {
 test "a seventh is refused but advised on, and can be kept once another is removed" {
   set_time_limit(120s)
   tab = open_tab("/")
-  keep_each(tab, ["a+", "t+", "a+d", "a+l", "t+h", "a+dd"])
-  type_slowly(tab, "a+ll")
-  seven: List<Text> = ["aa", "tt", "aad", "aal", "tth", "aadd", "aall"]
+  keep_each(tab, ["a+", "t+hre", "a+dd a", "a+ll w", "t+hree", "a+dd a l"])
+  type_slowly(tab, "a+ll we")
+  seven: List<Text> = ["aa", "tthre", "aadd a", "aall w", "tthree", "aadd a l", "aall we"]
   choose(tab, "3. Compare")
   keep(tab)
   expect tab.has_text(role(:alert), "only 6 recordings can be")
@@ -27,11 +27,11 @@ test "a seventh is refused but advised on, and can be kept once another is remov
   expect listed(tab) == seven and tab.screen() == before
 
   for target in ["Remove recording 2", "Remove it"] { choose(tab, target) }
-  expect listed(tab) == seven.filter(text => text != "tt")
+  expect listed(tab) == seven.filter(text => text != "tthre")
   expect read_all(tab, ".recordings b") == List.filled_by(6, i => "Recording {i + 1}")
   expect tab.count(role(:alert)) == 0 and tab.has_text(css(".advice h3"), "instead of 6.")
   keep(tab)
-  expect listed(open_tab("/")) == seven.filter(text => text != "tt")
+  expect listed(open_tab("/")) == seven.filter(text => text != "tthre")
 }
 
 test "two tabs list each other's recordings, and forgetting in one leaves none in any" {
@@ -70,24 +70,24 @@ test "forgetting asks first, and takes the current typing, the computer and what
 test "removing the chosen recording shows the last, and removing them all goes back to Type" {
   step = each("2. Check", "3. Compare")
   tab = open_tab("/")
-  keep_each(tab, ["all week", "thr"])
+  keep_each(tab, ["all week", "three"])
   for target in [step, "Recording 1", "Remove recording 1", "Remove it"] { choose(tab, target) }
-  expect read_all(tab, ".screen, .word .keycap").join("") == "thr"
+  expect read_all(tab, ".screen, .word .keycap").join("") == "three"
   for target in ["Remove recording 1", "Remove it"] { choose(tab, target) }
   expect offers_only_type(tab)
 }
 
 test "a question stays with its recording while another tab removes one" {
   (one, other) = (open_tab("/"), open_tab("/"))
-  keep_each(one, ["all", "three", "add", "a"])
+  keep_each(one, ["all", "three", "add a", "all w"])
   choose(one, "Remove recording 2")
   for target in ["Remove recording 1", "Remove it"] { choose(other, target) }
   choose(one, "Remove it")
-  expect listed(other) == ["add", "a"]
+  expect listed(other) == ["add a", "all w"]
 
   choose(one, "Remove recording 1")
   for target in ["Remove recording 1", "Remove it"] { choose(other, target) }
-  expect one.count(role(:dialog)) == 0 and listed(one) == ["a"]
+  expect one.count(role(:dialog)) == 0 and listed(one) == ["all w"]
 }
 
 test "a correction doesn't bring back a recording whose removal this tab hasn't heard of" {
@@ -120,8 +120,8 @@ test "neither a held key nor a shaky click goes on to answer the question" {
 
 test "after a refusal or a question on Type, a space is typed" {
   tab = open_tab("/")
-  keep_each(tab, ["a", "t", "a", "a", "t", "a"])
-  type_slowly(tab, "a")
+  keep_each(tab, ["a", "three", "add a", "all w", "three", "add a"])
+  type_slowly(tab, "all a")
   detours: List<List<Text>> = [
     ["Keep this and type another"],
     ["Remove recording 1", "Keep it"],
@@ -133,5 +133,5 @@ test "after a refusal or a question on Type, a space is typed" {
     type_slowly(tab, " a")
   }
 
-  expect read_all(tab, ".typed-text") == ["a a a a a"]
+  expect read_all(tab, ".typed-text") == ["all a a a a a"]
 }

@@ -72,7 +72,7 @@ test "a trial that's worse than no filter says so, and every answer outlasts the
 
 test "the trial goes by all the earlier recordings, whichever is being replayed" {
   tab = open_tab("/")
-  keep_each(tab, ["a+ll", "thre+", "add"])
+  keep_each(tab, ["a+ll", "thre+", "add a"])
   type_slowly(tab, "a+l+l")
   for target in ["3. Compare", "Recording 2"] { choose(tab, target) }
   expect finding(tab)

@@ -34,10 +34,12 @@ pub view Typing() {
           <Icon name={icons.shuffle}/>"Another sentence"
         </Button>
       } else {
-        <Button class="primary" on.press={session.go_to(:checking)}>
-          "I’m done typing"<Icon name={icons.arrow_right}/>
-        </Button>
-        <Keep/>
+        if session.can_keep {
+          <Button class="primary" on.press={session.go_to(:checking)}>
+            "I’m done typing"<Icon name={icons.arrow_right}/>
+          </Button>
+          <Keep/>
+        }
         <StartOver/>
       }
     </div>
@@ -81,7 +83,12 @@ view Copybook() {
     />
     <p class="alert touch-only">"This needs a keyboard with real keys."</p>
     <p class="muted" role="status">
-      if session.is_full {
+      if session.is_too_short {
+        "This is too short to count. It takes {session.fewest_presses} presses, and a held key is one. "
+      }
+      if session.is_full and session.is_too_short {
+        "The box is full, so start over."
+      } else if session.is_full {
         "The recording is full. Go on with what’s here, or start over."
       } else if @reached == @letters.size {
         "That’s the whole sentence. Thank you."
