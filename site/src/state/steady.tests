@@ -159,3 +159,36 @@ test "a held Enter doesn't go on to answer the question that it opened" {
   hold_down(tab, "enter", 30)
   expect tab.count(role(:dialog)) == 1
 }
+
+type Way = mouse | enter | space | arrow
+
+fn press_for(tab: BrowserTab, way: Way, hold: Duration) {
+  if way == :mouse {
+    tab.hover("Next press")
+    tab.pointer_down()
+    wait(hold)
+    tab.pointer_up()
+  } else {
+    strike(tab, if way == :arrow { "right" } else { way.name }, after: 0ms, hold: hold)
+  }
+}
+
+test "however long a press and the next are held, just the pause between them makes it a bounce" {
+  set_time_limit(120s)
+  way = each(Way.all)
+  (first, second) = (each(120ms, 680ms), each(60ms, 680ms))
+  (pause, acts) = each((60ms, 1), (390ms, 1), (400ms, 2))
+  tab = open_tab("/")
+  type_steadily(tab, "all")
+  choose(tab, "2. Check")
+  tab.focus(if way == :arrow { "2. Check" } else { "Next press" })
+  wait(500ms)
+  press_for(tab, way, first)
+  wait(pause)
+  press_for(tab, way, second)
+  if way == :arrow {
+    expect tab.attribute(["3. Compare", "4. Set up"][acts - 1], "aria-selected") == "true"
+  } else {
+    expect read_all(tab, ".inspector h3") == ["Press {1 + acts} of 3: “l”"]
+  }
+}
