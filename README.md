@@ -13,7 +13,7 @@ It's written in Stet, whose pages are experimental. It has only been tried in Ch
 
     stet run --watch    # serves the page
     stet prove          # proves the claims
-    stet test           # runs the tests
+    stet test           # runs the tests, and with --scripts those in test/, which need node
     stet release        # writes the site to site/dist
 
 In site/src, rules/ has the plain functions and their claims, state/ has what the page remembers and how it hears the keys, and views/ has what it draws.
@@ -74,7 +74,9 @@ The proofs cover what the page works out, whenever that work finishes. The rules
 - Proved: a recording is doubtful just when the rule below says so. In one that isn't, every press that counts as wanted has a place in the sentence, or was labeled by the person.
 - Only tested: finding each press's place, and that the page shows the warning and names the right recordings, on Compare, for each computer and on paper.
 
-**Nothing requires dragging or double-clicking.** This is only tested: the tests go through every step by single clicks, and again by keyboard alone. Once a button or a tab has acted, all of them ignore clicks for 0.4 seconds, which is tried with each kind of control on every step. That a brushed key or a second click doesn't take the focus from the typing is tested too. So is that one press of an arrow key moves one tab, however long it's held, and that the focus stays with that tab. Stet's pages press a button just once for a held Enter or Space, which is tested too.
+**Nothing requires dragging or double-clicking.** This is only tested: the tests go through every step by single clicks, and again by keyboard alone. That a brushed key or a second click doesn't take the focus from the typing is tested too. So is that one press of an arrow key moves one tab, however long it's held, and that the focus stays with that tab. Stet's pages press a button just once for a held Enter or Space, which is tested too.
+
+**One shaky click does one thing.** Every button and tab ignores a click or a key that begins within 0.4 seconds of the end of one that acted. That goes by when they were made, however long the page takes over the first. It's only tested, with each kind of control on every step, and in Chromium with a page that has fallen behind. A click that's made later than that counts, even if the page is still busy, and lands on whatever is then drawn there.
 
 ## Several recordings
 

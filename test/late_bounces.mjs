@@ -12,6 +12,8 @@ const cases = [
   { from: "4. Set up", control: "Linux", way: "click" },
   { from: "2. Check", control: "2. Check", way: "left" },
   { from: "2. Check", control: "Recording 2", way: "left" },
+  { from: "4. Set up", control: "Mac", way: "screen reader" },
+  { from: "2. Check", control: "Next press", way: "screen reader" },
   { from: "1. Type", control: "Start over", way: "click" },
 ]
 
@@ -31,7 +33,9 @@ await withPage(async page => {
 
   async function work(control, way, at) {
     const point = await page.find(control, way !== "click")
-    await (way === "click" ? page.click(point, at) : page.strike(way, at))
+    if (way === "click") return page.click(point, at)
+    if (way === "screen reader") return page.run(() => document.activeElement.click())
+    return page.strike(way, at)
   }
 
   await page.type("all week")

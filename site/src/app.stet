@@ -13,9 +13,12 @@ view Page() {
   <div
     class="page"
     on.keydown={if session.step == :typing { typing.hear_key(event) }}
-    on.keyup={session.key_up(event)}
-    // A click that's ignored mustn't move the focus either.
-    on.mousedown={if steady.is_settling() { event.prevent_default() }}
+    on.keyup={
+      session.key_up(event)
+      steady.key_up(event)
+    }
+    on.mousedown={steady.mouse_down(event)}
+    on.mouseup={steady.mouse_up(event)}
   >
     <header class="masthead">
       <h1><img src="/icon.svg" alt=""/>"Meant and Typed"</h1>

@@ -26,7 +26,7 @@ function serve() {
     } catch {
       response.writeHead(404).end()
     }
-  }).listen(PORT, "127.0.0.1")
+  }).listen(PORT, "127.0.0.1").unref()
 }
 
 // Returns a function that sends one command of Chromium's protocol.
@@ -111,7 +111,8 @@ export async function withPage(test) {
 
   // Chromium has no sandbox for root, and it only opens our own page.
   if (process.getuid() === 0) flags.push("--no-sandbox")
-  const browser = spawn(program, flags, { stdio: ["ignore", "ignore", "ignore", "pipe", "pipe"] })
+  const stdio = ["ignore", "ignore", "ignore", "pipe", "pipe"]
+  const browser = spawn(program, flags, { stdio, timeout: 10 * 60 * 1000 })
   const send = connect(browser), closed = once(browser, "close")
   try {
     const { targetId } = await send("Target.createTarget", { url: "about:blank" })

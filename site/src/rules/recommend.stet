@@ -20,8 +20,7 @@ pub fn pairs(holds: [Ms], delays: [Ms], stops_repeats: Bool = false) -> List<Fil
 // last.
 pub type Favor = everything | newest
 
-// It has the advice for either favor, so that changing that replays nothing. A page that was busy
-// replaying would hear the bounce of a click too late to ignore it, and change straight back.
+// It has the advice for either favor, so that changing that replays nothing.
 pub type Recommendation {
   // What each of the filters that were tried would do.
   pub readonly totals: List<Total>,

@@ -70,7 +70,7 @@ pub fn record_up(edit recorder: Recorder, event: KeyEvent) {
 // The time on the clock that stamps the events.
 pub fn now() -> Ms { whole_ms(browser.window.performance.now()) }
 
-fn whole_ms(time: F64) -> Ms { time.round().to_int() else panic("the clock gave no number") }
+pub fn whole_ms(time: F64) -> Ms { time.round().to_int() else panic("the clock gave no number") }
 
 // Some remote desktops don't say which physical key it was.
 fn key_code(event: KeyEvent) -> Text {

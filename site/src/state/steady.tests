@@ -1,5 +1,7 @@
 import test_tabs { BrowserTab, css, open_tab, role, wait }
-import ../hands { choose, hold_down, read_all, strike, type_shakily, type_steadily }
+import ../hands {
+  choose, hold_down, hold_until_it_repeats, read_all, strike, type_shakily, type_steadily,
+}
 
 with test_tabs
 
@@ -177,7 +179,10 @@ test "however long a press and the next are held, just the pause between them ma
   set_time_limit(120s)
   way = each(Way.all)
   (first, second) = (each(120ms, 680ms), each(60ms, 680ms))
-  (pause, acts) = each((60ms, 1), (390ms, 1), (400ms, 2))
+
+  // With `--browser`, an arrow seems to come early by the real time that it takes to arrive.
+  long_enough = if way == :arrow { 450ms } else { 400ms }
+  (pause, acts) = each((60ms, 1), (390ms, 1), (long_enough, 2))
   tab = open_tab("/")
   type_steadily(tab, "all")
   choose(tab, "2. Check")
@@ -190,5 +195,32 @@ test "however long a press and the next are held, just the pause between them ma
     expect tab.attribute(["3. Compare", "4. Set up"][acts - 1], "aria-selected") == "true"
   } else {
     expect read_all(tab, ".inspector h3") == ["Press {1 + acts} of 3: “l”"]
+  }
+}
+
+test "the bounce of a held key doesn't answer the question that it opened, even if it's held too" {
+  key = each("enter", "space")
+  tab = open_tab("/")
+  type_shakily(tab)
+  tab.focus("Start over")
+  hold_down(tab, key, 4)
+  hold_until_it_repeats(tab, key, after: 60ms, times: 3)
+  expect tab.count(role(:dialog)) == 1
+  strike(tab, key, after: 500ms)
+  expect tab.count(role(:dialog)) == 0
+}
+
+test "a finger's tap works a button or a tab, and its bounce doesn't" {
+  tab = open_tab("/")
+  choose(tab, "See an example")
+  for (target, bounce, step) in [
+    ("Find my settings", "4. Set up", "3. Compare"),
+    ("2. Check", "Type it yourself", "2. Check"),
+  ] {
+    wait(500ms)
+    tab.tap(target)
+    wait(150ms)
+    tab.tap(bounce)
+    expect read_all(tab, "[aria-selected=true]") == [step]
   }
 }

@@ -4,7 +4,11 @@ import ../state/steady
 pub view Button(on.press, children: view(), ...button) {
   <button
     type="button"
-    on.click={if steady.accepts_click() { on.press() }}
+    on.click={
+      steady.note_click(event.click_count, event.time_stamp)
+      if steady.accepts_click() { on.press() }
+    }
+    on.keydown={steady.guard_button(event)}
     // Here Space presses the button, so the page mustn't take it for typing.
     on.keydown.space={event.stop_propagation()}
     ...
