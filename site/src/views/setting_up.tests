@@ -1,5 +1,9 @@
 import test_tabs { BrowserTab, css, open_blank_tab, open_tab, wait }
-import ../hands { choose, read_all, strike, type_shakily, type_steadily }
+import ../hands {
+  advised, choose, keep, read_all, strike, type_shakily, type_slowly, type_steadily,
+  type_with_bounces,
+}
+import ../rules/passages { Passage }
 
 with test_tabs
 
@@ -148,4 +152,70 @@ test "a computer can be chosen even if the browser won't store it" {
   tab.set_storage_full(true)
   choose(tab, "Mac")
   expect read_all(tab, ".advice .figure") == ["100 ms", "Off", "Type once"]
+}
+
+// The key first repeats after 500 ms, and then every 30.
+fn hold_for(tab: BrowserTab, key: Str, hold: Duration) {
+  wait(600ms)
+  tab.key_down(key)
+  wait(500ms)
+  for at in 500..hold.ms() by 30 {
+    tab.key_repeat(key)
+    wait(Duration.from_ms(min(30, hold.ms() - at)))
+  }
+
+  tab.key_up(key)
+}
+
+test "when the advice stops needing key repeat off, the directions turn it back on" {
+  set_time_limit(120s)
+  tab = open_tab("/")
+  hold_for(tab, "a", 680ms)
+  type_slowly(tab, "ll ")
+  hold_for(tab, "w", 680ms)
+  type_slowly(tab, Passage.garden.text[5..])
+  keep(tab)
+  type_slowly(tab, "t+h+r")
+  hold_for(tab, "e", 520ms)
+  type_slowly(tab, Passage.harbor.text[5..])
+  for target in ["4. Set up", "Linux"] { choose(tab, target) }
+  expect advised(tab)
+    == "These settings leave 1 letter to fix, instead of 14. | Off | 100 ms | Type once"
+  expect read_all(tab, ".advice mark") == ["e"]
+  expect read_all(tab, ".directions li")[3] == "Repeat Keys: off"
+
+  choose(tab, "Favor my newest recording")
+  expect read_all(tab, ".advice .figure") == ["Off", "100 ms"]
+  expect read_all(tab, ".directions li")[3] == "Repeat Keys: on"
+}
+
+test "a Mac that's advised only a hold is told to have key repeat on" {
+  set_time_limit(120s)
+  tab = open_tab("/")
+  type_with_bounces(tab)
+  for target in ["4. Set up", "Mac"] { choose(tab, target) }
+  expect read_all(tab, ".advice .figure") == ["70 ms", "Off"]
+  expect read_all(tab, ".directions li").last()
+    == "In the main Keyboard settings, key repeat rate: on"
+  expect tab.is_visible("Then turn it on") and tab.is_visible("Practice typing")
+}
+
+test "with no filter advised, each computer is told to turn its filters off, with no practice" {
+  set_time_limit(120s)
+  tab = open_tab("/")
+  type_slowly(tab, Passage.garden.text)
+  choose(tab, "4. Set up")
+  expect read_all(tab, ".directions li").has("Open Filter keys, and turn it off.")
+  expect read_all(tab, ".directions li").has("That turns key repeat on.")
+  expected: List<(Text, List<Text>)> = [
+    ("Mac", ["off", "on"]),
+    ("Linux", ["off", "off", "on"]),
+    ("Windows", ["off", "off", "off"]),
+  ]
+  for (computer, values) in expected {
+    choose(tab, computer)
+    expect advised(tab) == "There were no stray letters, so you need no filter. | Off | Off"
+    expect tab.is_visible("Turn the filters off") and read_all(tab, ".directions b") == values
+    expect not tab.is_visible("Practice typing")
+  }
 }
