@@ -53,7 +53,7 @@ The proofs cover what the page works out, whenever that work finishes. The rules
 - Proved: "to fix" is the fewest letters to delete or type, to turn what reaches the screen into what was meant. A corrected label always overrides the page's guess.
 - Proved: a computer is only advised settings that it offers, going by the list below.
 - Only tested: following the typing past skipped words. That's tried for every stretch of words in each sentence, and on generated shaky copies that skip none, which it mustn't misread more.
-- Only tested: that every choice of settings is tried, the grid's shading, the marks on recordings that rule a pair out, the warning of a rough guess, and the plots. The advice and the trial are also compared with a plain model, on generated recordings. It's only tested, too, that following a computer's directions gives just the advised filter, which is tried for every filter that can be advised.
+- Only tested: that every choice of settings is tried, the grid's shading, the marks on recordings that rule a pair out, the warning of a rough guess, and the plots. The advice and the trial are also compared with a plain model, on generated recordings. It's only tested, too, that following a computer's directions gives just the advised filter, whichever were followed before, which is tried for every pair of filters that can be advised.
 
 **The advice never leaves more to fix on the newest recording with the switch on than with it off.**
 
@@ -123,6 +123,7 @@ The proofs cover what the page works out, whenever that work finishes. The rules
 - **Whole words can be skipped,** however many. Once the typing has gone on with seven characters of the sentence, those presses have their places, and the mark follows them. Bounces and held keys may come among the seven. After any other stray there, the sentence is only picked up at a later word, and the presses before that count as typing that isn't in it.
 - **A letter of the passage that was never typed isn't counted,** since no filter could supply it.
 - **A tie** goes to the filter that swallows fewer letters in total, and then to the one that leaves key repeat on, has the shorter hold, and has the shorter delay.
+- **Each computer's directions give every setting that it offers,** and turn key repeat on unless held keys are to type once. When no filter is advised, Set up gives directions to turn the filters off, with key repeat on, and has no practice box.
 - **Windows offers** a hold of 300, 500, 700 or 1,000 ms, or else a delay of 500, 700 or 1,000 ms with neither of the other settings. A Mac has no delay, and Linux has every setting.
 
 ## Limits

@@ -1,6 +1,7 @@
-// How to turn a filter on, on each kind of computer.
+// How to get just one filter on each kind of computer. Every setting is given, since the person may
+// have followed other directions before.
 import ./computers { Computer }
-import ./filter { Filter }
+import ./filter { Filter, no_filter }
 import ./press { Ms }
 
 // One thing to do. If it's a setting, `value` is what to set it to.
@@ -16,9 +17,11 @@ pub fn directions(computer: Computer, filter: Filter) -> List<Direction> {
 
 fn on_windows(filter: Filter) -> List<Direction> {
   repeats = if filter.stops_repeats { "on, ignoring all repeats" } else { "off" }
-  [
+  var steps: List<Direction> = [
     Direction { text: "Open Settings, then Accessibility, then Keyboard." },
-    Direction { text: "Open Filter keys, and turn it on." },
+    Direction {
+      text: "Open Filter keys, and turn it {if filter == no_filter { "off" } else { "on" }}.",
+    },
     Direction { text: "Ignore quick keystrokes (slow keys)", value: in_seconds(filter.hold_ms) },
     Direction {
       text: "Ignore unintended keystrokes (bounce keys)",
@@ -26,6 +29,8 @@ fn on_windows(filter: Filter) -> List<Direction> {
     },
     Direction { text: "Ignore repeated keystrokes (repeat keys)", value: repeats },
   ]
+  if not filter.stops_repeats { steps.push(Direction { text: "That turns key repeat on." }) }
+  steps
 }
 
 fn on_mac(filter: Filter) -> List<Direction> {
@@ -39,9 +44,10 @@ fn on_mac(filter: Filter) -> List<Direction> {
     })
   }
 
-  if filter.stops_repeats {
-    steps.push(Direction { text: "In the main Keyboard settings, key repeat rate", value: "off" })
-  }
+  steps.push(Direction {
+    text: "In the main Keyboard settings, key repeat rate",
+    value: key_repeat(filter),
+  })
 
   steps
 }
@@ -51,8 +57,12 @@ fn on_linux(filter: Filter) -> List<Direction> {
     Direction { text: "Open Settings, then Accessibility, then Typing." },
     Direction { text: "Slow Keys", value: roughly(filter.hold_ms) },
     Direction { text: "Bounce Keys", value: roughly(filter.delay_ms) },
-    Direction { text: "Repeat Keys", value: if filter.stops_repeats { "off" } else { "as it is" } },
+    Direction { text: "Repeat Keys", value: key_repeat(filter) },
   ]
+}
+
+fn key_repeat(filter: Filter) -> Text {
+  if filter.stops_repeats { "off" } else { "on" }
 }
 
 fn roughly(time_ms: Ms) -> Text {

@@ -126,11 +126,11 @@ test "each computer's advice and directions follow the switch" {
   choose(tab, "Mac")
   expect advised(tab) == "These settings leave 1 letter to fix, instead of 14. | 70 ms | Off"
   expect read_all(tab, ".advice mark") == ["y"]
-  expect read_all(tab, ".directions b") == ["on, about 70 ms"]
+  expect read_all(tab, ".directions b") == ["on, about 70 ms", "on"]
 
   choose(tab, switch)
   expect advised(tab) == "These settings leave 10 letters to fix, instead of 14. | 50 ms | Off"
-  expect read_all(tab, ".directions b") == ["on, about 50 ms"]
+  expect read_all(tab, ".directions b") == ["on, about 50 ms", "on"]
   expect favored(tab) == line(2, "nothing to fix, instead of 4")
   choose(tab, "Windows")
   expect advised(tab) == on_windows and favored(tab) == line(2, "4 letters to fix, instead of 4")

@@ -17,6 +17,7 @@ import ./trial { Trial }
 pub view SettingUp(recordings: [Recording]) {
   live advice = session.computer.advice(recordings.map(recording => recording.sample))
   live best = @advice.best(session.favor)
+  live has_filter = @best.filter != no_filter
 
   <div class="step">
     <header>
@@ -40,19 +41,21 @@ pub view SettingUp(recordings: [Recording]) {
       <FavorSwitch recordings={recordings}/>
       <Advice recordings={recordings} advice={@advice}/>
       if session.can_keep { <div class="actions"><Keep/></div> }
-      if @best.filter != no_filter {
-        <div class="halves">
+      <div class="halves">
+        if @has_filter {
           <Practice key={session.computer.name} filter={@best.filter}/>
-          <section class="sheet">
-            <h3>"Then turn it on"</h3>
-            <Directions computer={session.computer} filter={@best.filter}/>
-            <p class="muted">"The names and choices may differ in your version."</p>
-            <div class="actions">
-              <Button on.press={Window.print()}><Icon name={icons.printer}/>"Print this"</Button>
-            </div>
-          </section>
-        </div>
-      }
+        }
+        <section class="sheet">
+          <h3>
+            if @has_filter { "Then turn it on" } else { "Turn the filters off" }
+          </h3>
+          <Directions computer={session.computer} filter={@best.filter}/>
+          <p class="muted">"The names and choices may differ in your version."</p>
+          <div class="actions">
+            <Button on.press={Window.print()}><Icon name={icons.printer}/>"Print this"</Button>
+          </div>
+        </section>
+      </div>
       <Trial recordings={recordings} trial={@advice.trial(session.favor)}/>
     </tabs.Panel>
   </div>

@@ -32,10 +32,10 @@ test "the directions don't mix up the hold and the delay" {
   choose(tab, "4. Set up")
   expect read_all(tab, ".directions b") == ["off", "on, 0.5 seconds", "off"]
   choose(tab, "Linux")
-  expect read_all(tab, ".directions b") == ["off", "on, about 100 ms", "as it is"]
+  expect read_all(tab, ".directions b") == ["off", "on, about 100 ms", "on"]
   choose(tab, "Mac")
   expect tab.has_text(css(".advice h3"), "leave them off")
-  expect tab.count(css(".directions")) == 0
+  expect read_all(tab, ".directions b") == ["off", "on"]
 }
 
 test "each computer is advised a hold that it has, and its directions turn that on" {
@@ -50,16 +50,18 @@ test "each computer is advised a hold that it has, and its directions turn that 
     "Ignore quick keystrokes (slow keys): on, 0.3 seconds",
     "Ignore unintended keystrokes (bounce keys): off",
     "Ignore repeated keystrokes (repeat keys): off",
+    "That turns key repeat on.",
   ]
   choose(tab, "Mac")
   expect read_all(tab, ".advice .figure") == ["200 ms", "Off"]
   expect read_all(tab, ".directions li")[1..] == [
     "Slow Keys: on, about 200 ms",
     "Its Acceptance Delay slider has no numbers, so click very near the short end.",
+    "In the main Keyboard settings, key repeat rate: on",
   ]
   choose(tab, "Linux")
   expect read_all(tab, ".directions li")[1..]
-    == ["Slow Keys: on, about 200 ms", "Bounce Keys: off", "Repeat Keys: as it is"]
+    == ["Slow Keys: on, about 200 ms", "Bounce Keys: off", "Repeat Keys: on"]
 }
 
 test "the practice box filters as the person types, and leaves the recording alone" {

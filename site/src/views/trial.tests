@@ -35,7 +35,7 @@ test "the first day's advice is tried on the second, on Compare and for each com
 
   // The directions are the advice's, and not the trial's.
   choose(tab, "Linux")
-  expect read_all(tab, ".directions b") == ["on, about 50 ms", "on, about 100 ms", "as it is"]
+  expect read_all(tab, ".directions b") == ["on, about 50 ms", "on, about 100 ms", "on"]
 }
 
 // This starts on Set up, with Mac chosen.
