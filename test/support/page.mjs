@@ -8,7 +8,7 @@ import { tmpdir } from "node:os"
 import { extname, join } from "node:path"
 import { setTimeout as sleep } from "node:timers/promises"
 
-const { CHROME, CHROME_PATH, PORT, SITE, SKIP_FILE } = process.env
+const { CHROME, CHROME_PATH, SITE, SKIP_FILE } = process.env
 const types = { ".html": "text/html", ".js": "text/javascript", ".css": "text/css", ".svg": "image/svg+xml" }
 const keys = {
   enter: { key: "Enter", code: "Enter", windowsVirtualKeyCode: 13, text: "\r" },
@@ -26,7 +26,7 @@ function serve() {
     } catch {
       response.writeHead(404).end()
     }
-  }).listen(PORT, "127.0.0.1").unref()
+  }).listen(0, "127.0.0.1").unref()
 }
 
 // Returns a function that sends one command of Chromium's protocol.
@@ -118,7 +118,7 @@ export async function withPage(test) {
     const { targetId } = await send("Target.createTarget", { url: "about:blank" })
     const { sessionId } = await send("Target.attachToTarget", { targetId, flatten: true })
     const page = pageFor((method, params) => send(method, params, sessionId))
-    await page.send("Page.navigate", { url: `http://127.0.0.1:${PORT}/` })
+    await page.send("Page.navigate", { url: `http://127.0.0.1:${server.address().port}/` })
     while ((await page.texts("#typed:focus")).length === 0) await sleep(50)
     await test(page)
   } finally {
