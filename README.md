@@ -69,7 +69,7 @@ The proofs cover what the page works out, whenever that work finishes. The rules
 - Proved: in one run of presses that aren't in the sentence, at most two are guessed to be "other slips". The rest may still be taken for bounces or brushes.
 - Only tested: that the page draws the whole list, each letter under its own recording, on a phone, a desktop and paper, and the word and the reason that it gives for each letter. The replay and its list are also compared with a plain filter, on generated recordings.
 
-**Advice that rests on typing outside the sentence comes with a warning.**
+**The advice has a warning while any recording is doubtful.**
 
 - Proved: a recording is doubtful just when the rule below says so. In one that isn't, every press that counts as wanted has a place in the sentence, or was labeled by the person.
 - Only tested: finding each press's place, and that the page shows the warning and names the right recordings, on Compare, for each computer and on paper.
