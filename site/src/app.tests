@@ -1,5 +1,7 @@
 import test_tabs { BrowserTab, css, open_blank_tab, open_tab, wait }
-import ./hands { choose, keep, keep_each, listed, read_all, strike, type_shakily, type_steadily }
+import ./hands {
+  choose, keep, keep_each, listed, read_all, strike, tally, type_shakily, type_steadily,
+}
 
 with test_tabs
 
@@ -9,7 +11,7 @@ test "the example goes all the way through, and says that it's made up" {
   expect tab.has_text(css(".example"), "made-up")
 
   // Its script has 9 bounces, 7 brushes, 2 held keys that repeat 4 times each, and one light l.
-  expect read_all(tab, ".tally b") == ["114", "0", "9", "7", "2", "0"]
+  expect tally(tab) == "114 0 9 7 2 0"
   choose(tab, "Find my settings")
   expect read_all(tab, ".advice h3") == ["These settings leave 1 letter to fix, instead of 24."]
   expect read_all(tab, ".advice li") == ["will The “l” was down for 36 ms."]
@@ -23,7 +25,7 @@ test "nothing of the example is left when the person types for themselves" {
   choose(tab, way_back)
   type_steadily(tab, "all")
   choose(tab, "2. Check")
-  expect read_all(tab, ".tally b") == ["3", "0", "0", "0", "0", "0"]
+  expect tally(tab) == "3 0 0 0 0 0"
   expect tab.count(css(".example")) == 0
 }
 
@@ -44,7 +46,7 @@ test "the example takes corrections, and is still the example after a reload" {
   choose(tab, "Other slip")
   tab.reload()
   expect tab.has_text(css(".example"), "made-up")
-  expect read_all(tab, ".tally b") == ["114", "0", "8", "7", "2", "1"]
+  expect tally(tab) == "114 0 8 7 2 1"
 }
 
 test "a reload changes nothing that any step shows, whichever choices were made" {
@@ -71,7 +73,7 @@ test "an old correction never lands on a new recording" {
   for target in ["2. Check", "Bounce", "1. Type", "Start over", "Erase it"] { choose(tab, target) }
   type_steadily(tab, "all")
   choose(tab, "2. Check")
-  expect read_all(tab, ".tally b") == ["3", "0", "0", "0", "0", "0"]
+  expect tally(tab) == "3 0 0 0 0 0"
 }
 
 test "a letter typed just after a reload isn't taken for a bounce" {

@@ -1,6 +1,10 @@
 // A person at the page, for the page tests.
-import test_tabs { BrowserTab, css, wait }
+import json { Json }
+import test_tabs { BrowserTab, css, open_blank_tab, wait }
+import ./rules/label { Label }
+import ./rules/model { Touch, labels_of, presses_of }
 import ./rules/passages { Passage }
+import ./rules/press { Press }
 
 // Clicks after a pause, since the page takes two quick clicks for a bounce.
 pub fn choose(tab: BrowserTab, target: Str) {
@@ -15,12 +19,24 @@ pub fn strike(tab: BrowserTab, key: Str, after: Duration = 250ms, hold: Duration
   tab.key_up(key)
 }
 
-pub fn hold_until_it_repeats(tab: BrowserTab, key: Str, after: Duration = 250ms, times: Int = 1) {
+// The key first repeats once it has been down for half a second, and then at each `interval`. It
+// comes up `linger` after its last repeat.
+pub fn hold_down(
+  tab: BrowserTab,
+  key: Str,
+  repeats: Int,
+  after: Duration = 500ms,
+  interval: Duration = 50ms,
+  linger: Duration = 50ms,
+) {
   wait(after)
   tab.key_down(key)
-  wait(500ms)
-  for _ in 0..times { tab.key_repeat(key) }
-  wait(100ms)
+  for nth in 0..repeats {
+    wait(if nth == 0 { 500ms } else { interval })
+    tab.key_repeat(key)
+  }
+
+  wait(linger)
   tab.key_up(key)
 }
 
@@ -54,14 +70,7 @@ pub fn type_shakily(tab: BrowserTab) {
   type_steadily(tab, "ll w")
   strike(tab, "q", after: 10ms, hold: 35ms)
   type_steadily(tab, "eek th")
-  wait(250ms)
-  tab.key_down("e")
-  wait(500ms)
-  tab.key_repeat("e")
-  wait(60ms)
-  tab.key_repeat("e")
-  wait(40ms)
-  tab.key_up("e")
+  hold_down(tab, "e", 2, after: 250ms, interval: 60ms, linger: 40ms)
 }
 
 pub fn keep(tab: BrowserTab) { choose(tab, "Keep this and type another") }
@@ -106,15 +115,16 @@ pub fn type_with_a_light_b(tab: BrowserTab) {
 // The advice's headline, and then its settings.
 pub fn advised(tab: BrowserTab) -> Text { read_all(tab, ".advice :is(h3, .figure)").join(" | ") }
 
-// The key repeats every 50 ms, once it has been down for half a second.
-pub fn hold_down(tab: BrowserTab, key: Str, repeats: Int) {
-  wait(500ms)
-  tab.key_down(key)
-  wait(500ms)
-  for _ in 0..repeats {
-    tab.key_repeat(key)
-    wait(50ms)
-  }
+// What Check counts: meant, held for a double, bounce, brushed neighbor, held too long, other slip.
+pub fn tally(tab: BrowserTab) -> Text { read_all(tab, ".tally b").join(" ") }
 
-  tab.key_up(key)
+data SavedTyping is Json { step: Text, presses: List<Press>, corrections: Map<Size, Label> }
+
+// Opens the page on a step, with these presses and their labels as the tab's current typing.
+pub fn open_with_touches(touches: [Touch], step: Str) -> BrowserTab {
+  saved = SavedTyping { step, presses: presses_of(touches), corrections: labels_of(touches) }
+  tab = open_blank_tab()
+  tab.store(:tab, "session", json.encode(saved))
+  tab.visit("/")
+  tab
 }

@@ -20,6 +20,8 @@ pub data Touch {
   label: Label,
 }
 
+pub type Touches = List<Touch> where 1 <= it.size <= 12
+
 pub data Settings { hold: Ticks, delay: Ticks, stops_repeats: Bool }
 
 pub fn Settings.filter(self) -> Filter {

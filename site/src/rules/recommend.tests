@@ -87,10 +87,10 @@ test "every pair in the grid is tried, with held keys repeating and not" {
   expect all_filters.count(it => it == filter) == 1
 }
 
-type Key = a | s | d
-data Touch { finger: Key, wait: u8, hold: u8, is_long: Bool, label: Label }
+// Its times are in ms, so they fall between the settings, where the model's land on them.
+data FineTouch { finger: model.Key, wait: u8, hold: u8, is_long: Bool, label: Label }
 
-test "the advice never leaves more fixes than there were stray letters" (touches: List<Touch>) {
+test "the advice never leaves more fixes than there were stray letters" (touches: List<FineTouch>) {
   var presses = List<Press>(), labels = Map<Size, Label>(), now = 0, strays = 0
   for at, touch in touches {
     now += touch.wait

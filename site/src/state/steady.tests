@@ -1,7 +1,5 @@
 import test_tabs { BrowserTab, css, open_tab, role, wait }
-import ../hands {
-  choose, hold_down, hold_until_it_repeats, read_all, strike, type_shakily, type_steadily,
-}
+import ../hands { choose, hold_down, read_all, strike, type_shakily, type_steadily }
 
 with test_tabs
 
@@ -117,11 +115,11 @@ test "an arrow key that's held for a second moves one step, or one computer" {
   expect tab.is_focused("Mac")
 }
 
-type Touch = tapped | bounced | held
+type Manner = tapped | bounced | held
 
 test "one press moves one tab in either row, however it's made, and the focus goes with it" {
   set_time_limit(120s)
-  touch = each(Touch.all)
+  manner = each(Manner.all)
   row: List<Text> =
     each(["1. Type", "2. Check", "3. Compare", "4. Set up"], ["Windows", "Mac", "Linux"])
   tab = open_tab("/")
@@ -138,8 +136,8 @@ test "one press moves one tab in either row, however it's made, and the focus go
     for (key, to) in moves {
       choose(tab, start)
       tab.focus(start)
-      if touch == :held { hold_down(tab, key, 25) } else { strike(tab, key, after: 500ms) }
-      if touch == :bounced { strike(tab, key, after: 60ms) }
+      if manner == :held { hold_down(tab, key, 25) } else { strike(tab, key, after: 500ms) }
+      if manner == :bounced { strike(tab, key, after: 60ms) }
       expect tab.attribute(row[to], "aria-selected") == "true" and tab.is_focused(row[to])
     }
   }
@@ -204,7 +202,7 @@ test "the bounce of a held key doesn't answer the question that it opened, even 
   type_shakily(tab)
   tab.focus("Start over")
   hold_down(tab, key, 4)
-  hold_until_it_repeats(tab, key, after: 60ms, times: 3)
+  hold_down(tab, key, 3, after: 60ms, interval: 0ms, linger: 100ms)
   expect tab.count(role(:dialog)) == 1
   strike(tab, key, after: 500ms)
   expect tab.count(role(:dialog)) == 0

@@ -1,5 +1,5 @@
 import test_tabs { BrowserTab, css, open_tab }
-import ../hands { choose, read_all, strike, type_shakily, type_slowly, type_steadily }
+import ../hands { choose, read_all, strike, tally, type_shakily, type_slowly, type_steadily }
 import ../rules/passages { Passage }
 
 with test_tabs
@@ -99,12 +99,6 @@ test "typing that matches nothing in the sentence isn't cured by blocking all of
 
 const sentence = Passage.garden.text
 
-// Meant, held for a double, bounce, brushed neighbor, held too long, and other slip.
-fn tally(tab: BrowserTab) -> Text {
-  choose(tab, "2. Check")
-  read_all(tab, ".tally b").join(" ")
-}
-
 fn expect_no_filter_is_needed(tab: BrowserTab) {
   for target in ["3. Compare", "4. Set up", "Mac", "Linux", "Windows"] {
     choose(tab, target)
@@ -118,6 +112,7 @@ test "typing the sentence twice needs no filter, whichever copy is the lighter" 
   tab = open_tab("/")
   type_slowly(tab, sentence, hold: first)
   type_slowly(tab, " {sentence}", hold: second)
+  choose(tab, "2. Check")
   expect tally(tab) == "233 0 0 0 0 0"
   expect_no_filter_is_needed(tab)
 }
@@ -132,6 +127,7 @@ fn open_with_light_letters(extra: Str) -> BrowserTab {
 
 test "two letters that aren't in the sentence are slips" {
   tab = open_with_light_letters("mx")
+  choose(tab, "2. Check")
   expect tally(tab) == "116 0 0 0 0 2"
   choose(tab, "3. Compare")
   expect read_all(tab, ".advice h3") == ["These settings leave nothing to fix, instead of 2."]
@@ -140,6 +136,7 @@ test "two letters that aren't in the sentence are slips" {
 
 test "three letters that aren't in the sentence are meant, until each is corrected" {
   tab = open_with_light_letters("mxq")
+  choose(tab, "2. Check")
   expect tally(tab) == "119 0 0 0 0 0"
   expect_no_filter_is_needed(tab)
 
@@ -176,6 +173,7 @@ test "after a few skipped words, every press is meant, and the mark reaches the 
   tab = open_tab("/")
   type_steadily(tab, sentence.replace("and sit a ", ""))
   expect read_all(tab, ".copied") == [sentence]
+  choose(tab, "2. Check")
   expect tally(tab) == "106 0 0 0 0 0"
   expect_no_filter_is_needed(tab)
 }
@@ -186,6 +184,7 @@ test "after a skipped line, the mark follows the typing, and a lighter touch nee
   type_steadily(tab, "coffee ", hold: 80ms)
   expect read_all(tab, ".copied") == [sentence[..81]]
   type_steadily(tab, "across the grass and sit a little.", hold: 80ms)
+  choose(tab, "2. Check")
   expect tally(tab) == "59 0 0 0 0 0"
   expect_no_filter_is_needed(tab)
 }

@@ -1,5 +1,5 @@
 import test_tabs { BrowserTab, css, open_tab, wait }
-import ../hands { choose, read_all, type_shakily, type_steadily }
+import ../hands { choose, read_all, tally, type_shakily, type_steadily }
 
 with test_tabs
 
@@ -53,7 +53,7 @@ test "a correction changes one label, and outlasts more typing" {
   choose(tab, "1. Type")
   type_steadily(tab, " b")
   choose(tab, "2. Check")
-  expect read_all(tab, ".tally b") == ["13", "0", "1", "0", "1", "1"]
+  expect tally(tab) == "13 0 1 0 1 1"
   expect tab.is_visible("Press 7, “q”, Other slip")
 }
 

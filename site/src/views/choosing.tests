@@ -1,12 +1,9 @@
 import test_tabs { BrowserTab, css, open_tab, role }
 import ../hands {
-  advised, choose, keep, keep_each, read_all, type_shakily, type_slowly, type_with_bounces,
+  advised, choose, keep, keep_each, read_all, tally, type_shakily, type_slowly, type_with_bounces,
 }
 
 with test_tabs
-
-// Meant, held for a double, bounce, brushed neighbor, held too long, and other slip.
-fn tally(tab: BrowserTab) -> Text { read_all(tab, ".tally b").join(" ") }
 
 fn open_with_three() -> BrowserTab {
   tab = open_tab("/")

@@ -1,10 +1,11 @@
-import json { Json }
+import json
 import test_tabs { css, open_blank_tab, open_tab, role, wait }
-import ../hands { choose, keep, keep_each, listed, read_all, type_shakily, type_slowly }
+import ../hands {
+  choose, keep, keep_each, listed, open_with_touches, read_all, type_shakily, type_slowly,
+}
 import ../rules/filter { no_filter }
-import ../rules/label { Label }
-import ../rules/model { Touch, labels_of, presses_of, send }
-import ../rules/press { Press, text_of }
+import ../rules/model { Touches, labels_of, presses_of, send }
+import ../rules/press { text_of }
 import ../state/shelf { Kept }
 
 with test_tabs
@@ -152,19 +153,14 @@ test "a kept recording replays in a later tab just as it was typed, with any key
   expect later.has_text(css(".evidence"), "Down for 500 ms")
 }
 
-data Saved is Json { presses: List<Press>, corrections: Map<Size, Label> }
-type Touches = List<Touch> where 1 <= it.size <= 12
-
 test "any typing is stored with every press, time and correction as it was" (touches: Touches) {
   set_time_limit(5m)
-  typing = Saved { presses: presses_of(touches), corrections: labels_of(touches) }
-  tab = open_blank_tab()
-  tab.store(:tab, "session", json.encode(typing))
-  tab.visit("/")
+  presses = presses_of(touches)
+  tab = open_with_touches(touches, "typing")
   keep(tab)
   tab.reload()
   texts = tab.stored_keys(:unsent).filter_map(key => tab.stored(:unsent, key))
   expect texts.map(text => json.decode<Kept>(text)).map(it => (it.presses, it.corrections))
-    == [(typing.presses, typing.corrections)]
-  expect listed(tab) == [text_of(send(typing.presses, no_filter).map(it => it.letter))]
+    == [(presses, labels_of(touches))]
+  expect listed(tab) == [text_of(send(presses, no_filter).map(it => it.letter))]
 }

@@ -1,6 +1,6 @@
 import test_tabs { BrowserTab, css, open_blank_tab, open_tab, wait }
 import ../hands {
-  advised, choose, keep, read_all, strike, type_shakily, type_slowly, type_steadily,
+  advised, choose, hold_down, keep, read_all, strike, type_shakily, type_slowly, type_steadily,
   type_with_bounces,
 }
 import ../rules/passages { Passage }
@@ -156,29 +156,16 @@ test "a computer can be chosen even if the browser won't store it" {
   expect read_all(tab, ".advice .figure") == ["100 ms", "Off", "Type once"]
 }
 
-// The key first repeats after 500 ms, and then every 30.
-fn hold_for(tab: BrowserTab, key: Str, hold: Duration) {
-  wait(600ms)
-  tab.key_down(key)
-  wait(500ms)
-  for at in 500..hold.ms() by 30 {
-    tab.key_repeat(key)
-    wait(Duration.from_ms(min(30, hold.ms() - at)))
-  }
-
-  tab.key_up(key)
-}
-
 test "when the advice stops needing key repeat off, the directions turn it back on" {
   set_time_limit(120s)
   tab = open_tab("/")
-  hold_for(tab, "a", 680ms)
+  hold_down(tab, "a", 6, after: 600ms, interval: 30ms, linger: 30ms)
   type_slowly(tab, "ll ")
-  hold_for(tab, "w", 680ms)
+  hold_down(tab, "w", 6, after: 600ms, interval: 30ms, linger: 30ms)
   type_slowly(tab, Passage.garden.text[5..])
   keep(tab)
   type_slowly(tab, "t+h+r")
-  hold_for(tab, "e", 520ms)
+  hold_down(tab, "e", 1, after: 600ms, linger: 20ms)
   type_slowly(tab, Passage.harbor.text[5..])
   for target in ["4. Set up", "Linux"] { choose(tab, target) }
   expect advised(tab)

@@ -1,10 +1,8 @@
-import json { Json }
-import test_tabs { BrowserTab, css, open_blank_tab, open_tab }
-import ../hands { choose, hold_until_it_repeats, read_all, strike, type_steadily }
+import test_tabs { BrowserTab, css, open_tab }
+import ../hands { choose, hold_down, open_with_touches, read_all, strike, type_steadily }
 import ../rules/filter { Filter }
-import ../rules/label { Label }
-import ../rules/model { Settings, Touch, labels_of, lost, presses_of, send }
-import ../rules/press { Press, text_of }
+import ../rules/model { Settings, Touches, lost, presses_of, send }
+import ../rules/press { text_of }
 import ./words { describe }
 
 with test_tabs
@@ -70,7 +68,7 @@ fn open_with_held_double(is_after_bounce: Bool) -> BrowserTab {
   tab = open_tab("/")
   strike(tab, "a", hold: 250ms)
   if is_after_bounce { strike(tab, "l", hold: 10ms) }
-  hold_until_it_repeats(tab, "l", after: 70ms)
+  hold_down(tab, "l", 1, after: 70ms, linger: 100ms)
   choose(tab, "2. Check")
   if is_after_bounce {
     choose(tab, "Press 2, “l”, Meant")
@@ -114,7 +112,7 @@ test "a word is shown with the double letter that was typed by holding its key" 
 test "a double letter is still meant when its key was held a little too long" {
   tab = open_tab("/")
   strike(tab, "a")
-  hold_until_it_repeats(tab, "l", times: 2)
+  hold_down(tab, "l", 2, after: 250ms, interval: 0ms, linger: 100ms)
   type_steadily(tab, " week")
   choose(tab, "3. Compare")
   choose(tab, "Every filter off")
@@ -125,19 +123,13 @@ test "a double letter is still meant when its key was held a little too long" {
     == ["None of the settings we tried would help, so leave them off."]
 }
 
-data Saved is Json { step: Text = "comparing", presses: List<Press>, corrections: Map<Size, Label> }
-type Touches = List<Touch> where 1 <= it.size <= 12
-
 test "any recording's replay and list agree with the plain filter" (
   touches: Touches,
   settings: Settings,
 ) {
   set_time_limit(5m)
   presses = presses_of(touches)
-  tab = open_blank_tab()
-  saved = Saved { presses, corrections: labels_of(touches) }
-  tab.store(:tab, "session", json.encode(saved))
-  tab.visit("/")
+  tab = open_with_touches(touches, "comparing")
   choose(tab, "Every filter off")
   expect read_all(tab, ".screen") == [text_of(send(presses, Filter {}).map(it => it.letter))]
 
