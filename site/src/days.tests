@@ -1,8 +1,8 @@
 // One advice for several days' typing.
 import test_tabs { BrowserTab, css, open_tab }
 import ./hands {
-  advised, choose, keep, keep_each, read_all, strike, type_slowly, type_with_a_quick_double,
-  type_with_bounces, type_with_light_slips,
+  advised, choose, keep, keep_each, open_with, read_all, strike, type_sentence, type_slowly,
+  type_ten_bounces,
 }
 import ./rules/passages { Passage }
 
@@ -10,23 +10,16 @@ with test_tabs
 
 const none_suits = "No setting suits all your recordings, so leave them off. | Off | Off"
 
-fn open_with_bounces_kept() -> BrowserTab {
-  tab = open_tab("/")
-  type_with_bounces(tab)
-  keep(tab)
-  tab
-}
-
 test "one kept recording is advised as before, and a second day's typing changes the advice" {
   set_time_limit(120s)
-  tab = open_with_bounces_kept()
+  tab = open_with(kept: [:bounces])
   expect tab.is_visible("Just start typing.") and tab.has_text(css(".passage"), "yellow ferries")
   choose(tab, "3. Compare")
   expect advised(tab) == "These settings leave nothing to fix, instead of 10. | Off | 100 ms"
   expect tab.has_text(css(".invitation"), "Come back to type on another day")
 
   choose(tab, "1. Type")
-  type_with_light_slips(tab)
+  type_sentence(tab, :light_slips)
   choose(tab, "3. Compare")
   expect advised(tab) == "These settings leave nothing to fix, instead of 14. | 50 ms | 100 ms"
   expect read_all(tab, ".advice tbody tr") == ["Recording 1 10 0", "Recording 2 4 0"]
@@ -42,8 +35,7 @@ test "one kept recording is advised as before, and a second day's typing changes
 
 test "a good day rules out the delay that cures a bad one" {
   set_time_limit(120s)
-  tab = open_with_bounces_kept()
-  type_with_a_quick_double(tab)
+  tab = open_with(kept: [:bounces], current: :quick_double)
   for target in ["4. Set up", "Mac", "Linux", "Windows", "3. Compare"] {
     choose(tab, target)
     expect advised(tab) == none_suits
@@ -59,12 +51,10 @@ test "a good day rules out the delay that cures a bad one" {
   expect advised(tab) == "These settings leave nothing to fix, instead of 10. | Off | 100 ms"
 }
 
-// The first has ten presses that all bounce, and its `light` letters are as brief as the bounces.
+// The first recording is the ten bounces, and the second is a whole sentence with three.
 fn open_with_a_short_bad_day(light: Str) -> BrowserTab {
   tab = open_tab("/")
-  for letter in "all week t".chars {
-    type_slowly(tab, "{letter}+", hold: if light.contains("{letter}") { 60ms } else { 120ms })
-  }
+  type_ten_bounces(tab, light)
 
   // In one recording with the last t, this one would be lost to a delay of 500 ms.
   tab.click("Keep this and type another")

@@ -2,8 +2,7 @@
 import json
 import test_tabs { BrowserTab, open_tab }
 import ./hands {
-  advised, choose, keep, read_all, type_slowly, type_steadily, type_with_bounces,
-  type_with_light_slips,
+  advised, choose, keep, open_with, read_all, type_sentence, type_slowly, type_steadily,
 }
 import ./rules/helpers { long_press, tap }
 import ./rules/label { Label }
@@ -52,10 +51,10 @@ test "bounces, single slips and the example have no warning" {
   set_time_limit(120s)
   tab = open_tab("/")
   match each("bounces", "slips", "example") {
-    "bounces" => type_with_bounces(tab)
+    "bounces" => type_sentence(tab, :bounces)
     "slips" => {
       choose(tab, "Another sentence")
-      type_with_light_slips(tab)
+      type_sentence(tab, :light_slips)
     }
     else => choose(tab, "See an example")
   }
@@ -65,15 +64,14 @@ test "bounces, single slips and the example have no warning" {
 
 test "the warning names just the doubtful recording, on paper too, and goes with it" {
   set_time_limit(120s)
-  tab = open_tab("/")
-  type_with_bounces(tab)
+  tab = open_with(current: :bounces)
   type_with_doubles(tab, " hello from bill", 600ms, 90ms, 120ms)
   choose(tab, "3. Compare")
   expect advised(tab) == "These settings leave 2 letters to fix, instead of 14. | Off | 100 ms"
   expect warning(tab) == "Some {caution}"
 
   keep(tab)
-  type_with_light_slips(tab)
+  type_sentence(tab, :light_slips)
   expect_everywhere(tab, "In recording 1, some {caution}")
   for target in ["Favor my newest recording", "4. Set up"] {
     choose(tab, target)

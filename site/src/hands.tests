@@ -1,6 +1,6 @@
 // A person at the page, for the page tests.
 import json { Json }
-import test_tabs { BrowserTab, css, open_blank_tab, wait }
+import test_tabs { BrowserTab, css, open_blank_tab, open_tab, wait }
 import ./rules/label { Label }
 import ./rules/model { Touch, labels_of, presses_of }
 import ./rules/passages { Passage }
@@ -85,31 +85,54 @@ pub fn keep_each(tab: BrowserTab, texts: [Str]) {
   }
 }
 
-// The first sentence, with ten bounces.
-pub fn type_with_bounces(tab: BrowserTab) {
-  type_slowly(tab, "a+ll w+eek+ t+h+e b+ees+ h+a+v+e been" + Passage.garden.text[27..])
+// The whole sentences that many tests share.
+pub type Sentence = bounces | light_slips | quick_double | light_b
+
+pub fn type_sentence(tab: BrowserTab, sentence: Sentence) {
+  match sentence {
+    // The first sentence, with ten bounces.
+    :bounces =>
+      type_slowly(tab, "a+ll w+eek+ t+h+e b+ees+ h+a+v+e been" + Passage.garden.text[27..])
+
+    // The second, with an x that's down for 40 ms after each of its first four spaces.
+    :light_slips => {
+      for word in ["three ", "yellow ", "ferries ", "pass "] {
+        type_slowly(tab, word)
+        type_slowly(tab, "x", hold: 40ms)
+      }
+
+      type_slowly(tab, Passage.harbor.text[26..])
+    }
+
+    // The second with no strays, though the second e of "three" is as quick as a bounce.
+    :quick_double => type_slowly(tab, "thre+" + Passage.harbor.text[5..])
+
+    // The third, with two bounces, and a b that's down for 40 ms.
+    :light_b => {
+      type_slowly(tab, "a+dd a+ little ")
+      type_slowly(tab, "b", hold: 40ms)
+      type_slowly(tab, Passage.kitchen.text[14..])
+    }
+  }
 }
 
-// The second sentence, with an x that's down for 40 ms after each of its first four spaces.
-pub fn type_with_light_slips(tab: BrowserTab) {
-  for word in ["three ", "yellow ", "ferries ", "pass "] {
-    type_slowly(tab, word)
-    type_slowly(tab, "x", hold: 40ms)
+// Opens the page, types and keeps each of `kept`, and then types `current`.
+pub fn open_with(kept: [Sentence] = [], current: Sentence? = none) -> BrowserTab {
+  tab = open_tab("/")
+  for sentence in kept {
+    type_sentence(tab, sentence)
+    keep(tab)
   }
 
-  type_slowly(tab, Passage.harbor.text[26..])
+  if current is some(sentence) { type_sentence(tab, sentence) }
+  tab
 }
 
-// The second sentence with no strays, though the second e of "three" is as quick as a bounce.
-pub fn type_with_a_quick_double(tab: BrowserTab) {
-  type_slowly(tab, "thre+" + Passage.harbor.text[5..])
-}
-
-// The third sentence with two bounces, and a b that's down for 40 ms.
-pub fn type_with_a_light_b(tab: BrowserTab) {
-  type_slowly(tab, "a+dd a+ little ")
-  type_slowly(tab, "b", hold: 40ms)
-  type_slowly(tab, Passage.kitchen.text[14..])
+// Types "all week t". Each press bounces, and those of the `light` letters are as brief as that.
+pub fn type_ten_bounces(tab: BrowserTab, light: Str) {
+  for letter in "all week t".chars {
+    type_slowly(tab, "{letter}+", hold: if light.contains("{letter}") { 60ms } else { 120ms })
+  }
 }
 
 // The advice's headline, and then its settings.

@@ -1,8 +1,7 @@
 // Once a recording is kept, a few stray presses on Type aren't another.
 import test_tabs { BrowserTab, css, open_tab, role, wait }
 import ./hands {
-  advised, choose, hold_down, keep, keep_each, listed, read_all, strike, type_slowly,
-  type_with_a_light_b, type_with_bounces, type_with_light_slips,
+  advised, choose, hold_down, keep, keep_each, listed, open_with, read_all, strike, type_slowly,
 }
 import ./rules/model { Repeats, Ticks }
 
@@ -12,19 +11,9 @@ fn says_too_short(tab: BrowserTab) -> Bool { tab.has_text(role(:status), "too sh
 
 fn offered(tab: BrowserTab) -> List<Text> { read_all(tab, ".step > .actions > button") }
 
-fn open_with_two_kept() -> BrowserTab {
-  tab = open_tab("/")
-  type_with_bounces(tab)
-  keep(tab)
-  type_with_light_slips(tab)
-  keep(tab)
-  tab
-}
-
 test "the bounce of the Space that kept a recording doesn't become the newest" {
   set_time_limit(120s)
-  tab = open_with_two_kept()
-  type_with_a_light_b(tab)
+  tab = open_with(kept: [:bounces, :light_slips], current: :light_b)
   for target in ["3. Compare", "Favor my newest recording", "1. Type"] { choose(tab, target) }
   tab.focus("Keep this and type another")
   strike(tab, "space", after: 600ms)
@@ -37,7 +26,7 @@ test "the bounce of the Space that kept a recording doesn't become the newest" {
 
 test "four presses stay in their box without counting, and from the fifth they all count" {
   set_time_limit(120s)
-  tab = open_with_two_kept()
+  tab = open_with(kept: [:bounces, :light_slips])
   type_slowly(tab, "add ", hold: 40ms)
   tab.reload()
   expect read_all(tab, ".typed-text") == ["add"] and listed(tab).size == 2

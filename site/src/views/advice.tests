@@ -1,5 +1,8 @@
 import test_tabs { BrowserTab, css, open_tab }
-import ../hands { choose, read_all, strike, tally, type_shakily, type_slowly, type_steadily }
+import ../hands {
+  choose, open_with, read_all, strike, tally, type_shakily, type_slowly, type_steadily,
+  type_ten_bounces,
+}
 import ../rules/passages { Passage }
 
 with test_tabs
@@ -152,8 +155,7 @@ test "three letters that aren't in the sentence are meant, until each is correct
 }
 
 test "letters that were meant after the sentence's end are listed if they'd be swallowed" {
-  tab = open_tab("/")
-  type_slowly(tab, "a+ll w+eek+ t+h+e b+ees+ h+a+v+e been" + sentence[27..])
+  tab = open_with(current: :bounces)
   type_slowly(tab, " ok", hold: 60ms)
   choose(tab, "3. Compare")
   expect read_all(tab, ".advice h3") == ["These settings leave nothing to fix, instead of 10."]
@@ -189,13 +191,9 @@ test "after a skipped line, the mark follows the typing, and a lighter touch nee
   expect_no_filter_is_needed(tab)
 }
 
-// Each of the ten presses bounces, and those of the `light` letters are as brief as the bounces.
 fn open_with_ten_bounces(light: Str) -> BrowserTab {
   tab = open_tab("/")
-  for letter in "all week t".chars {
-    type_slowly(tab, "{letter}+", hold: if light.contains("{letter}") { 60ms } else { 120ms })
-  }
-
+  type_ten_bounces(tab, light)
   choose(tab, "3. Compare")
   expect read_all(tab, ".advice h3") == ["These settings leave nothing to fix, instead of 10."]
   expect read_all(tab, ".advice .figure") == ["Off", "100 ms"]

@@ -1,6 +1,6 @@
 import test_tabs { BrowserTab, css, open_tab, role }
 import ../hands {
-  advised, choose, keep, keep_each, read_all, tally, type_shakily, type_slowly, type_with_bounces,
+  advised, choose, keep, keep_each, open_with, read_all, tally, type_shakily, type_slowly,
 }
 
 with test_tabs
@@ -94,9 +94,7 @@ test "a correction that the browser won't store is refused, and the recording st
 
 test "the example is shown alone, can't be kept, and leaves a kept recording as it was" {
   set_time_limit(120s)
-  tab = open_tab("/")
-  type_with_bounces(tab)
-  keep(tab)
+  tab = open_with(kept: [:bounces])
   for target in ["See an example", "4. Set up", "3. Compare"] {
     choose(tab, target)
     expect not tab.is_visible("Keep this and type another")

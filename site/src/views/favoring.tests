@@ -1,7 +1,7 @@
 import test_tabs { BrowserTab, css, open_tab, role, wait }
 import ../hands {
-  advised, choose, hold_down, keep, keep_each, listed, read_all, strike, type_slowly,
-  type_with_a_light_b, type_with_bounces, type_with_light_slips,
+  advised, choose, hold_down, keep, keep_each, listed, open_with, read_all, strike, type_sentence,
+  type_slowly,
 }
 import ../rules/passages { Passage }
 
@@ -26,18 +26,7 @@ fn line(number: Int, fixes: Str) -> Text {
 
 fn starred(tab: BrowserTab) -> Text? { tab.attribute(css(".cell.best"), "aria-label") }
 
-// The last of them is still the current typing.
-fn open_with_three_days() -> BrowserTab {
-  tab = open_tab("/")
-  type_with_bounces(tab)
-  keep(tab)
-  type_with_light_slips(tab)
-  keep(tab)
-  type_with_a_light_b(tab)
-  tab
-}
-
-// As above, a hold removes the first's slips, and loses a letter of the newest, which has a bounce.
+// A hold removes the first's slips, and loses a letter of the newest, which has a bounce.
 fn open_with_two_short_days() -> BrowserTab {
   tab = open_tab("/")
   for word in ["all ", "week "] {
@@ -54,16 +43,14 @@ fn open_with_two_short_days() -> BrowserTab {
 
 test "the switch comes with the second recording, and starts off" {
   set_time_limit(120s)
-  tab = open_tab("/")
-  type_with_bounces(tab)
-  keep(tab)
+  tab = open_with(kept: [:bounces])
   for step in ["3. Compare", "4. Set up"] {
     choose(tab, step)
     expect state(tab) == ""
   }
 
   choose(tab, "1. Type")
-  type_with_light_slips(tab)
+  type_sentence(tab, :light_slips)
   choose(tab, "3. Compare")
   expect state(tab) == "Off" and favored(tab) == ""
   choose(tab, switch)
@@ -73,7 +60,7 @@ test "the switch comes with the second recording, and starts off" {
 
 test "the advice and the grid follow the switch on either step, whichever is being replayed" {
   set_time_limit(120s)
-  tab = open_with_three_days()
+  tab = open_with(kept: [:bounces, :light_slips], current: :light_b)
   choose(tab, "3. Compare")
   expect advised(tab) == hold_and_delay and read_all(tab, ".advice mark") == ["b"]
   expect starred(tab) == "Hold 50 ms, delay 100 ms: 1 to fix"
@@ -98,7 +85,7 @@ test "the advice and the grid follow the switch on either step, whichever is bei
 
 test "the favored advice follows a correction to the newest recording" {
   set_time_limit(120s)
-  tab = open_with_three_days()
+  tab = open_with(kept: [:bounces, :light_slips], current: :light_b)
   for target in ["3. Compare", switch, "2. Check", "Press 16, “b”, Meant", "Other slip"] {
     choose(tab, target)
   }
@@ -109,9 +96,7 @@ test "the favored advice follows a correction to the newest recording" {
 
 test "each computer's advice and directions follow the switch" {
   set_time_limit(120s)
-  tab = open_tab("/")
-  type_with_bounces(tab)
-  keep(tab)
+  tab = open_with(kept: [:bounces])
   for (text, hold) in [
     ("three ", 120ms), ("x", 40ms), ("y", 60ms), ("ellow ", 120ms), ("x", 40ms),
     ("ferries ", 120ms), ("x", 40ms), ("pass ", 120ms), ("x", 40ms),
@@ -149,7 +134,7 @@ test "the practice box follows the switch" {
 
 test "the trial favors the last recording but one" {
   set_time_limit(120s)
-  tab = open_with_three_days()
+  tab = open_with(kept: [:bounces, :light_slips], current: :light_b)
   keep(tab)
   type_slowly(tab, "a+ll w+ee")
   type_slowly(tab, "k+", hold: 40ms)
@@ -221,7 +206,7 @@ test "the switch is large and stays put just above the advice, and only the line
 
 test "the switch outlasts its tab, leaves the example alone, and is forgotten with everything" {
   set_time_limit(120s)
-  first = open_with_three_days()
+  first = open_with(kept: [:bounces, :light_slips], current: :light_b)
   keep(first)
   for target in ["3. Compare", switch] { choose(first, target) }
   first.close()
@@ -241,9 +226,9 @@ test "the switch outlasts its tab, leaves the example alone, and is forgotten wi
   expect favored(tab) == line(2, "nothing to fix, instead of 4")
 
   for target in ["Forget everything", "Forget them"] { choose(tab, target) }
-  type_with_bounces(tab)
+  type_sentence(tab, :bounces)
   keep(tab)
-  type_with_light_slips(tab)
+  type_sentence(tab, :light_slips)
   choose(tab, "3. Compare")
   expect state(tab) == "Off"
   tab.reload()

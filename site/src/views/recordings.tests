@@ -1,6 +1,7 @@
 import test_tabs { BrowserTab, css, open_tab, role }
 import ../hands {
-  advised, choose, hold_down, keep, keep_each, listed, read_all, type_slowly, type_with_bounces,
+  advised, choose, hold_down, keep, keep_each, listed, open_with, read_all, type_sentence,
+  type_slowly,
 }
 
 with test_tabs
@@ -37,7 +38,7 @@ test "a seventh is refused but advised on, and can be kept once another is remov
 test "two tabs list each other's recordings, and forgetting in one leaves none in any" {
   set_time_limit(120s)
   (one, other) = (open_tab("/"), open_tab("/"))
-  type_with_bounces(one)
+  type_sentence(one, :bounces)
   keep(one)
   keep_each(other, ["three"])
   for tab in [one, other] {
@@ -103,9 +104,7 @@ test "neither a held key nor a shaky click goes on to answer the question" {
   set_time_limit(120s)
   (button, consent) =
     each(("Remove recording 1", "Remove it"), ("Forget everything", "Forget them"))
-  tab = open_tab("/")
-  type_with_bounces(tab)
-  keep(tab)
+  tab = open_with(kept: [:bounces])
   way = each("enter", "space", "click")
   if way == "click" {
     choose(tab, button)

@@ -1,7 +1,7 @@
 import test_tabs { BrowserTab, css, open_blank_tab, open_tab, wait }
 import ../hands {
-  advised, choose, hold_down, keep, read_all, strike, type_shakily, type_slowly, type_steadily,
-  type_with_bounces,
+  advised, choose, hold_down, keep, open_with, read_all, strike, type_shakily, type_slowly,
+  type_steadily,
 }
 import ../rules/passages { Passage }
 
@@ -180,8 +180,7 @@ test "when the advice stops needing key repeat off, the directions turn it back 
 
 test "a Mac that's advised only a hold is told to have key repeat on" {
   set_time_limit(120s)
-  tab = open_tab("/")
-  type_with_bounces(tab)
+  tab = open_with(current: :bounces)
   for target in ["4. Set up", "Mac"] { choose(tab, target) }
   expect read_all(tab, ".advice .figure") == ["70 ms", "Off"]
   expect read_all(tab, ".directions li").last()

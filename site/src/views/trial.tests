@@ -1,26 +1,18 @@
 import test_tabs { BrowserTab, css, open_tab }
-import ../hands {
-  advised, choose, keep, keep_each, read_all, type_slowly, type_with_bounces, type_with_light_slips,
-}
+import ../hands { advised, choose, keep_each, open_with, read_all, type_sentence, type_slowly }
 
 with test_tabs
 
 fn finding(tab: BrowserTab) -> Text { read_all(tab, ".trial .finding").join("") }
 
-fn open_with_two_days() -> BrowserTab {
-  tab = open_tab("/")
-  type_with_bounces(tab)
-  keep(tab)
-  choose(tab, "3. Compare")
-  expect tab.count(css(".trial")) == 0
-  choose(tab, "1. Type")
-  type_with_light_slips(tab)
-  tab
-}
-
 test "the first day's advice is tried on the second, on Compare and for each computer" {
   set_time_limit(120s)
-  tab = open_with_two_days()
+  tab = open_with(kept: [:bounces])
+  choose(tab, "3. Compare")
+  expect tab.count(css(".trial")) == 0
+
+  choose(tab, "1. Type")
+  type_sentence(tab, :light_slips)
   choose(tab, "3. Compare")
   expect finding(tab)
     == "Going by recording 1 alone, we would have picked hold off, delay 100 ms. "
@@ -53,8 +45,7 @@ fn expect_the_slips_to_count_as_meant(tab: BrowserTab) {
 
 test "a trial that's worse than no filter says so, and every answer outlasts the tab" {
   set_time_limit(120s)
-  tab = open_with_two_days()
-  keep(tab)
+  tab = open_with(kept: [:bounces, :light_slips])
   choose(tab, "2. Check")
   for _ in 0..4 {
     for target in ["Meant", "Next stray"] { choose(tab, target) }
