@@ -151,3 +151,10 @@ pub fn open_with_touches(touches: [Touch], step: Str) -> BrowserTab {
   tab.visit("/")
   tab
 }
+
+pub fn expect_no_filter_is_needed(tab: BrowserTab) {
+  for target in ["3. Compare", "4. Set up", "Mac", "Linux", "Windows"] {
+    choose(tab, target)
+    expect read_all(tab, ".advice h3") == ["There were no stray letters, so you need no filter."]
+  }
+}

@@ -1,7 +1,12 @@
 import test_tabs { BrowserTab, css, open_tab, wait }
-import ../hands { choose, read_all, tally, type_shakily, type_steadily }
+import ../hands {
+  choose, expect_no_filter_is_needed, read_all, tally, type_shakily, type_slowly, type_steadily,
+}
+import ../rules/passages { Passage }
 
 with test_tabs
+
+const sentence = Passage.garden.text
 
 fn open_checking() -> BrowserTab {
   tab = open_tab("/")
@@ -96,4 +101,49 @@ test "a key that's down when the page is reloaded keeps the time that it had bee
   tab.reload()
   choose(tab, "I’m done typing")
   expect chosen(tab) == "Press 1 of 1: “a” Down for 200 ms."
+}
+
+test "typing the sentence twice needs no filter, whichever copy is the lighter" {
+  set_time_limit(120s)
+  (first, second) = each((120ms, 80ms), (80ms, 120ms))
+  tab = open_tab("/")
+  type_slowly(tab, sentence, hold: first)
+  type_slowly(tab, " {sentence}", hold: second)
+  choose(tab, "2. Check")
+  expect tally(tab) == "233 0 0 0 0 0"
+  expect_no_filter_is_needed(tab)
+}
+
+fn open_with_light_letters(extra: Str) -> BrowserTab {
+  tab = open_tab("/")
+  type_slowly(tab, "all ")
+  type_slowly(tab, extra, hold: 40ms)
+  type_slowly(tab, sentence[4..])
+  tab
+}
+
+test "two letters that aren't in the sentence are slips" {
+  tab = open_with_light_letters("mx")
+  choose(tab, "2. Check")
+  expect tally(tab) == "116 0 0 0 0 2"
+  choose(tab, "3. Compare")
+  expect read_all(tab, ".advice h3") == ["These settings leave nothing to fix, instead of 2."]
+  expect read_all(tab, ".advice .figure") == ["50 ms", "Off"]
+}
+
+test "three letters that aren't in the sentence are meant, until each is corrected" {
+  tab = open_with_light_letters("mxq")
+  choose(tab, "2. Check")
+  expect tally(tab) == "119 0 0 0 0 0"
+  expect_no_filter_is_needed(tab)
+
+  choose(tab, "2. Check")
+  for press in ["Press 5, “m”, Meant", "Press 6, “x”, Meant", "Press 7, “q”, Meant"] {
+    choose(tab, press)
+    choose(tab, "Other slip")
+  }
+
+  choose(tab, "3. Compare")
+  expect read_all(tab, ".advice h3") == ["These settings leave nothing to fix, instead of 3."]
+  expect read_all(tab, ".advice .figure") == ["50 ms", "Off"]
 }

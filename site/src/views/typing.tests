@@ -1,7 +1,10 @@
 import test_tabs { css, open_tab, role, wait }
-import ../hands { choose, read_all, strike, type_steadily }
+import ../hands { choose, expect_no_filter_is_needed, read_all, strike, tally, type_steadily }
+import ../rules/passages { Passage }
 
 with test_tabs
+
+const sentence = Passage.garden.text
 
 test "the box shows every letter, and the passage keeps its place through the strays" {
   tab = open_tab("/")
@@ -53,7 +56,7 @@ test "a space after a brushed Tab is typed, and doesn't end the typing" {
   expect read_all(tab, ".typed-text") == ["all week"]
 }
 
-test "after keeping the typing, a space is typed, and doesn't ask again" {
+test "after declining to start over, a space is typed, and doesn't ask again" {
   tab = open_tab("/")
   type_steadily(tab, "all")
   choose(tab, "Start over")
@@ -91,4 +94,24 @@ test "a stuck key fills the recording, and the page says so and goes on" {
   expect tab.has_text(role(:status), "The recording is full")
   choose(tab, "3. Compare")
   expect read_all(tab, ".advice h3") == ["These settings leave nothing to fix, instead of 1499."]
+}
+
+test "after a few skipped words, every press is meant, and the mark reaches the end" {
+  tab = open_tab("/")
+  type_steadily(tab, sentence.replace("and sit a ", ""))
+  expect read_all(tab, ".copied") == [sentence]
+  choose(tab, "2. Check")
+  expect tally(tab) == "106 0 0 0 0 0"
+  expect_no_filter_is_needed(tab)
+}
+
+test "after a skipped line, the mark follows the typing, and a lighter touch needs no filter" {
+  tab = open_tab("/")
+  type_steadily(tab, "all week the bees ")
+  type_steadily(tab, "coffee ", hold: 80ms)
+  expect read_all(tab, ".copied") == [sentence[..81]]
+  type_steadily(tab, "across the grass and sit a little.", hold: 80ms)
+  choose(tab, "2. Check")
+  expect tally(tab) == "59 0 0 0 0 0"
+  expect_no_filter_is_needed(tab)
 }

@@ -1,14 +1,14 @@
 // The warning that the advice rests on guesses about typing that wasn't in the sentence.
 import json
 import test_tabs { BrowserTab, open_tab }
-import ./hands {
+import ../hands {
   advised, choose, keep, open_with, read_all, type_sentence, type_slowly, type_steadily,
 }
-import ./rules/helpers { long_press, tap }
-import ./rules/label { Label }
-import ./rules/passages { Passage }
-import ./rules/press { Press }
-import ./state/shelf { Kept }
+import ../rules/helpers { long_press, tap }
+import ../rules/label { Label }
+import ../rules/passages { Passage }
+import ../rules/press { Press }
+import ../state/shelf { Kept }
 
 with test_tabs
 
@@ -112,10 +112,10 @@ type Length = u8 where it <= 4
 type Place = u8 where it <= 8
 
 // The first two words, typed slowly, with a run of digits after `place` of their letters.
-data Day { place: Place, length: Length, extras: [Extra; 4], holds_first_letter: Bool }
-type Days = List<Day> where 1 <= it.size <= 3
+data Padded { place: Place, length: Length, extras: [Extra; 4], holds_first_letter: Bool }
+type FewPadded = List<Padded> where 1 <= it.size <= 3
 
-fn Day.stored(self, turn: Int) -> Text {
+fn Padded.stored(self, turn: Int) -> Text {
   var keys = List<(Char, Bool)>(), corrections = Map<Size, Label>()
   for letter in "all week".chars { keys.push((letter, keys.is_empty() and @holds_first_letter)) }
   for i, extra in @extras[..@length] {
@@ -134,22 +134,22 @@ fn Day.stored(self, turn: Int) -> Text {
 }
 
 // One or two digits are taken for slips, and more are taken as deliberate.
-fn Day.is_guessed_at(self) -> Bool {
+fn Padded.is_guessed_at(self) -> Bool {
   @length >= 3 and @extras[..@length].any(extra => extra.correction is none)
 }
 
 test "whatever was added and corrected, just the recordings that were guessed at are named" (
-  days: Days,
+  recordings: FewPadded,
 ) {
   set_time_limit(5m)
   tab = open_tab("/")
-  for i, day in days { tab.store(:unsent, "kept/{i}", day.stored(i)) }
+  for i, padded in recordings { tab.store(:unsent, "kept/{i}", padded.stored(i)) }
   for step in ["3. Compare", "4. Set up"] {
     choose(tab, step)
     said = warning(tab)
-    expect said.ends_with(caution) == days.any(day => day.is_guessed_at())
-    for i, day in days {
-      expect said.contains("recording {i + 1}") == (days.size > 1 and day.is_guessed_at())
+    expect said.ends_with(caution) == recordings.any(padded => padded.is_guessed_at())
+    for i, padded in recordings {
+      expect said.contains("recording {i + 1}") == (recordings.size > 1 and padded.is_guessed_at())
     }
   }
 }
@@ -158,8 +158,8 @@ test "several doubtful recordings are listed, and agreeing with the guesses clea
   tab = open_tab("/")
   for i, correction in [none, some(Label.meant), none, none] {
     extras = [Extra { is_held: i == 2, correction }; 4]
-    day = Day { place: 8, length: 3, extras, holds_first_letter: false }
-    tab.store(:unsent, "kept/{i}", day.stored(i))
+    padded = Padded { place: 8, length: 3, extras, holds_first_letter: false }
+    tab.store(:unsent, "kept/{i}", padded.stored(i))
   }
 
   choose(tab, "3. Compare")

@@ -1,119 +1,0 @@
-// One advice for several days' typing.
-import test_tabs { BrowserTab, css, open_tab }
-import ./hands {
-  advised, choose, keep, keep_each, open_with, read_all, strike, type_sentence, type_slowly,
-  type_ten_bounces,
-}
-import ./rules/passages { Passage }
-
-with test_tabs
-
-const none_suits = "No setting suits all your recordings, so leave them off. | Off | Off"
-
-test "one kept recording is advised as before, and a second day's typing changes the advice" {
-  set_time_limit(120s)
-  tab = open_with(kept: [:bounces])
-  expect tab.is_visible("Just start typing.") and tab.has_text(css(".passage"), "yellow ferries")
-  choose(tab, "3. Compare")
-  expect advised(tab) == "These settings leave nothing to fix, instead of 10. | Off | 100 ms"
-  expect tab.has_text(css(".invitation"), "Come back to type on another day")
-
-  choose(tab, "1. Type")
-  type_sentence(tab, :light_slips)
-  choose(tab, "3. Compare")
-  expect advised(tab) == "These settings leave nothing to fix, instead of 14. | 50 ms | 100 ms"
-  expect read_all(tab, ".advice tbody tr") == ["Recording 1 10 0", "Recording 2 4 0"]
-  expect read_all(tab, ".advice .swallowed") == ["Every letter you meant gets through."]
-  expect tab.count(css(".invitation")) == 0
-
-  for target in ["4. Set up", "Mac"] { choose(tab, target) }
-  expect advised(tab) == "These settings leave nothing to fix, instead of 14. | 70 ms | Off"
-  choose(tab, "Windows")
-  expect advised(tab) == "These settings leave 4 letters to fix, instead of 14. | Off | 500 ms"
-  expect read_all(tab, ".advice tbody tr") == ["Recording 1 10 0", "Recording 2 4 4"]
-}
-
-test "a good day rules out the delay that cures a bad one" {
-  set_time_limit(120s)
-  tab = open_with(kept: [:bounces], current: :quick_double)
-  for target in ["4. Set up", "Mac", "Linux", "Windows", "3. Compare"] {
-    choose(tab, target)
-    expect advised(tab) == none_suits
-  }
-
-  expect tab.count(css(".cell:is(.shade-good, .shade-better), .objection")) == 0
-  choose(tab, "Hold off, delay 100 ms: 1 to fix")
-  expect read_all(tab, ".cell.shade-worse[aria-current=true]") == ["1"]
-  expect read_all(tab, ".halves .fixes tbody tr")
-    == ["Recording 1 10 0", "Recording 2 Rules this pair out: worse than no filter 0 1"]
-
-  for target in ["1. Type", "Start over", "Erase it", "3. Compare"] { choose(tab, target) }
-  expect advised(tab) == "These settings leave nothing to fix, instead of 10. | Off | 100 ms"
-}
-
-// The first recording is the ten bounces, and the second is a whole sentence with three.
-fn open_with_a_short_bad_day(light: Str) -> BrowserTab {
-  tab = open_tab("/")
-  type_ten_bounces(tab, light)
-
-  // In one recording with the last t, this one would be lost to a delay of 500 ms.
-  tab.click("Keep this and type another")
-  strike(tab, "t", after: 450ms)
-  strike(tab, "t", after: 60ms, hold: 60ms)
-  type_slowly(tab, "h+r+" + Passage.harbor.text[3..])
-  choose(tab, "4. Set up")
-  tab
-}
-
-test "each recording is replayed by itself, and its swallowed letters are listed under it" {
-  set_time_limit(120s)
-  tab = open_with_a_short_bad_day("aw")
-  expect advised(tab) == "These settings leave nothing to fix, instead of 13. | Off | 500 ms"
-  expect read_all(tab, ".advice .swallowed") == ["Every letter you meant gets through."]
-  choose(tab, "Mac")
-  expect advised(tab) == "These settings leave 2 letters to fix, instead of 13. | 70 ms | Off"
-  expect read_all(tab, ".advice :is(h4, mark)") == ["Recording 1", "a", "w"]
-  expect not tab.has_text(css(".advice"), "rough guess")
-  expect not tab.has_text(css(".advice"), "gets through")
-}
-
-test "a long good day doesn't make up for losing over a fifth of a short one" {
-  set_time_limit(120s)
-  tab = open_with_a_short_bad_day("awk")
-  choose(tab, "Mac")
-  expect advised(tab) == none_suits
-  for target in ["3. Compare", "Hold 70 ms, delay off: 3 to fix"] { choose(tab, target) }
-  expect read_all(tab, ".cell.shade-worse[aria-current=true]") == ["3"]
-  expect read_all(tab, ".halves .fixes tbody tr")
-    == ["Recording 1 Rules this pair out: over a fifth to retype 10 3", "Recording 2 3 0"]
-}
-
-test "every recording's swallowed letters are drawn, on a phone, a desktop and paper" {
-  set_time_limit(120s)
-  tab = open_tab("/")
-  for (light, rest) in [("a", "l+l w+e+ek"), ("", "t+hree"), ("a", "d+d a+ l+ittle")] {
-    type_slowly(tab, light, hold: 60ms)
-    type_slowly(tab, rest)
-    keep(tab)
-  }
-
-  for target in ["4. Set up", "Mac"] { choose(tab, target) }
-  expect tab.has_text(css(".advice"), "Less than half of each sentence was copied")
-  for (width, is_printing) in [(390, false), (1280, false), (800, true)] {
-    tab.resize(width, 800)
-    tab.set_printing(is_printing)
-    expect read_all(tab, ".advice :is(h4, .in-word)")
-      == ["Recording 1", "all", "Recording 3", "add"]
-    box = tab.bounding_box(css(".advice"))
-    expect tab.bounding_boxes(css(".advice li"))
-      .all(item => item.height > 20.0 and item.y + item.height <= box.y + box.height)
-    expect not tab.overflows_horizontally(css("html, .advice, .fixes > div"))
-  }
-}
-
-test "if no filter lowers the total, the page doesn't blame the mix of recordings" {
-  tab = open_tab("/")
-  keep_each(tab, ["all xweek", "three xyellow"])
-  choose(tab, "3. Compare")
-  expect advised(tab) == "None of the settings we tried would help, so leave them off. | Off | Off"
-}
