@@ -65,6 +65,25 @@ test "short typing goes by Start over, and is still told that Backspace is off" 
   expect offered(tab) == ["See an example", "Another sentence"]
 }
 
+test "beside short typing, Set up goes by the one kept recording, and forgetting takes both" {
+  set_time_limit(120s)
+  tab = open_with(kept: [:bounces])
+  type_slowly(tab, "thr")
+  expect says_too_short(tab)
+  choose(tab, "4. Set up")
+  expect advised(tab) == "These settings leave nothing to fix, instead of 10. | Off | 500 ms"
+  expect tab.count(css(".trial, [role=switch]")) == 0
+  expect not tab.is_visible("Keep this and type another")
+  expect read_all(tab, ".invitation") == [
+    "This rests on one recording, and a tremor changes from day to day. "
+      + "Come back to type on another day, for advice that suits both.",
+  ]
+
+  for target in ["Forget everything", "Forget them"] { choose(tab, target) }
+  expect tab.has_text(css(".passage"), "all week the bees")
+  expect tab.is_visible("Just start typing.") and not says_too_short(tab)
+}
+
 test "short typing keeps its sentence, and counts just while no tab has anything kept" {
   (one, other) = (open_tab("/"), open_tab("/"))
   type_slowly(one, "al")

@@ -15,6 +15,7 @@ test "the advice is the gentlest that removes every stray, and follows a correct
   expect read_all(tab, ".advice .figure") == ["50 ms", "50 ms", "Type once"]
   expect read_all(tab, ".advice .swallowed") == ["Every letter you meant gets through."]
   expect tab.has_text(css(".advice"), "only a rough guess")
+  expect tab.has_text(css(".invitation"), "Keep it, and come back to type on another day")
 
   choose(tab, "2. Check")
   choose(tab, "Meant")
@@ -147,6 +148,26 @@ test "a filter that loses three letters in ten isn't advised, and is shaded as w
   choose(tab, "3. Compare")
   expect shade_of_hold(tab, "worse") == ["3"]
   expect tab.has_text(css(".grid"), "retype more than one in five")
+}
+
+test "a correction to the example changes its advice, on Compare and for each computer" {
+  tab = open_tab("/")
+  choose(tab, "See an example")
+  expect read_all(tab, ".inspector h3") == ["Press 2 of 132: “a”"]
+  for target in ["Meant", "3. Compare"] { choose(tab, target) }
+  expect advised(tab)
+    == "These settings leave 2 letters to fix, instead of 23. | 50 ms | 100 ms | Type once"
+  expect read_all(tab, ".advice .in-word") == ["aall", "will"]
+  expect read_all(tab, ".advice mark") == ["a", "l"]
+  expect read_all(tab, ".advice li")[0].ends_with("ms after the last.")
+  expect tab.count(css(".advice .warning")) == 0
+
+  choose(tab, "4. Set up")
+  expect advised(tab)
+    == "These settings leave 15 letters to fix, instead of 23. | Off | Off | Type once"
+  choose(tab, "Mac")
+  expect advised(tab)
+    == "These settings leave 8 letters to fix, instead of 23. | 70 ms | Off | Type once"
 }
 
 // The rest are about one advice for several recordings.

@@ -77,6 +77,19 @@ test "the practice box filters as the person types, and leaves the recording alo
   expect read_all(tab, ".typed-text") == ["ok"]
 }
 
+test "choosing another computer empties the practice box, and going back doesn't refill it" {
+  set_time_limit(120s)
+  tab = open_with(current: :bounces)
+  for target in ["4. Set up", "Linux", "Practice typing"] { choose(tab, target) }
+  type_slowly(tab, "o+k")
+  expect read_all(tab, ".typed-text, .ignored") == ["ok", "Ignored: o"]
+  for computer in ["Mac", "Linux"] {
+    choose(tab, computer)
+    expect read_all(tab, ".typed-text").join("") == ""
+    expect read_all(tab, ".ignored") == ["Ignored: nothing yet"]
+  }
+}
+
 test "after a shaky double click on Clear, the practice box still takes the typing" {
   tab = open_setting_up()
   choose(tab, "Clear")
@@ -206,4 +219,16 @@ test "with no filter advised, each computer is told to turn its filters off, wit
     expect tab.is_visible("Turn the filters off") and read_all(tab, ".directions b") == values
     expect not tab.is_visible("Practice typing")
   }
+}
+
+test "the directions for turning the filters off are printed, without their button" {
+  set_time_limit(120s)
+  tab = open_tab("/")
+  type_slowly(tab, Passage.garden.text)
+  for target in ["4. Set up", "Linux"] { choose(tab, target) }
+  expect tab.is_visible("Print this")
+  tab.set_printing(true)
+  expect tab.is_visible("Turn the filters off") and not tab.is_visible("Print this")
+  expect read_all(tab, ".directions li")[1..]
+    == ["Slow Keys: off", "Bounce Keys: off", "Repeat Keys: on"]
 }

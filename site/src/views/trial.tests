@@ -70,3 +70,19 @@ test "the trial goes by all the earlier recordings, whichever is being replayed"
     == "Going by recordings 1 to 3 alone, we would have picked no filter. "
       + "On recording 4, that leaves 2 letters to fix, instead of 2."
 }
+
+test "removing an earlier recording changes the trial, though the advice is the same pair" {
+  set_time_limit(120s)
+  tab = open_with(kept: [:bounces, :light_slips], current: :light_b)
+  choose(tab, "3. Compare")
+  expect finding(tab)
+    == "Going by recordings 1 and 2 alone, we would have picked hold 50 ms, delay 100 ms. "
+      + "On recording 3, that leaves 1 letter to fix, instead of 2."
+  expect read_all(tab, ".trial mark") == ["b"]
+
+  for target in ["Remove recording 1", "Remove it"] { choose(tab, target) }
+  expect advised(tab) == "These settings leave 1 letter to fix, instead of 6. | 50 ms | 100 ms"
+  expect finding(tab)
+    == "Going by recording 1 alone, we would have picked hold 50 ms, delay off. "
+      + "On recording 2, that leaves 3 letters to fix, instead of 2. That’s worse than no filter."
+}

@@ -1,5 +1,7 @@
 import test_tabs { css, open_tab, role, wait }
-import ../hands { choose, expect_no_filter_is_needed, read_all, strike, tally, type_steadily }
+import ../hands {
+  advised, choose, expect_no_filter_is_needed, read_all, strike, tally, type_slowly, type_steadily,
+}
 import ../rules/passages { Passage }
 
 with test_tabs
@@ -36,6 +38,19 @@ test "letters from other layouts and from AltGr are shown, saved and replayed" {
   choose(tab, "3. Compare")
   choose(tab, "Every filter off")
   expect read_all(tab, ".screen") == ["é@ж€A"]
+}
+
+test "capitals are followed like small letters, and replayed as capitals" {
+  tab = open_tab("/")
+  type_slowly(tab, "A+LL WEEK")
+  expect read_all(tab, ".copied") == ["all week"]
+  choose(tab, "2. Check")
+  expect tally(tab) == "8 0 1 0 0 0"
+  choose(tab, "3. Compare")
+  expect advised(tab) == "These settings leave nothing to fix, instead of 1. | Off | 100 ms"
+  expect read_all(tab, ".screen") == ["ALL WEEK"]
+  choose(tab, "Every filter off")
+  expect read_all(tab, ".screen") == ["AALL WEEK"]
 }
 
 test "typing goes on after a stray click or a brushed Tab" {

@@ -107,6 +107,45 @@ test "the warning stays until the last doubtful press is corrected" {
   expect advised(tab) == "These settings leave nothing to fix, instead of 6. | 50 ms | Off"
 }
 
+test "a rough guess is warned of further down, and that stays once the doubt has gone" {
+  rough = "Less than half of the sentence was copied, so this is only a rough guess."
+  tab = open_tab("/")
+  type_slowly(tab, "all ")
+  type_slowly(tab, "xxx", hold: 40ms)
+  type_slowly(tab, "week")
+  choose(tab, "3. Compare")
+  expect advised(tab) == "There were no stray letters, so you need no filter. | Off | Off"
+  for press in [5, 6, 7] {
+    expect warning(tab) == "Some {caution}"
+    expect read_all(tab, ".advice .warning") == ["Some {caution}", rough]
+    for target in ["2. Check", "Press {press}, “x”, Meant", "Meant", "3. Compare"] {
+      choose(tab, target)
+    }
+  }
+
+  expect warning(tab) == "" and read_all(tab, ".advice .settings ~ .warning") == [rough]
+}
+
+test "the warning comes before the favored line, and a trial lists the doubtful letters" {
+  set_time_limit(120s)
+  tab = open_with(kept: [:bounces])
+  type_slowly(tab, "three ")
+  type_slowly(tab, "xxx", hold: 40ms)
+  type_slowly(tab, Passage.harbor.text[6..])
+  for target in ["3. Compare", "Favor my newest recording"] { choose(tab, target) }
+  expect advised(tab) == "These settings leave nothing to fix, instead of 10. | Off | 100 ms"
+  expect warning(tab) == "In recording 2, some {caution}"
+  expect read_all(tab, ".advice .warning + .favored b") == ["recording 2"]
+
+  for target in ["4. Set up", "Mac"] { choose(tab, target) }
+  expect advised(tab) == "No setting suits all your recordings, so leave them off. | Off | Off"
+  expect read_all(tab, ".trial .finding") == [
+    "Going by recording 1 alone, we would have picked hold 70 ms, delay off. "
+      + "On recording 2, that leaves 3 letters to fix, instead of none. That’s worse than no filter.",
+  ]
+  expect read_all(tab, ".trial mark") == ["x", "x", "x"]
+}
+
 data Extra { is_held: Bool, correction: Label? }
 type Length = u8 where it <= 4
 type Place = u8 where it <= 8
