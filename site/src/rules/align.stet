@@ -1,4 +1,5 @@
 // Lines a recording up with its passage, by finding the cheapest way to explain their differences.
+import ./positions { positions_in }
 import ./press { Press }
 import ./tremor
 
@@ -44,8 +45,7 @@ fn count_strays(places: [Size?]) -> Int { places.count(place => place is none) }
 
 // For each press, the places that the typing could have skipped to just before it.
 fn landings_of(passage: [Char], presses: [Press]) -> List<List<Size>> {
-  places = List.filled_by(passage.size, place => Size(place))
-  edges = places.filter(place => is_word_edge(passage, place))
+  edges = positions_in(passage).filter(place => is_word_edge(passage, place))
   List.filled_by(presses.size, at => {
     next = presses[at..min(presses.size, at + most_presses_after_skip)]
     candidates = edges.filter(place => is_same_letter(passage[place], presses[at].letter))

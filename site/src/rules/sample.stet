@@ -1,7 +1,8 @@
 // A recording that has been lined up with its passage and labeled.
-import ./align { align, is_same_letter }
+import ./align { align }
 import ./filter { Stroke }
 import ./label { Label, guess_labels, is_intended }
+import ./positions { positions_in }
 import ./press { Press, chars_of, text_of }
 
 // This is longer than any word of a passage. Without it, a stuck key that's labeled as meant could
@@ -42,10 +43,14 @@ pub fn Sample.new(text: Str, presses: [Press], corrections: Map<Size, Label> = M
   places = align(passage, presses)
   guesses = guess_labels(passage, presses, places)
   labels = List.filled_by(presses.size, at => corrections.get(at) else guesses[at])
-  is_doubtful = List
-    .filled_by(presses.size, at => Size(at))
-    .any(at => places[at] is none and not corrections.has(at) and guesses[at] is :meant | :held)
+  is_doubtful =
+    positions_in(presses).any(at => is_in_doubt(places[at], guesses[at], corrections.get(at)))
   Sample { passage, presses, places, labels, is_doubtful }
+}
+
+// Whether only a guess says that a press was wanted, and neither the passage nor the person does.
+fn is_in_doubt(place: Size?, guess: Label, correction: Label?) -> Bool {
+  place is none and correction is none and guess is :meant | :held
 }
 
 pub fn Sample.intends(self, stroke: Stroke) -> Bool {
@@ -83,7 +88,7 @@ pub fn Sample.words(self) -> List<List<Size>> {
 
 // The positions of the presses that have any label but "meant".
 pub fn Sample.flagged(self) -> List<Size> {
-  List.filled_by(@labels.size, at => Size(at)).filter(at => @labels[at] != :meant)
+  positions_in(@labels).filter(at => @labels[at] != :meant)
 }
 
 // The intended letters on each side of a stroke, as far as the ends of its word.
