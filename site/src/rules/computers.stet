@@ -1,10 +1,12 @@
 // Real computers offer only some filters. Rounding the advice to the nearest one on offer could
 // swallow most of someone's typing, so each computer gets a recommendation from its own choices.
 import json { Json }
+import ./choices { all_filters, hold_choices, pairs }
+import ./choose { Favor }
 import ./filter { Filter, no_filter }
 import ./outcome { Outcome }
 import ./press { Ms }
-import ./recommend { Favor, Recommendation, all_filters, hold_choices, pairs, recommend }
+import ./recommend { Recommendation, recommend }
 import ./sample { Sample }
 import ./total { Total }
 

@@ -1,3 +1,4 @@
+import ./choices { all_filters, pairs }
 import ./computers { Computer }
 import ./filter { output }
 import ./helpers { long_press, tap }
@@ -75,16 +76,6 @@ test "a tie goes first to the filter that swallows less" {
   sample = Sample("a", [tap('a', 0, hold_ms: 20), tap('a', 50)])
   choices = [Filter { hold_ms: 30 }, Filter { delay_ms: 50, stops_repeats: true }]
   expect best_for(sample, choices).filter == choices[1]
-}
-
-test "every pair in the grid is tried, with held keys repeating and not" {
-  filter = Filter {
-    hold_ms: each(0, 30, 50, 70, 100, 150, 200, 300),
-    delay_ms: each(0, 50, 100, 150, 200, 300, 500),
-    stops_repeats: each(false, true),
-  }
-
-  expect all_filters.count(it => it == filter) == 1
 }
 
 // Its times are in ms, so they fall between the settings, where the model's land on them.

@@ -1,12 +1,12 @@
 // The recordings that the person is working on.
 import json { Json }
 import storage
+import ../rules/choose { Favor }
 import ../rules/computers { Computer }
 import ../rules/example
 import ../rules/label { Label }
 import ../rules/passages { Passage }
 import ../rules/press { Press, letters_of }
-import ../rules/recommend { Favor }
 import ../rules/recorder { Recorder }
 import ../rules/sample { Sample }
 import ./keys

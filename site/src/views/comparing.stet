@@ -1,7 +1,8 @@
 // The third step: the recommendation, and how the other settings compare.
 import icons { Icon }
+import ../rules/choices { all_filters }
 import ../rules/filter { Filter, no_filter }
-import ../rules/recommend { all_filters, recommend }
+import ../rules/recommend { recommend }
 import ../rules/total { Total }
 import ../state/session { Recording }
 import ./advice { Advice }

@@ -1,9 +1,9 @@
 // Every pair of settings, as a button that shows how much it leaves to fix.
 import fields
 import extra/data_table
+import ../rules/choices { delay_choices, hold_choices }
 import ../rules/filter { Filter }
 import ../rules/press { Ms }
-import ../rules/recommend { delay_choices, hold_choices }
 import ../rules/total { Total }
 import ./button { Button }
 import ./words { describe, setting }
