@@ -1,9 +1,16 @@
 // The steps that the prover needs, to get from the choosing to what's claimed of the advice.
-import ./advice_spec { is_open, is_the_advice, last_fixes }
+import ./advice_spec { does_no_harm, is_the_advice, is_usable, newest_fixes }
 import ./filter { Filter, no_filter, output }
 import ./outcome { Outcome, knows_unfiltered }
 import ./sample { Sample }
 import ./total { Total }
+
+// Whether `off` is what no filter does, on the recordings that all of `totals` are for.
+pub spec fn is_baseline(off: Total, totals: [Total]) -> Bool {
+  off.filter == no_filter
+    and off.outcomes.all(it => it.swallowed.is_empty())
+    and every total in totals { is_measured_against(total.outcomes, off.outcomes) }
+}
 
 // Whether each outcome's `unfiltered` is what no filter leaves to fix on the same recording.
 pub spec fn is_measured_against(outcomes: [Outcome], off: [Outcome]) -> Bool {
@@ -35,14 +42,9 @@ pub proof fn gains_add_up(outcomes: [Outcome], off: [Outcome]) {
   if off.size > 0 { gains_add_up(outcomes[..off.size - 1], off[..off.size - 1]) }
 }
 
-pub proof fn does_no_harm(samples: [Sample], best: Total) {
-  require best == Total(samples, best.filter) and (best.filter == no_filter or is_open(best))
-  claim every i, sample in samples {
-    outcome = best.outcomes[i]
-    outcome.fixes() <= Outcome(sample, no_filter).fixes()
-      and 5 * outcome.to_retype <= outcome.strokes.count(stroke => sample.intends(stroke))
-  }
-
+pub proof fn usable_is_harmless(samples: [Sample], best: Total) {
+  require best == Total(samples, best.filter) and (best.filter == no_filter or is_usable(best))
+  claim does_no_harm(best, Total(samples, no_filter), samples)
   claim if best.filter != no_filter {
     any outcome in best.outcomes { not output(outcome.strokes).is_empty() }
   }
@@ -50,12 +52,11 @@ pub proof fn does_no_harm(samples: [Sample], best: Total) {
   is_measured(samples, best.filter)
 }
 
-pub proof fn compare_picks(even: Total, favoring: Total, off: Total, totals: [Total]) {
-  require off.filter == no_filter
-  require every total in totals { is_measured_against(total.outcomes, off.outcomes) }
-  require is_the_advice(even, :everything, off, totals)
-  require is_the_advice(favoring, :newest, off, totals)
-  claim last_fixes(favoring) <= last_fixes(even)
-  claim (favoring == off) == (even == off)
-  claim if off.outcomes.size == 1 { favoring.filter == even.filter }
+pub proof fn compare_picks(for_everything: Total, for_newest: Total, off: Total, totals: [Total]) {
+  require is_baseline(off, totals)
+  require is_the_advice(for_everything, :everything, off, totals)
+  require is_the_advice(for_newest, :newest, off, totals)
+  claim newest_fixes(for_newest) <= newest_fixes(for_everything)
+  claim (for_newest == off) == (for_everything == off)
+  claim if off.outcomes.size == 1 { for_newest.filter == for_everything.filter }
 }

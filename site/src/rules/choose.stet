@@ -1,8 +1,7 @@
 // Chooses the filter that leaves the least to fix, of those that a person could type through.
 // `off` is the total for no filter, and `totals` has those for the filters that were tried.
-import ./advice_proofs { gains_add_up, is_measured_against }
-import ./advice_spec { is_advised_by_first, is_the_advice, none_that_lowers_qualifies }
-import ./filter { no_filter }
+import ./advice_proofs { gains_add_up, is_baseline }
+import ./advice_spec { is_advised_by_first, is_the_advice }
 import ./outcome { Outcome }
 import ./sample { Sample }
 import ./total { Total }
@@ -12,8 +11,7 @@ import ./total { Total }
 pub type Favor = everything | newest
 
 pub fn best_of(favor: Favor, off: Total, totals: [Total]) -> Total {
-  proved require off.filter == no_filter and off.outcomes.all(it => it.swallowed.is_empty())
-  proved require every total in totals { is_measured_against(total.outcomes, off.outcomes) }
+  proved require is_baseline(off, totals)
   claim is_the_advice(result, favor, off, totals)
 
   var best = off
@@ -39,9 +37,9 @@ fn is_better(a: Total, b: Total, favor: Favor) -> Bool {
   (x.stops_repeats, x.hold_ms, x.delay_ms) < (y.stops_repeats, y.hold_ms, y.delay_ms)
 }
 
+// How the advice from all but the last recording does on the last.
 pub fn trial_of(samples: [Sample], favor: Favor, off: Total, totals: [Total]) -> Outcome? {
-  proved require off.filter == no_filter and off.outcomes.all(it => it.swallowed.is_empty())
-  proved require every total in totals { is_measured_against(total.outcomes, off.outcomes) }
+  proved require is_baseline(off, totals)
   claim (result is none) == (samples.size < 2)
   claim if result is some(trial) {
     trial == Outcome(samples[samples.size - 1], trial.filter)
@@ -54,9 +52,10 @@ pub fn trial_of(samples: [Sample], favor: Favor, off: Total, totals: [Total]) ->
   Outcome(samples[last], earlier.filter)
 }
 
-pub fn has_no_fit(off: Total, totals: [Total]) -> Bool {
-  claim result == none_that_lowers_qualifies(off, totals)
+pub fn none_suits_all(off: Total, totals: [Total]) -> Bool {
+  claim result == advice_spec.none_suits_all(off, totals)
 
-  totals.any(total => total.fixes() < off.fixes())
+  off.outcomes.size > 1
+    and totals.any(total => total.fixes() < off.fixes())
     and not totals.any(total => total.fixes() < off.fixes() and total.qualifies())
 }

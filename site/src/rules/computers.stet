@@ -1,6 +1,7 @@
 // Real computers offer only some filters. Rounding the advice to the nearest one on offer could
 // swallow most of someone's typing, so each computer gets a recommendation from its own choices.
 import json { Json }
+import ./advice_spec { does_no_harm }
 import ./choices { all_filters, hold_choices, pairs }
 import ./choose { Favor }
 import ./filter { Filter, no_filter }
@@ -41,14 +42,9 @@ pub fn Computer.advice(self, samples: [Sample]) -> Recommendation {
     result.best(favor) == Total(samples, result.best(favor).filter)
   }
 
-  // On each recording, it's never worse than no filtering, and nobody has to retype more than one
-  // in five of the letters that they meant.
+  // No recording is left worse off, or with over a fifth to retype.
   claim every favor: Favor {
-    every i, sample in samples {
-      outcome = result.best(favor).outcomes[i]
-      outcome.fixes() <= Outcome(sample, no_filter).fixes()
-        and 5 * outcome.to_retype <= outcome.strokes.count(stroke => sample.intends(stroke))
-    }
+    does_no_harm(result.best(favor), Total(samples, no_filter), samples)
   }
 
   // Favoring the newest recording never leaves more to fix on it.

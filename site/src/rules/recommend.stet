@@ -1,7 +1,9 @@
 // The advice for a person's recordings, and what's promised of it. choose.stet does the choosing.
-import ./advice_proofs { compare_picks, does_no_harm, is_measured, is_measured_against }
-import ./advice_spec { is_advised_by_first, is_the_advice, none_that_lowers_qualifies }
-import ./choose { Favor, best_of, has_no_fit, trial_of }
+import ./advice_proofs {
+  compare_picks, is_baseline, is_measured, is_measured_against, usable_is_harmless,
+}
+import ./advice_spec { does_no_harm, is_advised_by_first, is_the_advice }
+import ./choose { Favor, best_of, trial_of }
 import ./filter { Filter, no_filter, output }
 import ./outcome { Outcome }
 import ./sample { Sample }
@@ -23,7 +25,7 @@ pub fn Recommendation.best(self, favor: Favor) -> read Total {
   if favor == :newest { @for_newest.best } else { @for_everything.best }
 }
 
-// How the advice from all but the last recording does on the last.
+// With fewer than two recordings, there's none.
 pub fn Recommendation.trial(self, favor: Favor) -> read Outcome? {
   if favor == :newest { @for_newest.trial } else { @for_everything.trial }
 }
@@ -42,15 +44,8 @@ pub fn recommend(samples: [Sample], filters: [Filter]) -> Recommendation {
     is_the_advice(result.best(favor), favor, unfiltered, result.totals)
   }
 
-  // No day is sacrificed to the others. On each, it's never worse than no filtering, and nobody has
-  // to retype more than one in five of the letters that they meant.
-  claim every favor: Favor {
-    every i, sample in samples {
-      outcome = result.best(favor).outcomes[i]
-      outcome.fixes() <= Outcome(sample, no_filter).fixes()
-        and 5 * outcome.to_retype <= outcome.strokes.count(stroke => sample.intends(stroke))
-    }
-  }
+  // No recording is left worse off, or with over a fifth to retype.
+  claim every favor: Favor { does_no_harm(result.best(favor), unfiltered, samples) }
 
   // Nobody is left unable to type.
   claim every favor: Favor {
@@ -70,8 +65,7 @@ pub fn recommend(samples: [Sample], filters: [Filter]) -> Recommendation {
   // It never takes away a filter that helps, or finds one where there was none.
   claim (result.best(:newest).filter == no_filter) == (result.best(:everything).filter == no_filter)
 
-  claim result.none_suits_all
-    == (samples.size > 1 and none_that_lowers_qualifies(unfiltered, result.totals))
+  claim result.none_suits_all == advice_spec.none_suits_all(unfiltered, result.totals)
 
   // The trial's filter is chosen without the recording that it's tried on.
   claim every favor: Favor { (result.trial(favor) is none) == (samples.size < 2) }
@@ -90,16 +84,15 @@ pub fn recommend(samples: [Sample], filters: [Filter]) -> Recommendation {
 
   for_everything = pick(samples, :everything, off, totals)
   for_newest = pick(samples, :newest, off, totals)
-  proof does_no_harm(samples, for_everything.best)
-  proof does_no_harm(samples, for_newest.best)
+  proof usable_is_harmless(samples, for_everything.best)
+  proof usable_is_harmless(samples, for_newest.best)
   proof compare_picks(for_everything.best, for_newest.best, off, totals)
-  none_suits_all = samples.size > 1 and has_no_fit(off, totals)
+  none_suits_all = choose.none_suits_all(off, totals)
   Recommendation { totals, none_suits_all, for_everything, for_newest }
 }
 
 fn pick(samples: [Sample], favor: Favor, off: Total, totals: [Total]) -> Pick {
-  proved require off.filter == no_filter and off.outcomes.all(it => it.swallowed.is_empty())
-  proved require every total in totals { is_measured_against(total.outcomes, off.outcomes) }
+  proved require is_baseline(off, totals)
 
   Pick { best: best_of(favor, off, totals), trial: trial_of(samples, favor, off, totals) }
 }
