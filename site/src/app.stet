@@ -1,24 +1,18 @@
 import widgets/tabs
 import ./state/session
-import ./state/steady
-import ./views/button { Button }
 import ./views/checking { Checking }
 import ./views/comparing { Comparing }
+import ./views/controls { Button, Surface }
 import ./views/recordings { Recordings }
 import ./views/setting_up { SettingUp }
 import ./views/steps { Steps }
 import ./views/typing { Typing }
 
 view Page() {
-  <div
+  <Surface
     class="page"
     on.keydown={if session.step == :typing { typing.hear_key(event) }}
-    on.keyup={
-      session.key_up(event)
-      steady.key_up(event)
-    }
-    on.mousedown={steady.mouse_down(event)}
-    on.mouseup={steady.mouse_up(event)}
+    on.keyup={session.key_up(event)}
   >
     <header class="masthead">
       <h1><img src="/icon.svg" alt=""/>"Meant and Typed"</h1>
@@ -43,7 +37,7 @@ view Page() {
       "Your kept recordings and your choice of computer stay in this browser, even after it’s closed. "
       "Typing that you haven’t kept goes when this tab is closed. Nothing is sent anywhere."
     </footer>
-  </div>
+  </Surface>
 }
 
 view ExampleNotice() {

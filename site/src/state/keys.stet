@@ -1,8 +1,8 @@
 // Passes the browser's key events to a recorder.
-import browser
 import ../rules/keyboard { code_of }
-import ../rules/press { Ms, chars_of, typed }
+import ../rules/press { chars_of, typed }
 import ../rules/recorder { Recorder }
+import ./clock { whole_ms }
 
 // A Tab that comes this soon after a letter is taken to have been brushed.
 const brushed_tab_ms = 400
@@ -66,11 +66,6 @@ pub fn record_up(edit recorder: Recorder, event: KeyEvent) {
   if event.key == "Meta" { recorder.doubt_held_keys(whole_ms(event.time_stamp)) }
   recorder.key_up(key_code(event), whole_ms(event.time_stamp))
 }
-
-// The time on the clock that stamps the events.
-pub fn now() -> Ms { whole_ms(browser.window.performance.now()) }
-
-pub fn whole_ms(time: F64) -> Ms { time.round().to_int() else panic("the clock gave no number") }
 
 // Some remote desktops don't say which physical key it was.
 fn key_code(event: KeyEvent) -> Text {

@@ -9,6 +9,7 @@ import ../rules/passages { Passage }
 import ../rules/press { Press, letters_of }
 import ../rules/recorder { Recorder }
 import ../rules/sample { Sample }
+import ./clock
 import ./keys
 import ./shelf { Refusal }
 
@@ -105,7 +106,7 @@ pub live can_keep = @has_typing and not @is_too_short
 pub live is_full = letters_of(@recorder.presses).size >= most_letters
 
 pub fn show(next: Step) {
-  @recorder.release_all(keys.now())
+  @recorder.release_all(clock.now())
   @step = next
   if next == :typing and @is_example {
     @is_example = false
@@ -174,7 +175,7 @@ pub fn change_passage() {
 pub fn keep() -> Refusal? {
   claim before start_over() { shelf.keep returned none }
 
-  refusal = shelf.keep(@passage, @recorder.presses_at(keys.now()), @corrections)
+  refusal = shelf.keep(@passage, @recorder.presses_at(clock.now()), @corrections)
   if refusal is none {
     start_over()
     @settled = none
@@ -223,6 +224,6 @@ task save {
 task release_on_leaving {
   loop {
     await Window.wait_for(["blur", "pagehide"])
-    @recorder.release_all(keys.now())
+    @recorder.release_all(clock.now())
   }
 }

@@ -1,6 +1,6 @@
 import widgets/dialog
 import ../state/session
-import ./button { Button }
+import ./controls { Button }
 
 // A button that asks before it does something that can't be undone.
 pub view Asking(

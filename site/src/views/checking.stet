@@ -3,8 +3,8 @@ import icons { Icon }
 import ../rules/label { Label }
 import ../rules/sample { Sample }
 import ../state/session { Recording }
-import ./button { Button }
 import ./choosing { Choosing }
+import ./controls { Button }
 import ./inspector { Inspector }
 import ./words { glyph, label_title, letter_name }
 

@@ -1,7 +1,6 @@
-import browser
 import widgets/tabs
 import ../state/session { Recording }
-import ../state/steady
+import ./controls { TabRow }
 import ./words { when_typed }
 
 // Shows one recording at a time, under a tab for each if there are several.
@@ -10,18 +9,17 @@ pub view Choosing(recordings: [Recording], chosen: Recording, children: view()) 
     children()
   } else {
     <div class="choosing">
-      <tabs.Tabs
+      <TabRow
         id="recordings"
-        aria-label="Recordings"
+        name="Recordings"
         items={recordings.map(recording => copy recording.id)}
         selected={chosen.id}
-        on.select={if steady.accepts_click() { session.choose(value) }}
-        on.mount={steady.guard_tabs(element)}
+        on.select={session.choose(value)}
       >
         view label(id) {
           if recordings.first_where(it => it.id == id) is some(recording) { {recording.title} }
         }
-      </tabs.Tabs>
+      </TabRow>
       <p class="caption">{when_typed(chosen)}</p>
       <tabs.Panel id="recordings">children()</tabs.Panel>
     </div>

@@ -6,8 +6,8 @@ import ../rules/recommend { recommend }
 import ../rules/total { Total }
 import ../state/session { Recording }
 import ./advice { Advice }
-import ./button { Button }
 import ./choosing { Choosing }
+import ./controls { Button }
 import ./favoring { FavorSwitch }
 import ./fixes { Fixes }
 import ./grid { Grid, total_for }

@@ -1,6 +1,6 @@
 import icons { Icon }
 import ../state/session { Recording }
-import ./button { Button }
+import ./controls { Button }
 
 // It's a Button, and not a checkbox, so that the bounce of a click doesn't turn it back.
 pub view FavorSwitch(recordings: [Recording]) {

@@ -5,7 +5,7 @@ import ../rules/choices { delay_choices, hold_choices }
 import ../rules/filter { Filter }
 import ../rules/press { Ms }
 import ../rules/total { Total }
-import ./button { Button }
+import ./controls { Button }
 import ./words { describe, setting }
 
 pub data HoldRow { hold_ms: Ms }

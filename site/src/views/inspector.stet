@@ -4,7 +4,7 @@ import ../rules/label { Label }
 import ../rules/press { Press }
 import ../rules/tremor
 import ../state/session { Recording }
-import ./button { Button }
+import ./controls { Button }
 import ./timeline { Timeline }
 import ./words { label_meaning, label_title, letter_name }
 

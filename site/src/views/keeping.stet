@@ -1,7 +1,7 @@
 import icons { Icon }
 import ../state/session
 import ../state/shelf { Refusal, most_kept }
-import ./button { Button }
+import ./controls { Button }
 
 // This goes in a row of actions, and gives any refusal a line of its own below them.
 pub view Keep() {

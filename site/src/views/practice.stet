@@ -3,8 +3,9 @@ import icons { Icon }
 import ../rules/filter { Filter, output, replay }
 import ../rules/press { Ms, text_of }
 import ../rules/recorder { Recorder }
+import ../state/clock
 import ../state/keys
-import ./button { Button }
+import ./controls { Button }
 import ./typed_box { TypedBox }
 import ./words { glyph }
 
@@ -22,7 +23,7 @@ pub view Practice(filter: Filter) {
 
     loop {
       _ = await Window.next_frame()
-      @now = keys.now()
+      @now = clock.now()
     }
   }
 
@@ -38,7 +39,7 @@ pub view Practice(filter: Filter) {
         keys.record_down(edit @recorder, event)
       }
       on.keyup={keys.record_up(edit @recorder, event)}
-      on.blur={@recorder.release_all(keys.now())}
+      on.blur={@recorder.release_all(clock.now())}
     />
     <p class="muted ignored">
       "Ignored: "

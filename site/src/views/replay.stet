@@ -4,7 +4,7 @@ import ../rules/filter { Filter, Stroke, output }
 import ../rules/outcome { Fate, Outcome, fate_of }
 import ../rules/press { text_of }
 import ../rules/sample { Sample }
-import ./button { Button }
+import ./controls { Button }
 import ./swallowed { Swallowed }
 import ./words { describe, glyph }
 

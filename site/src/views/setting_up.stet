@@ -1,13 +1,11 @@
 // The last step: putting the settings to use.
-import browser
 import icons { Icon }
 import widgets/tabs
 import ../rules/computers { Computer }
 import ../rules/filter { no_filter }
 import ../state/session { Recording }
-import ../state/steady
 import ./advice { Advice }
-import ./button { Button }
+import ./controls { Button, TabRow }
 import ./directions { Directions, limits }
 import ./favoring { FavorSwitch }
 import ./keeping { Keep }
@@ -25,16 +23,15 @@ pub view SettingUp(recordings: [Recording]) {
         <h2 id="heading" tabindex="-1">"Set up your computer"</h2>
         <p class="lead">"Pick yours, and get the best of the settings that it offers."</p>
       </div>
-      <tabs.Tabs
+      <TabRow
         id="computers"
-        aria-label="Computers"
+        name="Computers"
         items={Computer.all}
         selected={session.computer}
-        on.select={if steady.accepts_click() { session.choose_computer(value) }}
-        on.mount={steady.guard_tabs(element)}
+        on.select={session.choose_computer(value)}
       >
         view label(choice) { {choice.title} }
-      </tabs.Tabs>
+      </TabRow>
     </header>
     <tabs.Panel id="computers" class="step">
       <p class="alert warning">{limits(session.computer)}</p>

@@ -4,7 +4,7 @@ import ../rules/press { letters_of, text_of }
 import ../state/keys
 import ../state/session
 import ./asking { Asking }
-import ./button { Button }
+import ./controls { Button }
 import ./keeping { Keep }
 import ./typed_box { TypedBox }
 
