@@ -1,16 +1,15 @@
 // The recordings that the person is working on.
 import json { Json }
-import storage
-import ../rules/choose { Favor }
-import ../rules/computers { Computer }
 import ../rules/example
 import ../rules/label { Label }
 import ../rules/passages { Passage }
-import ../rules/press { Press, letters_of }
+import ../rules/press { letters_of }
 import ../rules/recorder { Recorder }
 import ../rules/sample { Sample }
 import ./clock
 import ./keys
+import ./preferences
+import ./saving
 import ./shelf { Refusal }
 
 // This is many times any passage. Without it, a stuck key would make the page slower and slower.
@@ -28,38 +27,21 @@ pub table Step | title: Str {
 
 pub Step is Json
 
-data Saved is Json {
-  step: Step = :typing,
-  passage: Passage = :garden,
-  // Until a sentence is picked or begun, it's the one after the last kept recording's.
-  is_passage_settled: Bool = true,
-  presses: List<Press> = [],
-  resumed: Size = 0,
-  corrections: Map<Size, Label> = Map(),
-  is_example: Bool = false,
-  // Only an earlier version saved the computer here.
-  computer: Computer = :windows,
-  chosen_id: Text? = none,
+pub var step = saving.on_opening.step
+
+pub var settled: Passage? = if saving.on_opening.is_passage_settled {
+  saving.on_opening.passage
+} else {
+  none
 }
 
-// Each tab keeps its own work, which outlasts a reload and goes when the tab is closed.
-live saved = storage.slot("session", Saved { is_passage_settled: false }, area: :tab)
-
-// Every tab has the same computer and favor, which outlast closing the browser.
-live saved_computer = storage.slot("computer", Computer.windows, area: :unsent)
-pub live computer = @saved_computer.value
-live favors_newest = storage.slot("favors_newest", false, area: :unsent)
-pub live favor: Favor = if @favors_newest.value { :newest } else { :everything }
-
-pub var step = @saved.value.step
-var settled: Passage? = if @saved.value.is_passage_settled { @saved.value.passage } else { none }
-var recorder = Recorder(presses: @saved.value.presses, resumed: @saved.value.resumed)
-var corrections = @saved.value.corrections
-pub var is_example = @saved.value.is_example
-var chosen_id = @saved.value.chosen_id
+pub var recorder = Recorder(presses: saving.on_opening.presses, resumed: saving.on_opening.resumed)
+pub var corrections = saving.on_opening.corrections
+pub var is_example = saving.on_opening.is_example
+pub var chosen_id = saving.on_opening.chosen_id
 pub var tried_to_erase = false
 
-live passage = @settled else shelf.next_passage
+pub live passage = @settled else shelf.next_passage
 
 // The current typing, or the example.
 pub live sample = if @is_example {
@@ -144,10 +126,6 @@ pub fn relabel(recording: Recording, at: Size, label: Label) -> Bool {
   true
 }
 
-pub fn choose_computer(choice: Computer) { @saved_computer.set(choice) }
-
-pub fn set_favors_newest(is_on: Bool) { @favors_newest.set(is_on) }
-
 pub fn key_down(event: KeyEvent) {
   if event.key is "Backspace" | "Delete" { @tried_to_erase = true }
   if keys.is_part_of_typing(@recorder, event) { event.prevent_default() }
@@ -186,8 +164,7 @@ pub fn keep() -> Refusal? {
 
 pub fn forget_everything() {
   shelf.remove_all()
-  choose_computer(:windows)
-  set_favors_newest(false)
+  preferences.forget()
   start_over()
   @settled = none
 }
@@ -197,27 +174,6 @@ task leave_empty_step {
   run while @step != :typing and not @has_recordings
 
   go_to(:typing)
-}
-
-// This comes before `save`, which drops the earlier version's choice.
-task adopt_earlier_computer {
-  earlier = @saved.value.computer
-  if earlier != :windows and @saved_computer.found is none { choose_computer(earlier) }
-}
-
-task save {
-  restart on @step, @settled, @recorder.presses, @corrections, @is_example, @chosen_id
-
-  @saved.set(Saved {
-    step: @step,
-    passage: @passage,
-    is_passage_settled: @settled is not none,
-    presses: @recorder.presses,
-    resumed: @recorder.resumed,
-    corrections: @corrections,
-    is_example: @is_example,
-    chosen_id: @chosen_id,
-  })
 }
 
 // A key that's let go in another window, or during a reload, is never reported.

@@ -2,6 +2,7 @@
 import ../rules/filter { Filter, no_filter }
 import ../rules/recommend { Recommendation }
 import ../rules/total { Total }
+import ../state/preferences
 import ../state/session { Recording }
 import ./fixes { Fixes }
 import ./swallowed { Spared, Swallowed }
@@ -9,12 +10,12 @@ import ./words { fixes_instead_of, setting }
 
 pub view Advice(recordings: [Recording], advice: Recommendation) {
   is_several = recordings.size > 1
-  best = advice.best(session.favor)
+  best = advice.best(preferences.favor)
 
   <section class="sheet advice" aria-label="Recommendation">
     <h3>{verdict(best, advice.none_suits_all)}</h3>
     <Doubts recordings={recordings}/>
-    if is_several and session.favor == :newest {
+    if is_several and preferences.favor == :newest {
       newest = recordings.size - 1
       outcome = best.outcomes[newest]
       <p class="favored">

@@ -4,6 +4,7 @@ import ../rules/choices { all_filters }
 import ../rules/filter { Filter, no_filter }
 import ../rules/recommend { recommend }
 import ../rules/total { Total }
+import ../state/preferences
 import ../state/session { Recording }
 import ./advice { Advice }
 import ./choosing { Choosing }
@@ -19,7 +20,7 @@ import ./words { describe }
 
 pub view Comparing(recordings: [Recording], shown: Recording) {
   live advice = recommend(recordings.map(recording => recording.sample), all_filters)
-  live best = @advice.best(session.favor).filter
+  live best = @advice.best(preferences.favor).filter
 
   <div class="step">
     <header>
@@ -36,7 +37,7 @@ pub view Comparing(recordings: [Recording], shown: Recording) {
     <FavorSwitch recordings={recordings}/>
     <Advice recordings={recordings} advice={@advice}/>
     if session.can_keep { <div class="actions"><Keep/></div> }
-    <Trial recordings={recordings} trial={@advice.trial(session.favor)}/>
+    <Trial recordings={recordings} trial={@advice.trial(preferences.favor)}/>
     <Explorer
       key={describe(@best)}
       recordings={recordings}

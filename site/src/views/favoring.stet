@@ -1,4 +1,5 @@
 import icons { Icon }
+import ../state/preferences
 import ../state/session { Recording }
 import ./controls { Button }
 
@@ -6,10 +7,10 @@ import ./controls { Button }
 pub view FavorSwitch(recordings: [Recording]) {
   if recordings.size < 2 { return }
 
-  is_on = session.favor == :newest
+  is_on = preferences.favor == :newest
 
   <div class="actions favoring">
-    <Button role="switch" aria-checked={is_on} on.press={session.set_favors_newest(not is_on)}>
+    <Button role="switch" aria-checked={is_on} on.press={preferences.set_favors_newest(not is_on)}>
       "Favor my newest recording"
       <span class="state" aria-hidden="true">
         <Icon name={if is_on { icons.toggle_right } else { icons.toggle_left }}/>

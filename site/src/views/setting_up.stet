@@ -3,6 +3,7 @@ import icons { Icon }
 import widgets/tabs
 import ../rules/computers { Computer }
 import ../rules/filter { no_filter }
+import ../state/preferences
 import ../state/session { Recording }
 import ./advice { Advice }
 import ./controls { Button, TabRow }
@@ -13,8 +14,8 @@ import ./practice { Practice }
 import ./trial { Trial }
 
 pub view SettingUp(recordings: [Recording]) {
-  live advice = session.computer.advice(recordings.map(recording => recording.sample))
-  live best = @advice.best(session.favor)
+  live advice = preferences.computer.advice(recordings.map(recording => recording.sample))
+  live best = @advice.best(preferences.favor)
   live has_filter = @best.filter != no_filter
 
   <div class="step">
@@ -27,33 +28,33 @@ pub view SettingUp(recordings: [Recording]) {
         id="computers"
         name="Computers"
         items={Computer.all}
-        selected={session.computer}
-        on.select={session.choose_computer(value)}
+        selected={preferences.computer}
+        on.select={preferences.choose_computer(value)}
       >
         view label(choice) { {choice.title} }
       </TabRow>
     </header>
     <tabs.Panel id="computers" class="step">
-      <p class="alert warning">{limits(session.computer)}</p>
+      <p class="alert warning">{limits(preferences.computer)}</p>
       <FavorSwitch recordings={recordings}/>
       <Advice recordings={recordings} advice={@advice}/>
       if session.can_keep { <div class="actions"><Keep/></div> }
       <div class="halves">
         if @has_filter {
-          <Practice key={session.computer.name} filter={@best.filter}/>
+          <Practice key={preferences.computer.name} filter={@best.filter}/>
         }
         <section class="sheet">
           <h3>
             if @has_filter { "Then turn it on" } else { "Turn the filters off" }
           </h3>
-          <Directions computer={session.computer} filter={@best.filter}/>
+          <Directions computer={preferences.computer} filter={@best.filter}/>
           <p class="muted">"The names and choices may differ in your version."</p>
           <div class="actions">
             <Button on.press={Window.print()}><Icon name={icons.printer}/>"Print this"</Button>
           </div>
         </section>
       </div>
-      <Trial recordings={recordings} trial={@advice.trial(session.favor)}/>
+      <Trial recordings={recordings} trial={@advice.trial(preferences.favor)}/>
     </tabs.Panel>
   </div>
 }
