@@ -1,4 +1,7 @@
 import widgets/tabs
+import ./state/current
+import ./state/example
+import ./state/list
 import ./state/session
 import ./views/checking { Checking }
 import ./views/comparing { Comparing }
@@ -12,26 +15,26 @@ view Page() {
   <Surface
     class="page"
     on.keydown={if session.step == :typing { typing.hear_key(event) }}
-    on.keyup={session.key_up(event)}
+    on.keyup={current.key_up(event)}
   >
     <header class="masthead">
       <h1><img src="/icon.svg" alt=""/>"Meant and Typed"</h1>
       <Steps/>
     </header>
     <main>
-      if session.is_example { <ExampleNotice/> }
+      if example.is_open { <ExampleNotice/> }
       <tabs.Panel id="steps">
-        if session.step != :typing and session.chosen is some(chosen) {
+        if session.step != :typing and list.shown is some(shown) {
           match session.step {
-            :checking => <Checking recordings={session.recordings} chosen={chosen}/>
-            :comparing => <Comparing recordings={session.recordings} shown={chosen}/>
-            else => <SettingUp recordings={session.recordings}/>
+            :checking => <Checking recordings={list.recordings} chosen={shown}/>
+            :comparing => <Comparing recordings={list.recordings} shown={shown}/>
+            else => <SettingUp recordings={list.recordings}/>
           }
         } else {
           <Typing/>
         }
       </tabs.Panel>
-      if session.has_recordings and not session.is_example { <Recordings/> }
+      if not list.is_empty and not example.is_open { <Recordings/> }
     </main>
     <footer class="muted">
       "Your kept recordings and your choice of computer stay in this browser, even after it’s closed. "

@@ -24,8 +24,8 @@ pub fn Recorder.new(presses: List<Press> = [], resumed: Size = 0) -> Recorder {
   Recorder { presses, resumed, origin_ms: last_release + reload_pause_ms }
 }
 
-// How many times a key went down.
-pub fn Recorder.strikes(self) -> Int { @presses.size - @resumed }
+// How many presses the person made. A held key is one, though `presses` may have it in pieces.
+pub fn Recorder.presses_made(self) -> Int { @presses.size - @resumed }
 
 pub fn Recorder.is_down(self, code: Str) -> Bool { @held.has(code) }
 

@@ -46,8 +46,8 @@ pub fn record_down(edit recorder: Recorder, event: KeyEvent) {
   }
 
   // A held key counts once, whatever comes between its repeats.
-  claim recorder.strikes()
-    == (old recorder).strikes() + if letter_of(event) is none or event.repeat { 0 } else { 1 }
+  claim recorder.presses_made()
+    == (old recorder).presses_made() + if letter_of(event) is none or event.repeat { 0 } else { 1 }
 
   letter = letter_of(event) else return
   if event.repeat {
@@ -60,7 +60,7 @@ pub fn record_down(edit recorder: Recorder, event: KeyEvent) {
 pub fn record_up(edit recorder: Recorder, event: KeyEvent) {
   claim typed(recorder.presses) == typed(old recorder.presses)
   claim not recorder.is_down(key_code(event))
-  claim recorder.strikes() == (old recorder).strikes()
+  claim recorder.presses_made() == (old recorder).presses_made()
 
   // A Mac reports no letter's release while Command is down.
   if event.key == "Meta" { recorder.doubt_held_keys(whole_ms(event.time_stamp)) }

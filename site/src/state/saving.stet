@@ -6,19 +6,34 @@ import ../rules/label { Label }
 import ../rules/passages { Passage }
 import ../rules/press { Press }
 import ./preferences
-import ./session { Step }
+import ./steps { Step }
 
-pub data Saved is Json {
+pub data Saved {
   step: Step = :typing,
   passage: Passage = :garden,
   is_passage_settled: Bool = true,
   presses: List<Press> = [],
   resumed: Size = 0,
+  // These are the example's while it's open, since nothing has been typed then.
   corrections: Map<Size, Label> = Map(),
   is_example: Bool = false,
-  chosen_id: Text? = none,
+  shown_id: Text? = none,
   // This is only read, by `adopt_earlier_computer`.
   computer: Computer = :windows,
+}
+
+pub Saved is Json { shown_id as "chosen_id" }
+
+pub fn Saved.settled_passage(self) -> Passage? {
+  if @is_passage_settled { @passage } else { none }
+}
+
+pub fn Saved.corrections_to_typing(self) -> Map<Size, Label> {
+  if @is_example { Map() } else { @corrections }
+}
+
+pub fn Saved.corrections_to_example(self) -> Map<Size, Label> {
+  if @is_example { @corrections } else { Map() }
 }
 
 live slot = storage.slot("session", Saved { is_passage_settled: false }, area: :tab)
@@ -26,22 +41,7 @@ live slot = storage.slot("session", Saved { is_passage_settled: false }, area: :
 // What the tab had saved when the page opened. The other modules' vars start from this.
 pub var on_opening = @slot.value
 
-live work = Saved {
-  step: session.step,
-  passage: session.passage,
-  is_passage_settled: session.settled is not none,
-  presses: session.recorder.presses,
-  resumed: session.recorder.resumed,
-  corrections: session.corrections,
-  is_example: session.is_example,
-  chosen_id: session.chosen_id,
-}
-
-task save {
-  restart on @work
-
-  @slot.set(@work)
-}
+pub fn store(work: Saved) { @slot.set(work) }
 
 // An earlier version saved the computer with the tab's work, and not for every tab.
 task adopt_earlier_computer {

@@ -2,8 +2,10 @@
 import ../rules/filter { Filter, no_filter }
 import ../rules/recommend { Recommendation }
 import ../rules/total { Total }
+import ../state/current
+import ../state/example
+import ../state/list { Recording }
 import ../state/preferences
-import ../state/session { Recording }
 import ./fixes { Fixes }
 import ./swallowed { Spared, Swallowed }
 import ./words { fixes_instead_of, setting }
@@ -34,10 +36,10 @@ pub view Advice(recordings: [Recording], advice: Recommendation) {
         "so this is only a rough guess."
       </p>
     }
-    if not is_several and not session.is_example {
+    if not is_several and not example.is_open {
       <p class="invitation">
         "This rests on one recording, and a tremor changes from day to day. "
-        if session.can_keep { "Keep it, and come" } else { "Come" }
+        if current.standing == :recording { "Keep it, and come" } else { "Come" }
         " back to type on another day, for advice that suits both."
       </p>
     }

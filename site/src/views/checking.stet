@@ -2,7 +2,8 @@
 import icons { Icon }
 import ../rules/label { Label }
 import ../rules/sample { Sample }
-import ../state/session { Recording }
+import ../state/list { Recording }
+import ../state/session
 import ./choosing { Choosing }
 import ./controls { Button }
 import ./inspector { Inspector }

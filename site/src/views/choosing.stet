@@ -1,5 +1,5 @@
 import widgets/tabs
-import ../state/session { Recording }
+import ../state/list { Recording }
 import ./controls { TabRow }
 import ./words { when_typed }
 
@@ -14,7 +14,7 @@ pub view Choosing(recordings: [Recording], chosen: Recording, children: view()) 
         name="Recordings"
         items={recordings.map(recording => copy recording.id)}
         selected={chosen.id}
-        on.select={session.choose(value)}
+        on.select={list.show(value)}
       >
         view label(id) {
           if recordings.first_where(it => it.id == id) is some(recording) { {recording.title} }

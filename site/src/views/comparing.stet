@@ -4,8 +4,9 @@ import ../rules/choices { all_filters }
 import ../rules/filter { Filter, no_filter }
 import ../rules/recommend { recommend }
 import ../rules/total { Total }
+import ../state/list { Recording }
 import ../state/preferences
-import ../state/session { Recording }
+import ../state/session
 import ./advice { Advice }
 import ./choosing { Choosing }
 import ./controls { Button }
@@ -36,7 +37,7 @@ pub view Comparing(recordings: [Recording], shown: Recording) {
     </header>
     <FavorSwitch recordings={recordings}/>
     <Advice recordings={recordings} advice={@advice}/>
-    if session.can_keep { <div class="actions"><Keep/></div> }
+    if recordings.any(it => it.source == :current) { <div class="actions"><Keep/></div> }
     <Trial recordings={recordings} trial={@advice.trial(preferences.favor)}/>
     <Explorer
       key={describe(@best)}

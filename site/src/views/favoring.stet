@@ -1,6 +1,6 @@
 import icons { Icon }
+import ../state/list { Recording }
 import ../state/preferences
-import ../state/session { Recording }
 import ./controls { Button }
 
 // It's a Button, and not a checkbox, so that the bounce of a click doesn't turn it back.

@@ -3,7 +3,7 @@ import fields
 import extra/data_table
 import ../rules/outcome { Outcome }
 import ../rules/total { Total }
-import ../state/session { Recording }
+import ../state/list { Recording }
 
 pub data FixesRow { title: Text, objection: Text?, unfiltered: Int, fixes: Int }
 pub FixesRow is fields.Fields

@@ -3,7 +3,7 @@ import icons { Icon }
 import ../rules/label { Label }
 import ../rules/press { Press }
 import ../rules/tremor
-import ../state/session { Recording }
+import ../state/list { Recording }
 import ./controls { Button }
 import ./timeline { Timeline }
 import ./words { label_meaning, label_title, letter_name }
@@ -27,7 +27,7 @@ pub view Inspector(recording: Recording, edit at: Size) {
           aria-label={label_title(label)}
           aria-description={label_meaning(label)}
           aria-pressed={sample.labels[@at] == label}
-          on.press={@was_refused = not session.relabel(recording, @at, label)}
+          on.press={@was_refused = not list.relabel(recording, @at, label)}
         >
           <span>{label_title(label)}</span>
           <small>{label_meaning(label)}</small>

@@ -1,7 +1,8 @@
 // The person's list of recordings.
 import icons { Icon }
 import ../rules/press { letters_of, text_of }
-import ../state/session { Recording }
+import ../state/list { Recording }
+import ../state/session
 import ../state/shelf
 import ./asking { Asking }
 import ./words { when_typed }
@@ -13,8 +14,7 @@ pub view Recordings() {
   <section class="sheet recordings" aria-label="Your recordings">
     <h3>"Your recordings"</h3>
     <ol tabindex="-1">
-      for recording in session.kept { <Row recording={recording}/> }
-      if session.can_keep { <Row recording={session.current}/> }
+      for recording in list.recordings { <Row recording={recording}/> }
     </ol>
     <div class="actions">
       <Asking
@@ -43,7 +43,7 @@ view Row(recording: Recording) {
         {start} if presses.size > most_presses_shown { "…" }
       </p>
     </div>
-    if recording.kept_at is not none {
+    if recording.source is :kept(_) {
       name = "Remove {recording.title.lower_ascii()}"
       <Asking
         name={name}

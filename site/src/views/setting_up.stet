@@ -3,8 +3,8 @@ import icons { Icon }
 import widgets/tabs
 import ../rules/computers { Computer }
 import ../rules/filter { no_filter }
+import ../state/list { Recording }
 import ../state/preferences
-import ../state/session { Recording }
 import ./advice { Advice }
 import ./controls { Button, TabRow }
 import ./directions { Directions, limits }
@@ -38,7 +38,7 @@ pub view SettingUp(recordings: [Recording]) {
       <p class="alert warning">{limits(preferences.computer)}</p>
       <FavorSwitch recordings={recordings}/>
       <Advice recordings={recordings} advice={@advice}/>
-      if session.can_keep { <div class="actions"><Keep/></div> }
+      if recordings.any(it => it.source == :current) { <div class="actions"><Keep/></div> }
       <div class="halves">
         if @has_filter {
           <Practice key={preferences.computer.name} filter={@best.filter}/>

@@ -1,9 +1,11 @@
-import ../state/session { Step }
+import ../state/list
+import ../state/session
+import ../state/steps { Step }
 import ./controls { TabRow }
 
 pub view Steps() {
   // Until there's a recording, the later steps have nothing to show.
-  live closed = Step.all.filter(step => step != :typing and not session.has_recordings)
+  live closed = Step.all.filter(step => step != :typing and list.is_empty)
 
   <TabRow
     id="steps"

@@ -2,7 +2,7 @@
 // a sentence, so that they aren't taken for the advice.
 import ../rules/filter { no_filter }
 import ../rules/outcome { Outcome }
-import ../state/session { Recording }
+import ../state/list { Recording }
 import ./swallowed { Swallowed }
 import ./words { describe, fixes_instead_of }
 

@@ -1,6 +1,7 @@
 // The first step: copying the passage.
 import icons { Icon }
 import ../rules/press { letters_of, text_of }
+import ../state/current
 import ../state/keys
 import ../state/session
 import ./asking { Asking }
@@ -10,7 +11,7 @@ import ./typed_box { TypedBox }
 
 // The whole page listens, so that a stray click outside the box doesn't lose what's typed next.
 pub fn hear_key(event: KeyEvent) {
-  session.key_down(event)
+  current.key_down(event)
   if keys.letter_of(event) is not none { Window.focus("typed") }
 }
 
@@ -28,13 +29,13 @@ pub view Typing() {
     </header>
     <Copybook/>
     <div class="actions">
-      if session.sample.presses.is_empty() {
+      if current.standing == :empty {
         <Button on.press={session.show_example()}><Icon name={icons.eye}/>"See an example"</Button>
         <Button on.press={session.change_passage()}>
           <Icon name={icons.shuffle}/>"Another sentence"
         </Button>
       } else {
-        if session.can_keep {
+        if current.standing == :recording {
           <Button class="primary" on.press={session.go_to(:checking)}>
             "I’m done typing"<Icon name={icons.arrow_right}/>
           </Button>
@@ -62,8 +63,8 @@ view Emblem() {
 }
 
 view Copybook() {
-  live letters = session.sample.passage
-  live reached = session.sample.reached()
+  live letters = current.sample.passage
+  live reached = current.sample.reached()
   live after_next = min(@reached + 1, @letters.size)
 
   <section class="sheet">
@@ -78,21 +79,21 @@ view Copybook() {
       aria-label="Your typing"
       aria-describedby="passage"
       autofocus
-      text={text_of(letters_of(session.sample.presses))}
+      text={text_of(letters_of(current.sample.presses))}
       hint="Just start typing."
     />
     <p class="alert touch-only">"This needs a keyboard with real keys."</p>
     <p class="muted" role="status">
-      if session.is_too_short {
-        "This is too short to count. It takes {session.fewest_presses} presses, and a held key is one. "
+      if current.standing == :too_short {
+        "This is too short to count. It takes {current.fewest_presses} presses, and a held key is one. "
       }
-      if session.is_full and session.is_too_short {
+      if current.is_box_full and current.standing == :too_short {
         "The box is full, so start over."
-      } else if session.is_full {
+      } else if current.is_box_full {
         "The recording is full. Go on with what’s here, or start over."
       } else if @reached == @letters.size {
         "That’s the whole sentence. Thank you."
-      } else if session.tried_to_erase {
+      } else if current.tried_to_erase {
         "Backspace is off here, because the mistakes are what we learn from. Just carry on."
       } else {
         "There’s no hurry, and capitals don’t matter. If you use a keyboard filter already, turn it off first."

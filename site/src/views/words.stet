@@ -3,7 +3,7 @@ import locale
 import ../rules/filter { Filter }
 import ../rules/label { Label }
 import ../rules/press { Ms }
-import ../state/session { Recording }
+import ../state/list { Recording }
 
 pub table label_title(label: Label) -> Str {
   :meant  => "Meant"
@@ -44,7 +44,7 @@ pub fn describe(filter: Filter) -> Text {
 }
 
 pub fn when_typed(recording: Recording) -> Text {
-  if recording.kept_at is some(at) {
+  if recording.source is :kept(at) {
     "Kept {locale.date_time(at)}"
   } else {
     "Current typing, not kept"

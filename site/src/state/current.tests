@@ -1,9 +1,9 @@
 // Once a recording is kept, a few stray presses on Type aren't another.
 import test_tabs { BrowserTab, css, open_tab, role, wait }
-import ./hands {
+import ../hands {
   advised, choose, hold_down, keep, keep_each, listed, open_with, read_all, strike, type_slowly,
 }
-import ./rules/model { Repeats, Ticks }
+import ../rules/model { Repeats, Ticks }
 
 with test_tabs
 
