@@ -2,51 +2,35 @@
 import ../rules/filter { Filter, no_filter }
 import ../rules/recommend { Recommendation }
 import ../rules/total { Total }
-import ../state/current
-import ../state/example
 import ../state/list { Recording }
 import ../state/preferences
+import ./favoring { FavorSwitch, FavoredLine }
 import ./fixes { Fixes }
+import ./keeping { Keep }
 import ./swallowed { Spared, Swallowed }
+import ./warnings { DoubtWarning, RoughGuessWarning }
 import ./words { fixes_instead_of, setting }
 
+// The switch, the advice and the offer to keep the typing, as both Compare and Set up have them.
+// Each part that takes `recordings` decides for itself whether it has anything to say.
 pub view Advice(recordings: [Recording], advice: Recommendation) {
-  is_several = recordings.size > 1
   best = advice.best(preferences.favor)
 
+  <FavorSwitch recordings={recordings}/>
   <section class="sheet advice" aria-label="Recommendation">
-    <h3>{verdict(best, advice.none_suits_all)}</h3>
-    <Doubts recordings={recordings}/>
-    if is_several and preferences.favor == :newest {
-      newest = recordings.size - 1
-      outcome = best.outcomes[newest]
-      <p class="favored">
-        "This favors your newest, "<b>{recordings[newest].title.lower_ascii()}</b>". "
-        "On that one, it leaves {fixes_instead_of(outcome.fixes(), outcome.unfiltered)}."
-      </p>
-    }
+    <h3>{headline(best, advice.none_suits_all)}</h3>
+    <DoubtWarning recordings={recordings}/>
+    <FavoredLine recordings={recordings} total={best}/>
     <Settings filter={best.filter}/>
-    if is_several {
-      <Fixes recordings={recordings} total={best} heading="With this advice"/>
-    }
+    <EachRecording recordings={recordings} total={best}/>
     <AllSwallowed recordings={recordings} total={best}/>
-    if recordings.all(recording => recording.sample.is_thin()) {
-      <p class="alert warning">
-        "Less than half of {if is_several { "each" } else { "the" }} sentence was copied, "
-        "so this is only a rough guess."
-      </p>
-    }
-    if not is_several and not example.is_open {
-      <p class="invitation">
-        "This rests on one recording, and a tremor changes from day to day. "
-        if current.standing == :recording { "Keep it, and come" } else { "Come" }
-        " back to type on another day, for advice that suits both."
-      </p>
-    }
+    <RoughGuessWarning recordings={recordings}/>
+    <Invitation recordings={recordings}/>
   </section>
+  <OfferToKeep recordings={recordings}/>
 }
 
-fn verdict(best: Total, none_suits_all: Bool) -> Text {
+fn headline(best: Total, none_suits_all: Bool) -> Text {
   if best.unfiltered() == 0 { return "There were no stray letters, so you need no filter." }
   if none_suits_all {
     return "No setting suits all your recordings, so leave them off."
@@ -57,34 +41,6 @@ fn verdict(best: Total, none_suits_all: Bool) -> Text {
   }
 
   "These settings leave {fixes_instead_of(best.fixes(), best.unfiltered())}."
-}
-
-view Doubts(recordings: [Recording]) {
-  names = recordings.filter(it => it.sample.is_doubtful).map(it => it.title.lower_ascii())
-
-  if names.is_empty() { return }
-
-  <p class="alert warning">
-    if recordings.size > 1 { "In {listing(names)}, some" } else { "Some" }
-    " typing wasn’t in the sentence. This advice may be wrong, "
-    "and may swallow letters that aren’t listed. Look at the labels on Check."
-  </p>
-}
-
-fn listing(names: [Text]) -> Text {
-  last = names.size - 1
-  if last == 0 { names[0] } else { "{names[..last].join(", ")} and {names[last]}" }
-}
-
-view AllSwallowed(recordings: [Recording], total: Total) {
-  if total.swallowed() == 0 { <Spared/> }
-  for i, recording in recordings {
-    if total.outcomes[i].swallowed.is_empty() { continue }
-    <div class="lost">
-      if recordings.size > 1 { <h4>{recording.title}</h4> }
-      <Swallowed sample={recording.sample} outcome={total.outcomes[i]}/>
-    </div>
-  }
 }
 
 view Settings(filter: Filter) {
@@ -107,4 +63,40 @@ view Settings(filter: Filter) {
       </div>
     }
   </dl>
+}
+
+// With one recording, the headline has these figures already.
+view EachRecording(recordings: [Recording], total: Total) {
+  if recordings.size > 1 {
+    <Fixes recordings={recordings} total={total} heading="With this advice"/>
+  }
+}
+
+view AllSwallowed(recordings: [Recording], total: Total) {
+  if total.swallowed() == 0 { <Spared/> }
+  for i, recording in recordings {
+    if total.outcomes[i].swallowed.is_empty() { continue }
+    <div class="lost">
+      if recordings.size > 1 { <h4>{recording.title}</h4> }
+      <Swallowed sample={recording.sample} outcome={total.outcomes[i]}/>
+    </div>
+  }
+}
+
+view Invitation(recordings: [Recording]) {
+  [only] = recordings else return
+  opening = match only.source {
+    :kept(_) => "Come"
+    :current => "Keep it, and come"
+    :example => return
+  }
+
+  <p class="invitation">
+    "This rests on one recording, and a tremor changes from day to day. "
+    "{opening} back to type on another day, for advice that suits both."
+  </p>
+}
+
+view OfferToKeep(recordings: [Recording]) {
+  if recordings.any(it => it.source == :current) { <div class="actions"><Keep/></div> }
 }

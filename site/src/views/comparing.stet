@@ -10,10 +10,8 @@ import ../state/session
 import ./advice { Advice }
 import ./choosing { Choosing }
 import ./controls { Button }
-import ./favoring { FavorSwitch }
 import ./fixes { Fixes }
 import ./grid { Grid, total_for }
-import ./keeping { Keep }
 import ./reasons { Reasons }
 import ./replay { Replay }
 import ./trial { Trial }
@@ -35,9 +33,7 @@ pub view Comparing(recordings: [Recording], shown: Recording) {
         "Set up my computer"<Icon name={icons.arrow_right}/>
       </Button>
     </header>
-    <FavorSwitch recordings={recordings}/>
     <Advice recordings={recordings} advice={@advice}/>
-    if recordings.any(it => it.source == :current) { <div class="actions"><Keep/></div> }
     <Trial recordings={recordings} trial={@advice.trial(preferences.favor)}/>
     <Explorer
       key={describe(@best)}

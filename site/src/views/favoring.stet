@@ -1,7 +1,9 @@
 import icons { Icon }
+import ../rules/total { Total }
 import ../state/list { Recording }
 import ../state/preferences
 import ./controls { Button }
+import ./words { fixes_instead_of }
 
 // It's a Button, and not a checkbox, so that the bounce of a click doesn't turn it back.
 pub view FavorSwitch(recordings: [Recording]) {
@@ -18,4 +20,17 @@ pub view FavorSwitch(recordings: [Recording]) {
       </span>
     </Button>
   </div>
+}
+
+// While the switch is on, this says what the advice does for the newest recording.
+pub view FavoredLine(recordings: [Recording], total: Total) {
+  if recordings.size < 2 or preferences.favor != :newest { return }
+
+  newest = recordings.size - 1
+  outcome = total.outcomes[newest]
+
+  <p class="favored">
+    "This favors your newest, "<b>{recordings[newest].title.lower_ascii()}</b>". "
+    "On that one, it leaves {fixes_instead_of(outcome.fixes(), outcome.unfiltered)}."
+  </p>
 }

@@ -8,8 +8,6 @@ import ../state/preferences
 import ./advice { Advice }
 import ./controls { Button, TabRow }
 import ./directions { Directions, limits }
-import ./favoring { FavorSwitch }
-import ./keeping { Keep }
 import ./practice { Practice }
 import ./trial { Trial }
 
@@ -36,9 +34,7 @@ pub view SettingUp(recordings: [Recording]) {
     </header>
     <tabs.Panel id="computers" class="step">
       <p class="alert warning">{limits(preferences.computer)}</p>
-      <FavorSwitch recordings={recordings}/>
       <Advice recordings={recordings} advice={@advice}/>
-      if recordings.any(it => it.source == :current) { <div class="actions"><Keep/></div> }
       <div class="halves">
         if @has_filter {
           <Practice key={preferences.computer.name} filter={@best.filter}/>
