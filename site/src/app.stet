@@ -26,7 +26,7 @@ view Page() {
       <tabs.Panel id="steps">
         if session.step != :typing and list.shown is some(shown) {
           match session.step {
-            :checking => <Checking recordings={list.recordings} chosen={shown}/>
+            :checking => <Checking recordings={list.recordings} shown={shown}/>
             :comparing => <Comparing recordings={list.recordings} shown={shown}/>
             else => <SettingUp recordings={list.recordings}/>
           }

@@ -9,7 +9,7 @@ import ./controls { Button }
 import ./inspector { Inspector }
 import ./words { glyph, label_title, letter_name }
 
-pub view Checking(recordings: [Recording], chosen: Recording) {
+pub view Checking(recordings: [Recording], shown: Recording) {
   <div class="step">
     <header>
       <div>
@@ -22,18 +22,18 @@ pub view Checking(recordings: [Recording], chosen: Recording) {
         "Find my settings"<Icon name={icons.arrow_right}/>
       </Button>
     </header>
-    <Choosing recordings={recordings} chosen={chosen}>
-      <Workbench key={chosen.id} recording={chosen}/>
+    <Choosing recordings={recordings} shown={shown}>
+      <Workbench key={shown.id} recording={shown}/>
     </Choosing>
   </div>
 }
 
 view Workbench(recording: Recording) {
-  var chosen: Size = recording.sample.flagged().first() else 0
+  var inspected: Size = recording.sample.flagged().first() else 0
   sample = recording.sample
 
   <div class="workbench">
-    <Inspector recording={recording} at={edit @chosen}/>
+    <Inspector recording={recording} at={edit @inspected}/>
     <section class="sheet presses" aria-label="Your presses">
       <Tally labels={sample.labels}/>
       <div class="words">
@@ -43,9 +43,9 @@ view Workbench(recording: Recording) {
               <PressKey
                 sample={sample}
                 at={at}
-                is_chosen={at == @chosen}
+                is_inspected={at == @inspected}
                 on.press={
-                  @chosen = at
+                  @inspected = at
                   Window.scroll_into_view("inspector")
                 }
               />
@@ -68,14 +68,14 @@ view Tally(labels: [Label]) {
 }
 
 // Tab skips these, since there are over a hundred. The inspector's buttons reach every one.
-view PressKey(sample: Sample, at: Size, is_chosen: Bool, on.press) {
+view PressKey(sample: Sample, at: Size, is_inspected: Bool, on.press) {
   (press, label) = (sample.presses[at], sample.labels[at])
 
   <Button
     class="keycap label-{label.name}"
     tabindex="-1"
     aria-label="Press {at + 1}, {letter_name(press.letter)}, {label_title(label)}"
-    aria-current={is_chosen}
+    aria-current={is_inspected}
     on.press={on.press()}
   >
     <span>

@@ -15,7 +15,7 @@ fn open_checking() -> BrowserTab {
   tab
 }
 
-fn chosen(tab: BrowserTab) -> Text { read_all(tab, ".inspector h3, .evidence").join(" ") }
+fn inspected(tab: BrowserTab) -> Text { read_all(tab, ".inspector h3, .evidence").join(" ") }
 
 test "each kind of stray is labeled, with its timing" {
   tab = open_checking()
@@ -28,15 +28,15 @@ test "each kind of stray is labeled, with its timing" {
     "Other slip 0",
   ]
   expect read_all(tab, ".word .keycap > span").join("") == "aall␣wqeek␣the×3"
-  expect chosen(tab) == "Press 2 of 14: “a” Down for 80 ms, 40 ms after the same key came up."
+  expect inspected(tab) == "Press 2 of 14: “a” Down for 80 ms, 40 ms after the same key came up."
   choose(tab, "Next stray")
-  expect chosen(tab) == "Press 7 of 14: “q” Down for 35 ms, along with its neighbor, “w”."
+  expect inspected(tab) == "Press 7 of 14: “q” Down for 35 ms, along with its neighbor, “w”."
   choose(tab, "Next stray")
-  expect chosen(tab) == "Press 14 of 14: “e” Down for 600 ms."
+  expect inspected(tab) == "Press 14 of 14: “e” Down for 600 ms."
   expect tab.is_disabled("Next stray") and tab.is_disabled("Next press")
   choose(tab, "Previous stray")
   choose(tab, "Previous press")
-  expect chosen(tab).starts_with("Press 6 of 14: “w”")
+  expect inspected(tab).starts_with("Press 6 of 14: “w”")
 }
 
 test "the timeline draws the chosen press to scale, among its neighbors" {
@@ -44,9 +44,9 @@ test "the timeline draws the chosen press to scale, among its neighbors" {
   choose(tab, "Press 14, “e”, Held too long")
 
   // The picture is 400 wide and spans 2,000 ms, of which the press is the middle 600.
-  expect tab.attribute(css(".chosen rect"), "x") == "140"
-  expect tab.attribute(css(".chosen rect"), "width") == "120"
-  expect tab.count(css(".chosen circle")) == 2
+  expect tab.attribute(css(".inspected rect"), "x") == "140"
+  expect tab.attribute(css(".inspected rect"), "width") == "120"
+  expect tab.count(css(".inspected circle")) == 2
   expect read_all(tab, ".timeline text") == ["t", "h", "e"]
 }
 
@@ -80,7 +80,7 @@ test "a key that's still down when typing ends is let go then, and later keys ar
   wait(3s)
   tab.key_up("a")
   type_steadily(tab, "ll")
-  expect chosen(tab) == "Press 1 of 1: “a” Down for 500 ms."
+  expect inspected(tab) == "Press 1 of 1: “a” Down for 500 ms."
 }
 
 test "a key that's let go in another window doesn't count as held all that time" {
@@ -91,7 +91,7 @@ test "a key that's let go in another window doesn't count as held all that time"
   wait(5s)
   tab.show()
   choose(tab, "I’m done typing")
-  expect chosen(tab) == "Press 1 of 1: “a” Down for 200 ms."
+  expect inspected(tab) == "Press 1 of 1: “a” Down for 200 ms."
 }
 
 test "a key that's down when the page is reloaded keeps the time that it had been down" {
@@ -100,7 +100,7 @@ test "a key that's down when the page is reloaded keeps the time that it had bee
   wait(200ms)
   tab.reload()
   choose(tab, "I’m done typing")
-  expect chosen(tab) == "Press 1 of 1: “a” Down for 200 ms."
+  expect inspected(tab) == "Press 1 of 1: “a” Down for 200 ms."
 }
 
 test "typing the sentence twice needs no filter, whichever copy is the lighter" {

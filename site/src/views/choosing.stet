@@ -4,7 +4,7 @@ import ./controls { TabRow }
 import ./words { when_typed }
 
 // Shows one recording at a time, under a tab for each if there are several.
-pub view Choosing(recordings: [Recording], chosen: Recording, children: view()) {
+pub view Choosing(recordings: [Recording], shown: Recording, children: view()) {
   if recordings.size == 1 {
     children()
   } else {
@@ -13,14 +13,14 @@ pub view Choosing(recordings: [Recording], chosen: Recording, children: view()) 
         id="recordings"
         name="Recordings"
         items={recordings.map(recording => copy recording.id)}
-        selected={chosen.id}
+        selected={shown.id}
         on.select={list.show(value)}
       >
         view label(id) {
           if recordings.first_where(it => it.id == id) is some(recording) { {recording.title} }
         }
       </TabRow>
-      <p class="caption">{when_typed(chosen)}</p>
+      <p class="caption">{when_typed(shown)}</p>
       <tabs.Panel id="recordings">children()</tabs.Panel>
     </div>
   }

@@ -75,7 +75,7 @@ view Explorer(recordings: [Recording], shown: Recording, totals: [Total], best: 
       </div>
       <Fixes recordings={recordings} total={total_for(totals, @chosen)} heading="With this pair"/>
     </section>
-    <Choosing recordings={recordings} chosen={shown}>
+    <Choosing recordings={recordings} shown={shown}>
       <Replay key={shown.id} sample={shown.sample} filter={@chosen}/>
     </Choosing>
   </div>

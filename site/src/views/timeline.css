@@ -10,5 +10,5 @@ line { stroke: var(--rule) }
 rect { fill: var(--ink); opacity: 0.45 }
 circle { fill: var(--sheet) }
 text { fill: var(--ink); font: 18px var(--font-typed); text-anchor: middle }
-.chosen rect { opacity: 1 }
-.chosen text { font-weight: 700 }
+.inspected rect { opacity: 1 }
+.inspected text { font-weight: 700 }

@@ -7,8 +7,8 @@ const width = 400.0
 const margin_ms = 700
 
 pub view Timeline(sample: Sample, at: Size) {
-  chosen = sample.presses[at]
-  (start, end) = (chosen.down_ms - margin_ms, chosen.up_ms() + margin_ms)
+  inspected = sample.presses[at]
+  (start, end) = (inspected.down_ms - margin_ms, inspected.up_ms() + margin_ms)
   scale = width / F64(end - start)
 
   <svg class="timeline" viewBox="0 0 {width} 96" role="img" aria-label="When each key was down">
@@ -20,7 +20,7 @@ pub view Timeline(sample: Sample, at: Size) {
 
       // Intended presses go above the line, and strays below it.
       (top, baseline) = if is_intended(sample.labels[i], 0) { (26, 19) } else { (50, 88) }
-      <g class="label-{sample.labels[i].name}" class.chosen={i == at}>
+      <g class="label-{sample.labels[i].name}" class.inspected={i == at}>
         <rect x={left} y={top} width={length} height="20" rx="3"/>
         for j, repeat in press.repeats key j {
           <circle cx={left + F64(repeat.after_ms) * scale} cy={top + 10} r="2.5"/>

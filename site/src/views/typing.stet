@@ -1,7 +1,7 @@
 // The first step: copying the passage.
 import icons { Icon }
 import ../rules/press { letters_of, text_of }
-import ../state/current
+import ../state/current { Standing }
 import ../state/keys
 import ../state/session
 import ./asking { Asking }
@@ -66,6 +66,13 @@ view Copybook() {
   live letters = current.sample.passage
   live reached = current.sample.reached()
   live after_next = min(@reached + 1, @letters.size)
+  live tip = if @reached == @letters.size {
+    "That’s the whole sentence. Thank you."
+  } else if current.tried_to_erase {
+    "Backspace is off here, because the mistakes are what we learn from. Just carry on."
+  } else {
+    "There’s no hurry, and capitals don’t matter. If you use a keyboard filter already, turn it off first."
+  }
 
   <section class="sheet">
     <p class="caption">"Copy this at your own pace, and leave the mistakes in"</p>
@@ -83,23 +90,18 @@ view Copybook() {
       hint="Just start typing."
     />
     <p class="alert touch-only">"This needs a keyboard with real keys."</p>
-    <p class="muted" role="status">
-      if current.standing == :too_short {
-        "This is too short to count. It takes {current.fewest_presses} presses, and a held key is one. "
-      }
-      if current.is_box_full and current.standing == :too_short {
-        "The box is full, so start over."
-      } else if current.is_box_full {
-        "The recording is full. Go on with what’s here, or start over."
-      } else if @reached == @letters.size {
-        "That’s the whole sentence. Thank you."
-      } else if current.tried_to_erase {
-        "Backspace is off here, because the mistakes are what we learn from. Just carry on."
-      } else {
-        "There’s no hurry, and capitals don’t matter. If you use a keyboard filter already, turn it off first."
-      }
-    </p>
+    <p class="muted" role="status">{status(current.standing, current.is_box_full, @tip)}</p>
   </section>
+}
+
+const too_short =
+  "This is too short to count. It takes {current.fewest_presses} presses, and a held key is one."
+
+table status(standing: Standing, is_box_full: Bool, tip: Str) -> Text {
+  :too_short | true  | _ => "{too_short} The box is full, so start over."
+  :too_short | false | _ => "{too_short} {tip}"
+  _          | true  | _ => "The recording is full. Go on with what’s here, or start over."
+  _          | false | _ => tip
 }
 
 view StartOver() {
