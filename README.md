@@ -1,144 +1,175 @@
 # Meant and Typed
 
-A page for someone whose hands shake. It finds the keyboard filter settings that remove their stray presses while sparing their double letters. It needs a keyboard with real keys. There's no server. Kept recordings, the chosen computer and the switch that favors the newest recording stay in the browser, and outlast closing it. The current typing stays in its tab, where it outlasts a reload.
+A shaking hand types letters that weren't meant. A key bounces, a neighbor gets brushed, or a key stays down and repeats. A computer's keyboard **filter** can ignore such **strays**, but a filter that's too strong also **swallows** letters that were meant, such as the second l of "will".
 
-1. **Type** a sentence, leaving the mistakes in. Or press "See an example".
-2. **Check** the labels that the page gave your presses, and correct any with the large buttons.
-3. **Compare** the recommended minimum hold and repeat delay with every other pair, and watch your typing replayed through each.
-4. **Set up** your computer with the best of the settings that it offers, after trying them in a practice box.
+This page finds the filter that suits one person's hands. You copy a sentence, and it replays your typing through many filters. It advises the one that leaves the least **to fix**, which is the fewest letters that you'd have to delete or type to get what you meant. It needs a keyboard with real keys. There's no server, and nothing leaves your browser.
 
-A tremor changes daily, so press "Keep this and type another", and come back on other days. One advice then covers all the recordings. If your hands have changed, turn on "Favor my newest recording".
+A filter has three settings:
 
-It's written in Stet, whose pages are experimental. It has only been tried in Chromium, with simulated typing.
+- The **minimum hold** is how long a key has to stay down to count. Computers call it Slow Keys.
+- The **repeat delay** is how long a key is ignored after it comes up. Computers call it Bounce Keys.
+- **Held keys type once** turns key repeat off.
 
-    stet run --watch    # serves the page
-    stet prove          # proves the claims
-    stet test           # runs the tests, and with --scripts those in test/, which need node
-    stet release        # writes the site to site/dist
+## Try it
 
-In site/src, rules/ has the plain functions and their claims, state/ has what the page remembers and how it hears the keys, and views/ has what it draws.
+You need Stet, and node 22.15 or later. Run this in the project's folder, and open http://127.0.0.1:8080.
 
-## The rules
+    stet run --watch
 
-The proofs cover what the page works out, whenever that work finishes. The rules share three gaps:
+1. Press "See an example". The page shows a made-up recording of shaky hands, with a label on each press.
+2. Press "Find my settings". The page says **"These settings leave 1 letter to fix, instead of 24."** It advises a 50 ms hold, a 100 ms delay and held keys typing once, and shows that this would swallow an l of "will".
+3. Press "Set up my computer", and choose Mac. A Mac has no repeat delay, so it's advised a 70 ms hold and held keys typing once, which leave 9 letters to fix.
 
-- **"Meant", "intended" and "to fix" go by the labels,** which are guesses until they're corrected. How good the guesses are is only tested. If a letter is wrongly taken for a stray, the advice may swallow it without listing it, and may really be worse than no filter. That's likeliest with double letters typed outside the sentence. The advice warns of such typing, within the limits given below.
-- **What the page shows is only tested.** That includes the totals in the headline and the grid, and that each part of the page uses the right recordings.
-- **On Set up, a rule is only proved where it says "for each computer".** The rest is proved for Compare. Set up chooses its advice and its trial in the same way, but that's only tested.
+## Get your own advice
+
+There are four steps. If the example is open, "Type it yourself" takes you to the first.
+
+1. On **Type**, copy the sentence and leave the mistakes in. The page records when each key goes down and up.
+2. On **Check**, look at the **label** that the page has guessed for each press, such as "Meant" or "Bounce". Correct any that's wrong, since the advice goes by the labels.
+3. On **Compare**, read the advice. A grid shows how every other pair of hold and delay would do, and you can watch your typing replayed through each.
+4. On **Set up**, choose your computer. You get the best of the settings that it offers, a practice box to try them in, and directions for turning them on.
+
+A tremor changes from day to day, so press "Keep this and type another", and come back on other days. One advice then covers all your recordings, and two more things appear:
+
+- **The trial** shows how the advice from your earlier recordings would have done on the last one.
+- **The switch**, "Favor my newest recording", gives the newest the most say. Turn it on if your hands have changed.
+
+Anything that you type which isn't in the sentence is **extra typing**, and the page can only guess whether you meant it. When it guesses that you did, the recording is **doubtful**, and the advice warns you to look at the labels.
+
+## What's proved, and what's only tested
+
+Stet's prover has shown that each proved statement holds for every input, whenever the page's work finishes. The proofs have three gaps.
+
+- **They go by the labels,** and how well those are guessed is only tested. If a letter that was meant is taken for a stray, the advice may swallow it without listing it, and may really be worse than no filter.
+- **They stop short of the screen.** It's only tested that each part of the page draws the right things, from the right recordings, and follows the switch.
+- **They cover Set up only where it says "for each computer".** The rest of what's proved about the advice is proved for Compare. Set up chooses in the same way, but that's only tested.
+
+The prover's model of a page is experimental. The page has only been tried in Chromium, with simulated typing, and other keyboard layouts only with made-up events.
 
 **Replaying with every filter off reproduces exactly what was typed.**
 
-- Proved: a key that types one character adds that character to the recording, on any layout and with AltGr too. Letting a key go changes no letter, and nor does a shortcut with Ctrl or Command. A replay with no filter gives back just the recorded letters, in order.
-- Exceptions: a held key's repeats aren't recorded if its press wasn't, as when it went down before recording began, or with Ctrl. A letter with Alt, or with Ctrl and Alt, is recorded even where it's a shortcut, since some keyboards type that way.
-- Only tested: that the page hears every key and times it correctly, the limit of 1,500 letters, telling keys apart when the browser doesn't name them, and the saving. Other layouts were tested with made-up events, and not with real keyboards.
+- It's proved that a key which types one character adds it to the recording, on any layout, within the rules under [Typing](#typing). A release changes no letter, and nor does a shortcut with Ctrl or Command. A letter's key counts as one press when it goes down, and its repeats and its release add none.
+- It's proved that a replay with no filter gives back just the recorded letters, in order. A filter blocks a letter just when one of its settings calls for that, and notes a true cause. A press that's held long enough, and comes late enough after the same key, always types its letter.
+- It's only tested that the page hears and times every key, stops when the box is full, tells keys apart when the browser doesn't name them, and saves the typing.
 
-**A kept recording replays as it was typed, and only goes when the person says so.**
+**The advice is never worse on any one recording than no filter.**
 
-- Proved: "Keep this and type another" only moves on once the browser has said that the recording is stored. Keeping, correcting and starting over never delete a kept recording, and correcting or removing one changes no other. These rest on Stet's experimental model of a page.
-- Only tested: that what's stored has every press, time and correction, and replays in a later tab. So are the limit of six, the order, and two tabs at once.
-- Only tested: that a new recording is never stored over an older one, and that a recording only goes by "Remove" or "Forget everything", after asking.
-- Tried once in Chromium, outside the tests: killing the browser, really filling its storage, and two tabs keeping at the same instant.
+- That's proved on Compare and for each computer, with the switch on or off. So is that it spares four fifths of what was meant in each recording, and that each recording's figures are those that it would have alone.
+- It's proved that the advice, its ties, the trial and "no setting suits them all" follow the rules under [The advice](#the-advice), given the filters that are tried. It's proved that "to fix" is the fewest, and that a computer is only advised settings that it offers.
+- It's only tested that every choice of settings is tried, and that following a computer's directions gives just the advised filter, whichever were followed before.
 
-**While a recording is kept, up to four presses in an empty typing box never change the advice.**
+**Turning the switch on never leaves more to fix on the newest recording.**
 
-- Proved: a key that types a letter counts as one press when it goes down. Its repeats and its release count for nothing, even if other keys come between.
-- Only tested: that the page leaves out typing of fewer than five, which is tried with generated presses and reloads.
+- That's proved on Compare and for each computer. It's also proved that the switch never decides whether a filter is advised, only which, and that it has no effect on one recording.
 
-**The recommendation is never worse on any one recording than no filtering.**
+**Intended letters that the advice would swallow are always shown.**
 
-- Proved, on Compare and for each computer, with the switch on or off: that rule itself, and that at least four fifths of what was meant in each recording needs no retyping. Each recording's figures are those that it would have alone.
-- Proved: a filter is only advised if it leaves less to fix in total than no filter, and something was meant.
-- Proved: of the filters that are tried and that qualify, the advice leaves the least to fix in total, or with the switch on, on the newest recording. Qualifying, ties and "no setting suits them all" follow the rules below.
-- Proved: there's a trial whenever there are two or more recordings, and only then. It takes the filter that would be advised without the last recording, and gives that filter's fixes and swallowed letters on the last.
-- Proved: "to fix" is the fewest letters to delete or type, to turn what reaches the screen into what was meant. A corrected label always overrides the page's guess.
-- Proved: a computer is only advised settings that it offers, going by the list below.
-- Only tested: following the typing past skipped words. That's tried for every stretch of words in each sentence, and on generated shaky copies that skip none, which it mustn't misread more.
-- Only tested: that every choice of settings is tried, the grid's shading, the marks on recordings that rule a pair out, the warning of a rough guess, and the plots. The advice and the trial are also compared with a plain model, on generated recordings. It's only tested, too, that following a computer's directions gives just the advised filter, whichever were followed before, which is tried for every pair of filters that can be advised.
+- It's proved, on Compare and for each computer, that the advice lists exactly the intended letters that it blocks in each recording, and leaves no more to retype than it lists.
+- It's proved that each letter goes by the label of its own press, that a correction always overrides a guess, and that no run of extra typing is guessed to have three slips.
+- It's proved that a recording is doubtful just when the rule under [The labels](#the-labels) says so. In one that isn't, every press that counts as wanted has a place in the sentence, or was labeled by the person. Finding those places is only tested.
+- It's only tested that the page draws the whole list, with each letter's word and reason, on a phone, a desktop and paper.
 
-**The advice never leaves more to fix on the newest recording with the switch on than with it off.**
+**A kept recording only goes when the person says so.**
 
-- Proved, on Compare and for each computer: that rule itself.
-- Proved: the switch never decides whether a filter is advised, only which, and with one recording it has no effect.
-- Only tested: that the page puts the newest recording last, that each part of it follows the switch, and the line under the headline. So are remembering and forgetting the switch, sharing it between tabs, and that it changes no recording and no label.
+- It's proved that keeping only moves on once the browser has said that the recording is stored. Keeping, correcting and starting over never delete a kept recording, and correcting or removing one changes no other.
+- It's only tested that what's stored has every press, time and correction, that it's never stored over an older recording, and that a recording only goes by "Remove" or "Forget everything".
+- Killing the browser, really filling its storage, and keeping in two tabs at the same instant were each tried once in Chromium, outside the tests.
 
-**Intended letters that it would swallow are always shown.**
+**Nothing requires dragging or double-clicking.** This is only tested, by going through every step with single clicks, and again by keyboard alone.
 
-- Proved, on Compare and for each computer: the advice lists exactly the intended letters that it blocks in each recording, and leaves no more letters to retype than it lists.
-- Proved: each replayed letter goes by the label of its own press. The intended letters are all those of a "meant" press, the first two of one that was "held for a double", and the first of one that was "held too long".
-- Proved: the replay blocks a letter when one of the three settings calls for it, and only then, and notes a true cause. A press that's held long enough, and comes late enough after the same key, always types its letter.
-- Proved: in one run of presses that aren't in the sentence, at most two are guessed to be "other slips". The rest may still be taken for bounces or brushes.
-- Only tested: that the page draws the whole list, each letter under its own recording, on a phone, a desktop and paper, and the word and the reason that it gives for each letter. The replay and its list are also compared with a plain filter, on generated recordings.
+Every other rule below is only tested. The tests also compare the replay, the advice and the trial with a slow, plain model, on generated recordings.
 
-**The advice has a warning while any recording is doubtful.**
+## The rules
 
-- Proved: a recording is doubtful just when the rule below says so. In one that isn't, every press that counts as wanted has a place in the sentence, or was labeled by the person.
-- Only tested: finding each press's place, and that the page shows the warning and names the right recordings, on Compare, for each computer and on paper.
+### Typing
 
-**Nothing requires dragging or double-clicking.** This is only tested: the tests go through every step by single clicks, and again by keyboard alone. That a brushed key or a second click doesn't take the focus from the typing is tested too. So is that one press of an arrow key moves one tab, however long it's held, and that the focus stays with that tab. Stet's pages press a button just once for a held Enter or Space, which is tested too.
-
-**One shaky click does one thing.** Every button and tab ignores a click or a key that begins within 0.4 seconds of the end of one that acted. That goes by when they were made, however long the page takes over the first. It's only tested, with each kind of control on every step, and in Chromium with a page that has fallen behind. A click that's made later than that counts, even if the page is still busy, and lands on whatever is then drawn there.
-
-## Several recordings
-
-- **Six can be kept,** each with its corrections and the date and time of keeping. A seventh is refused with the reason, and so is one that the browser won't store. Either stays as the current typing. The example is shown alone, and can't be kept.
-- **While any is kept, current typing of fewer than five presses isn't a recording yet.** A held key is one press. That typing stays in its box, outlasts a reload, and goes by "Start over". It isn't listed, checked, advised on, tried on or favored. Type says that it's too short to count, and offers neither "I'm done typing" nor keeping. From the fifth press, it all counts.
-- **That only guards against a few strays.** Five stray presses count as a recording, and a bounce is a press of its own. Strays that are left in the box become the start of the next recording. With none kept, even one press counts, so short typing starts to count when the last kept recording goes. A kept recording counts however short it is.
-- **The list** is at the foot of every step. It numbers them in the order that they were kept, with any current typing that counts last. Any can be corrected on Check, or replayed and plotted on Compare. Every step is open while there's any.
-- **An empty recording is on the sentence after the last kept one's,** even if another tab kept that. The first letter, or "Another sentence", settles its sentence, and "Start over" stays on it.
-- **A kept recording only goes** by "Remove" or "Forget everything", which both ask first. Forgetting also takes this tab's current typing and the chosen computer, and turns the switch off, but leaves another tab's current typing. "Start over" erases only the current typing, and its question is declined by "Don't erase".
-- **A filter qualifies** if, on every recording, it leaves no more to fix than no filter, and spares four fifths of what was meant. A recording in which nothing was meant passes that floor. Each is labeled and replayed by itself.
-- **The advice** is the qualifying filter with the least to fix in total, if that beats no filter and something was meant. The switch below puts the newest recording first. With several recordings, if filters lower the total but none of those qualifies, the page says that no setting suits them all. It's called a rough guess only if every recording is under half copied.
-- **The grid** gives totals, and never shades a pair as better unless it qualifies. Dark green leaves at most a quarter of the fixes. Any recording that rules out the chosen pair is marked.
-- **The trial** takes the advice from all but the last recording, and shows how it does on the last. With one recording there's no trial, and the page invites another day's typing.
-
-## Favoring the newest recording
-
-- **The switch** "Favor my newest recording" is just above the advice on Compare and Set up, when there are two or more recordings. It starts off, and says "On" or "Off". Every tab shares it, and it outlasts closing the browser. With one recording or the example it's hidden and has no effect, but keeps its setting. It changes no recording and no label.
-- **The newest** is the last in the list, whether it's kept or is the current typing, and whichever is being replayed.
-- **While it's on,** the advice is the qualifying filter with the least to fix on the newest recording, on Compare and for each computer. A tie goes to the least in total, and then as any other tie does. So it never leaves more to fix on the newest than with the switch off. The older recordings still decide which filters qualify.
-- **The star, "Recommended", the practice box and the directions** follow that advice, while the headline and the grid still give totals. What's already in the practice box is filtered afresh.
-- **A line under the headline,** below any warning of doubt, names the favored recording, and gives its fixes with and without the advice, even if the advice is no filter. The line is printed, and the switch isn't.
-- **The trial** favors the last recording but one.
-
-## Doubtful recordings
-
-- **A recording is doubtful** while it has an uncorrected press that has no place in the sentence, and is guessed "meant" or "held too long". Choosing any label for a press corrects it, even the label that was guessed.
-- **If any is, the advice has a warning** just under its headline, even when no filter is advised. It says that some typing wasn't in the sentence, that the advice may be wrong and may swallow letters that aren't listed, and to look at the labels on Check. With several recordings, it names the doubtful ones. It changes no guess and no advice.
-- **There's no warning for extra typing that's all taken for strays,** such as one or two deliberate letters, or a quick double letter by itself. Nor is there for extra letters that happen to find places in the sentence. Either can still make the advice wrong.
-- **The warning names recordings, and not presses.** It goes once the doubtful presses are corrected, even if a letter beside them is still wrongly taken for a bounce. It comes for three real slips in a run too.
-
-## What was decided
-
-- **"Repeat delay" means Bounce Keys:** after a key comes up, it's ignored for that long, even if that press was itself filtered out. "Minimum hold" means Slow Keys, which also makes a held key's repeats come that much later, so its last few are lost.
-- **There's a third setting, "held keys type once",** since neither of the pair cures a key that's held too long. It's only advised when it helps.
-- **Typing that isn't in the sentence can be deliberate.** Take each unbroken run of presses that have no place in the sentence. If three or more of them would be guessed "other slip", each of those is guessed "meant", or "held too long" if it repeated. One or two stay slips, and the run's bounces and brushed neighbors keep their labels. A correction wins, and changes only its own press. The rule guesses wrong in these ways:
-  - Three real slips in one run are taken as meant, and one or two deliberate letters as slips.
-  - Extra typing that shares letters with the sentence can take their places. That may break it into runs that are too short.
-  - In extra typing, both presses of a double letter are taken for bounces if they're within half a second, so a delay may be advised that swallows one unlisted. Quickly typed neighbors are taken for brushes, and a held double for a key that was held too long.
-- **Holding a key is a way to type a double letter.** If no other press supplies the second letter, the first repeat counts as meant. A key that ran on further is labeled "held for a double".
-- **Backspace does nothing.** Replayed after its mistake had been filtered out, it would erase a good letter. Only keys that type exactly one character are recorded, up to 1,500 letters. That leaves out an input method, and a key that types two at once.
+- **A key is recorded if it types exactly one character,** up to 1,500 letters. That leaves out an input method, a key that types two at once, and a shortcut with Ctrl or Command. A letter with Alt, or with Ctrl and Alt, is recorded even where it's a shortcut, since some keyboards type that way.
+- **A held key's repeats aren't recorded if its press wasn't,** as when it went down before recording began, or with Ctrl, even once Ctrl has come up.
+- **Backspace does nothing.** Replayed after its mistake had been filtered out, it would erase a good letter.
 - **A release that isn't reported** is put at the moment that the window or the page was left, Command came up, or the same key went down again, whichever was first. A Mac reports none while Command is down.
-- **Tab does nothing for 0.4 seconds after a letter,** in either box. It was probably brushed, and the next space would press a button.
-- **Enter or Space works a button once,** however long it's held.
-- **Whole words can be skipped,** however many. Once the typing has gone on with seven characters of the sentence, those presses have their places, and the mark follows them. Bounces and held keys may come among the seven. After any other stray there, the sentence is only picked up at a later word, and the presses before that count as typing that isn't in it.
-- **A letter of the passage that was never typed isn't counted,** since no filter could supply it.
-- **A tie** goes to the filter that swallows fewer letters in total, and then to the one that leaves key repeat on, has the shorter hold, and has the shorter delay.
-- **Each computer's directions give every setting that it offers,** and turn key repeat on unless held keys are to type once. When no filter is advised, Set up gives directions to turn the filters off, with key repeat on, and has no practice box.
-- **Windows offers** a hold of 300, 500, 700 or 1,000 ms, or else a delay of 500, 700 or 1,000 ms with neither of the other settings. A Mac has no delay, and Linux has every setting.
+- **While any recording is kept, typing of fewer than five presses isn't a recording yet.** A held key is one press, even if other keys come between its repeats. Such typing stays in its box and plays no part in the later steps. Type says that it's too short to count, and offers only "Start over". From the fifth press it all counts, as it does whenever nothing is kept. A kept recording counts however short it is.
+- **An empty box is on the sentence after the last kept recording's,** even if another tab kept that. The first letter, or "Another sentence", settles its sentence.
+- **"Start over" erases only the current typing,** and stays on its sentence. It asks first, and "Don't erase" declines.
+
+### The labels
+
+- **The intended letters** are all those of a "Meant" press, the first two of one that was "Held for a double", and the first of one that was "Held too long". The other labels are "Bounce", "Brushed neighbor" and "Other slip".
+- **Choosing any label corrects a press,** even the label that was guessed, and changes no other press.
+- **Holding a key is a way to type a double letter.** If no other press supplies the second letter, the first repeat counts as meant. A key that ran on further was "Held for a double".
+- **Capitals don't matter, and a letter that was never typed isn't counted,** since no filter could supply it.
+- **Whole words can be skipped,** however many. Once the typing has gone on with seven characters of the sentence, those presses have their places, and the mark on Type follows them. Bounces and held keys may come among the seven. After any other stray there, the sentence is only picked up at a later word, and the presses before that are extra typing.
+- **Extra typing can be deliberate.** Take each unbroken run of presses that have no place in the sentence. If three or more of them would be guessed "Other slip", each of those is guessed "Meant", or "Held too long" if it repeated. The run's bounces and brushed neighbors keep their labels.
+- **A recording is doubtful** while it has an uncorrected press that has no place in the sentence, and is guessed "Meant" or "Held too long". That changes no guess and no advice.
+
+### The advice
+
+- **Each recording is labeled and replayed by itself.** The repeat delay runs from a key's last release, even if that press was filtered out. The minimum hold makes a held key's repeats come that much later, so its last few are lost.
+- **A filter qualifies** if, on every recording, it leaves no more to fix than no filter, and four fifths of what was meant needs no retyping. A recording in which nothing was meant passes that floor.
+- **The advice is the qualifying filter with the least to fix in total,** if that beats no filter and something was meant. Otherwise it's to leave the filters off. If filters lower the total of several recordings but none of those qualifies, the page says that no setting suits them all.
+- **With the switch on, the least to fix on the newest recording comes first,** and the total second. The older recordings still decide which filters qualify.
+- **A tie** goes to the filter that swallows fewer letters in total, and then to the one that leaves key repeat on, has the shorter hold, and has the shorter delay. So held keys only type once where that helps.
+- **There's a trial whenever there are two or more recordings.** It takes the filter that would be advised without the last, and gives its fixes and swallowed letters on the last. So with the switch on, it favors the last but one.
+- **Each computer is advised from the settings that it offers.** Windows has a hold of 300, 500, 700 or 1,000 ms, or else a delay of 500, 700 or 1,000 ms with neither of the other settings. A Mac has no delay, and Linux has every setting.
+
+### What Compare and Set up show
+
+- **The switch is just above the advice,** and says "On" or "Off". It starts off, and changes no recording and no label. With one recording or the example it's hidden, but keeps its setting. The headline and the grid always give totals, while the grid's star, "Recommended", the practice box and the directions follow the advice.
+- **If any recording is doubtful, a warning comes just under the headline,** even when no filter is advised. It says that some typing wasn't in the sentence, that the advice may be wrong and may swallow letters that aren't listed, and to look at the labels on Check. With several recordings, it names the doubtful ones.
+- **With the switch on, a line comes next** that names the newest recording, and gives its fixes with and without the advice, even if that's no filter. The warning and this line are printed, and the switch isn't.
+- **The advice is called a rough guess** if every recording is under half copied. With one recording of the person's own, it invites another day's typing.
+- **The grid never shades a pair as better unless it qualifies.** Dark green leaves at most a quarter of the fixes. Any recording that rules out the chosen pair is marked.
+- **The directions give every setting that the computer offers,** and turn key repeat on unless held keys are to type once. When no filter is advised, they turn the filters off, and there's no practice box.
+- **What's in the practice box** is filtered afresh when the switch is turned, and goes when another computer is chosen.
+
+### The list of recordings
+
+- **The list is at the foot of every step,** and every step is open while it has a recording. It numbers them in the order that they were kept, with the current typing last. The last is the newest, whichever is on show. Any can be corrected on Check, or replayed and plotted on Compare. The example is shown alone, and can't be kept.
+- **Six can be kept,** each with its corrections and the date and time of keeping. A seventh is refused with the reason, and so is one that the browser won't store. Either stays as the current typing. A correction that the browser won't store is refused too, and the page says so.
+- **Kept recordings, the computer and the switch** are shared by every tab, and outlast closing the browser. The current typing stays in its own tab, where it outlasts a reload.
+- **"Remove" and "Forget everything" both ask first.** Forgetting takes the kept recordings, this tab's current typing and the chosen computer, and turns the switch off. It leaves another tab's current typing.
+
+### The controls
+
+- **One shaky press does one thing.** Every button and tab ignores a click or a key that begins within 0.4 seconds of the end of one that acted. That goes by when they were made, however long the page takes over the first.
+- **A held key acts once.** Enter or Space works a button once, and an arrow moves one tab, taking the focus with it.
+- **A brushed key or a second click doesn't take the focus from the typing.** In either box, Tab does nothing for 0.4 seconds after a letter, or the next space would press a button.
 
 ## Limits
 
-- **Recordings are kept in one browser,** and go if its site data is cleared, or a private window is closed. A correction that the browser won't store is refused, and the page says so.
-- **A browser has no lock on its storage.** If two tabs each keep a sixth recording within a few milliseconds, both stay, and no more can be kept until there are five.
-- **Compare opens in about 0.2 seconds** with seven ordinary sentences. With all seven at the limit of 1,500 letters, it takes 6 to 9, and so does Set up for Linux. Turning the switch takes about a tenth of a second even then.
-- **The computers' choices haven't been checked on real machines.** They and their directions were written from memory, and the real filters may differ in detail from the one modeled here. A Mac's slider has no numbers, so its hold can only be set roughly.
-- **The repeats of a key that went down with Ctrl** aren't recorded, even once Ctrl has come up.
-- **A key that repeats after another has come between** starts a new press, to keep the letters in order. That press is usually guessed to be a bounce, and doesn't count toward the five.
+### Guesses that go wrong
+
+Correcting the labels on Check mends each of these.
+
+- **Three real slips in one run are taken as meant.** That brings the warning, and can take away the filter that would cure them.
+- **Extra typing can be taken for strays.** One or two deliberate letters are taken for slips, and quickly typed neighbors for brushes. Both presses of a double letter are taken for bounces if they're within half a second, and a held double for a key that was held too long. If all of the extra typing is taken for strays, there's no warning. Otherwise the warning goes once the doubtful presses are corrected, even if a letter beside them is still wrong.
+- **Extra typing that shares letters with the sentence can take their places.** Those letters bring no warning, and may break the rest into runs that are too short to count as deliberate.
+- **A key that repeats after another has come between** starts a new press, to keep the letters in order. That press is usually guessed to be a bounce.
+
+### Other limits
+
+- **Check doesn't point out the doubtful presses.** The warning only names recordings, and "Next stray" skips a press that's labeled "Meant".
+- **The five-press rule only guards against a few strays.** A bounce is a press of its own, and five stray presses make a recording that counts like any other, with no warning that it's short.
+- **Strays that are left in the box start the next recording,** unless the person starts over. That includes the bounce of a Space that pressed "Keep this and type another".
+- **A click that's made after the 0.4 seconds counts even if the page is still busy,** and lands on whatever is then drawn there.
 - **If the browser doesn't name the keys,** one that's released as another character, such as "!" as "1", isn't seen to come up, and gets too long a hold.
+- **Recordings are kept in one browser,** and go if its site data is cleared, or a private window is closed.
+- **A browser has no lock on its storage.** If two tabs each keep a sixth recording within a few milliseconds, both stay, and no more can be kept until there are five.
+- **Long recordings are slow.** Compare opens in about 0.2 seconds with seven ordinary sentences. With all seven at 1,500 letters it takes 5 to 9 seconds, and so does Set up for Linux. Turning the switch takes about a tenth of a second even then.
+- **The computers' choices haven't been checked on real machines.** They and their directions were written from memory, and the real filters may differ in detail from the one modeled here. A Mac's slider has no numbers, so its hold can only be set roughly.
 
-## Stet's parts
+## Working on it
 
-The page uses the look, icons, tabs, dialog and extra/data_table. It leaves these:
+    stet prove            # proves the claims
+    stet test --scripts   # runs the tests, and the scripts in test/, which need Chromium
+    stet release          # writes the site to site/dist
+
+The code is in site/src, and each file's tests are beside it. hands.tests has the helpers that the page tests share.
+
+- **rules/** has the plain functions and their claims. Typing goes from recorder.stet to sample.stet, which labels it, and then to recommend.stet, which gives the advice. choose.stet does the choosing, and advice_spec.stet says what it has to come to. The spec functions, the claim in `Sample.intends` and model.tests repeat the code on purpose, as checks on it, so don't merge them with it.
+- **state/** has what the page remembers. current.stet is the current typing, shelf.stet has the kept recordings, and list.stet puts those together. session.stet has the step, and the commands that concern several of them.
+- **views/** has what the page draws. Every button and row of tabs comes from controls.stet, which filters their bounces.
+
+The page uses Stet's look, icons, tabs, dialog and extra/data_table. It leaves these parts:
 
 - extra/diff_view marks words and lines, and the replay has to mark each press with its fate.
 - Tooltips need a pointer that rests, and toasts go away by themselves. Neither suits a tremor.
