@@ -20,10 +20,11 @@ live kept = List.filled_by(shelf.kept.size, i => {
 
 // From the oldest to the newest. The example is shown alone.
 pub live recordings: List<Recording> = if example.is_open {
-  [Recording { id: "example", title: "The example", source: :example, sample: Frozen.of(example.sample) }]
+  sample = Frozen.of(example.sample)
+  [Recording { id: "example", title: "The example", source: :example, sample }]
 } else if current.standing == :recording {
-  title = title_at(@kept.size)
-  @kept + [Recording { id: "current", title, source: :current, sample: Frozen.of(current.sample) }]
+  sample = Frozen.of(current.sample)
+  @kept + [Recording { id: "current", title: title_at(@kept.size), source: :current, sample }]
 } else {
   @kept
 }

@@ -8,6 +8,8 @@ import ../rules/press { Press }
 import ./preferences
 import ./steps { Step }
 
+// Keep these fields in this order. If older text doesn't encode as it was, the slot keeps a copy of
+// it, and "Forget everything" wouldn't reach that.
 pub data Saved {
   step: Step = :typing,
   passage: Passage = :garden,
@@ -17,9 +19,9 @@ pub data Saved {
   // These are the example's while it's open, since nothing has been typed then.
   corrections: Map<Size, Label> = Map(),
   is_example: Bool = false,
-  shown_id: Text? = none,
   // This is only read, by `adopt_earlier_computer`.
   computer: Computer = :windows,
+  shown_id: Text? = none,
 }
 
 pub Saved is Json { shown_id as "chosen_id" }

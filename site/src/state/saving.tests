@@ -1,6 +1,6 @@
 // Work that was saved in today's JSON has to go on opening, whatever its fields are called here.
 import test_tabs { BrowserTab, open_blank_tab, open_tab }
-import ../hands { read_all, tally }
+import ../hands { choose, read_all, tally }
 
 with test_tabs
 
@@ -26,4 +26,15 @@ test "the corrections go to the example if that was open, and otherwise to the t
   corrections = `"corrections":[[0,"slip"]],`
   expect tally(open_saved(corrections + `"is_example":true`)) == "113 0 9 7 2 1"
   expect tally(open_saved(corrections + one_press)) == "0 0 0 0 0 1"
+}
+
+test "opening saved work leaves no second copy of the typing" {
+  tab = open_blank_tab()
+  saved = `{"step":"checking","passage":"garden","is_passage_settled":true,"presses":[`
+    + `{"code":"KeyA","letter":"a","down_ms":0,"hold_ms":120,"repeats":[]}],"resumed":0,`
+    + `"corrections":[],"is_example":false,"computer":"windows","chosen_id":"current"}`
+  tab.store(:tab, "session", saved)
+  tab.visit("/")
+  choose(tab, "1. Type")
+  expect read_all(tab, ".typed-text") == ["a"] and tab.stored_keys(:tab) == ["session"]
 }
