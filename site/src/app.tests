@@ -1,5 +1,7 @@
 import test_tabs { BrowserTab, css, open_blank_tab, open_tab, wait }
-import ./hands { advised, choose, keep, keep_each, listed, read_all, strike, tally, type_shakily, type_steadily }
+import ./hands {
+  advised, choose, keep, keep_each, listed, read_all, strike, tally, type_shakily, type_steadily,
+}
 
 with test_tabs
 
@@ -12,10 +14,12 @@ test "the example goes all the way through, and says that it's made up" {
   // Its script has 9 bounces, 7 brushes, 2 held keys that repeat 4 times each, and one light l.
   expect tally(tab) == "114 0 9 7 2 0"
   choose(tab, "Find my settings")
-  expect advised(tab) == "These settings leave 1 letter to fix, instead of 24. | 50 ms | 100 ms | Type once"
+  expect advised(tab)
+    == "These settings leave 1 letter to fix, instead of 24. | 50 ms | 100 ms | Type once"
   expect read_all(tab, ".advice li") == ["will The “l” was down for 36 ms."]
   for target in ["Set up my computer", "Mac"] { choose(tab, target) }
-  expect advised(tab) == "These settings leave 9 letters to fix, instead of 24. | 70 ms | Off | Type once"
+  expect advised(tab)
+    == "These settings leave 9 letters to fix, instead of 24. | 70 ms | Off | Type once"
 }
 
 test "nothing of the example is left when the person types for themselves" {
